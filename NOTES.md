@@ -1,0 +1,18 @@
+# Notes
+
+## Open questions
+- **When does a fold "lack" a stem?** SPEC.md could mean that it misses one of the stem's pairs, or
+  all of them. `firm` takes the cautious reading, and so is true under both: no fold within the
+  margin misses even one pair. The other two verdicts tell the readings apart.
+- **Is a fold that's exactly at the margin "within" it?** We say yes, so a tie is never firm, even
+  with a margin of 0.
+
+## Rules that must always hold
+1. **The fold is a real one.** No pairs cross, no base has two partners, only bases that can pair
+   do, and the bases that I kept unpaired stay unpaired. That goes for each rival too.
+2. **No fold that my table and restrictions allow is more stable** than the one that I'm given,
+   however large its loops are.
+3. **The stems and loops add up to the reported energy,** which is what my table gives that fold.
+4. **A stem is never called firm when a fold that lacks it comes within my margin.**
+5. **A stem is only doubted for a reason:** I'm shown the fold within my margin that lacks it.
+6. **The same question always gets the same answer,** even when folds tie.
