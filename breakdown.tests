@@ -1,6 +1,8 @@
-// The sums here are worked by hand from the made-up table.
+// The examples' sums are worked by hand from the made-up table.
 
-import ./samples { made_up_table, partners_of }
+import random
+import ./exhaustive
+import ./samples { made_up_table, partners_of, random_question }
 
 fn described(sequence: Str, drawing: Str) -> Fold {
   strand = Strand.parse(sequence, []) catch _ { panic("the sample is RNA") }
@@ -64,4 +66,17 @@ test "what isn't a fold is refused" {
   )
 
   expect describe(strand, made_up_table(), fold) is none
+}
+
+test "every fold's parts add up to what the definitions give it" (seed: u32) {
+  var rng = random.new(seed)
+  question = random_question(edit rng, 14)
+  strand = Strand.parse(question.sequence, question.keep_unpaired)
+  for candidate in exhaustive.every_fold(question) {
+    fold = describe(strand, question.energies, candidate.partners) else panic("it's a fold")
+    expect fold.energy == candidate.energy
+    expect fold.stems.sum(stem => stem.energy) + fold.loops.sum(part => part.energy) == fold.energy
+    expect fold.stems.flat_map(stem => List.filled_by(stem.length, depth => stem.pair(depth)))
+      == fold.pairs
+  }
 }

@@ -1,6 +1,9 @@
 // Inputs for the tests. Every energy here is MADE UP, and says nothing about real RNA.
 
-import ./energies { EnergyTable }
+import random
+import ./energies { BySize, Energy, EnergyTable }
+
+pub data Question { sequence: Text, keep_unpaired: List<Size>, energies: EnergyTable }
 
 // Made-up energies of about the usual sizes, in hundredths of a kcal/mol.
 pub fn made_up_table() -> EnergyTable {
@@ -38,3 +41,50 @@ pub fn partners_of(drawing: Str) -> List<Size?> {
 
   partners
 }
+
+// Draws a sequence of this length, some restrictions and a table.
+pub fn random_question(edit rng: random.Rng, length: Size) -> Question {
+  // Few letters give many pairs, and so many folds.
+  letters = ["ACGU", "ACGU", "GC", "GCU"][rng.below(4)]
+  var sequence = "", keep_unpaired = List<Size>()
+  for _ in 0..length { sequence.push(letters.bytes[rng.below(letters.size)]) }
+
+  restricted_percent = [0, 0, 10, 30][rng.below(4)]
+  for at in 0..length {
+    if rng.below(100) < restricted_percent { keep_unpaired.push(at) }
+  }
+
+  Question { sequence, keep_unpaired, energies: random_table(edit rng) }
+}
+
+// The energies have any sign and follow no trend, so that each kind of loop gets its turn to win.
+// The smallest scales give many ties, and the largest reaches the ends of the range.
+fn random_table(edit rng: random.Rng) -> EnergyTable {
+  scale = [1, 3, 300, 100_000][rng.below(4)]
+  var stack: [[Energy; 6]; 6] = [[0; 6]; 6], stem_end: [Energy; 6] = [0; 6]
+  for outer in 0..6 {
+    stem_end[outer] = random_energy(edit rng, scale) / 2
+    for inner in 0..6 { stack[outer][inner] = random_energy(edit rng, scale) }
+  }
+
+  EnergyTable {
+    stack,
+    stem_end,
+    hairpin: random_by_size(edit rng, scale),
+    bulge: random_by_size(edit rng, scale),
+    interior: random_by_size(edit rng, scale),
+    asymmetry: random_by_size(edit rng, scale),
+    multiloop: random_energy(edit rng, scale),
+    multiloop_stem: random_energy(edit rng, scale),
+    multiloop_base: random_energy(edit rng, scale) / 2,
+  }
+}
+
+fn random_by_size(edit rng: random.Rng, scale: Int) -> BySize {
+  var energies = List<Energy>()
+  size = 1 + rng.below([3, 7, 20][rng.below(3)])
+  for _ in 0..size { energies.push(random_energy(edit rng, scale)) }
+  energies
+}
+
+fn random_energy(edit rng: random.Rng, scale: Int) -> Energy { rng.below(2 * scale + 1) - scale }

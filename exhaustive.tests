@@ -1,0 +1,109 @@
+// The exhaustive search that the library has to match. It lists every fold and scores each one
+// from the definitions, and calls nothing of the library's.
+
+import ./energies { Energy }
+import ./samples { Question, made_up_table }
+
+// For each position, the one that it pairs with.
+pub data Candidate { partners: List<Size?>, energy: Int }
+
+pub fn every_fold(question: Question) -> List<Candidate> {
+  folds_between(question, 0, question.sequence.size).map(partners => {
+    Candidate { partners, energy: energy_of(question, partners) }
+  })
+}
+
+// The first base is either unpaired, or pairs with a later one, which splits the rest in two.
+fn folds_between(question: Question, from: Int, to: Int) -> List<List<Size?>> {
+  if from == to { return [[]] }
+
+  var folds = List<List<Size?>>()
+  for rest in folds_between(question, from + 1, to) { folds.push(joined(none, [], rest)) }
+  for last in from + 1..to {
+    if not may_pair(question, from, last) { continue }
+    rests = folds_between(question, last + 1, to)
+    for inside in folds_between(question, from + 1, last) {
+      var closed = copy inside
+      closed.push(from)
+      for rest in rests { folds.push(joined(last, closed, rest)) }
+    }
+  }
+
+  folds
+}
+
+fn joined(first: Size?, middle: [Size?], rest: [Size?]) -> List<Size?> {
+  var partners: List<Size?> = [first]
+  partners.extend(middle)
+  partners.extend(rest)
+  partners
+}
+
+pub fn may_pair(question: Question, first: Int, last: Int) -> Bool {
+  last - first > 3
+    and not question.keep_unpaired.any(at => at == first or at == last)
+    and kind_at(question, first, last) is not none
+}
+
+// The position of a pair's kind in the table's order.
+pub fn kind_at(question: Question, first: Int, last: Int) -> Int? {
+  letters = (question.sequence.bytes[first], question.sequence.bytes[last])
+  match letters {
+    ('A', 'U') => 0
+    ('C', 'G') => 1
+    ('G', 'C') => 2
+    ('U', 'A') => 3
+    ('G', 'U') => 4
+    ('U', 'G') => 5
+    else => none
+  }
+}
+
+pub fn energy_of(question: Question, partners: [Size?]) -> Int {
+  energies = question.energies
+  var pairs = List<(Int, Int)>()
+  for i, partner in partners {
+    if partner is some(j) and i < j { pairs.push((i, j)) }
+  }
+
+  var total = 0
+  for (i, j) in pairs {
+    kind = kind_at(question, i, j) else panic("these bases don't pair")
+    if not pairs.has((i - 1, j + 1)) { total += energies.stem_end[kind] }
+    if pairs.has((i + 1, j - 1)) {
+      inner_kind = kind_at(question, i + 1, j - 1) else panic("these bases don't pair")
+      total += energies.stack[kind][inner_kind]
+      continue
+    }
+
+    inside = pairs.filter(((k, l)) => i < k and l < j)
+    children = inside.filter(((k, l)) => not inside.any(((m, n)) => m < k and l < n))
+    unpaired = j - i - 1 - children.sum(((k, l)) => l - k + 1)
+    total += energies.stem_end[kind]
+    total += match children {
+      [] => entry(energies.hairpin, unpaired)
+      [(k, l)] if k == i + 1 or l == j - 1 => entry(energies.bulge, unpaired)
+      [(k, l)] => {
+        entry(energies.interior, unpaired) + entry(energies.asymmetry, ((k - i) - (j - l)).abs())
+      }
+      else => {
+        energies.multiloop
+          + energies.multiloop_stem * (children.size + 1)
+          + energies.multiloop_base * unpaired
+      }
+    }
+  }
+
+  total
+}
+
+pub fn entry(energies: [Energy], size: Int) -> Int {
+  energies.get(size) else energies[energies.size - 1]
+}
+
+test "it finds the folds that can be listed by hand" {
+  // The open chain, four lone pairs, and the one stack.
+  question = Question { sequence: "GGAAACC", keep_unpaired: [], energies: made_up_table() }
+  expect every_fold(question).size == 1 + 4 + 1
+  expect every_fold(Question { ..question, keep_unpaired: [0] }).size == 1 + 2
+}
