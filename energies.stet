@@ -41,6 +41,11 @@ pub fn EnergyTable.stacking(self, outer: PairKind, inner: PairKind) -> Energy {
 
 pub fn EnergyTable.ending(self, kind: PairKind) -> Energy { @stem_end[Int(kind)] }
 
+// What a stem's energy changes by when it gains an outer pair, which becomes its end.
+pub fn EnergyTable.extending(self, outer: PairKind, inner: PairKind) -> Int {
+  @stacking(outer, inner) + @ending(outer) - @ending(inner)
+}
+
 // The energy of a bulge or an interior loop, from the unpaired bases on each side of its inner
 // stem.
 pub fn EnergyTable.two_sided(self, before: Size, after: Size) -> Int {
