@@ -13,6 +13,13 @@ pub fn every_fold(question: Question) -> List<Candidate> {
   })
 }
 
+// Of the folds with the lowest energy, the one that's ahead at the first position where they
+// differ. A farther partner is ahead of a nearer one, and any is ahead of none.
+pub fn best_of(folds: [Candidate]) -> Candidate {
+  best = folds.min_by(fold => (fold.energy, fold.partners.map(partner => -(partner else -1))))
+  best else panic("the open chain is always a fold")
+}
+
 // The first base is either unpaired, or pairs with a later one, which splits the rest in two.
 fn folds_between(question: Question, from: Int, to: Int) -> List<List<Size?>> {
   if from == to { return [[]] }

@@ -1,4 +1,3 @@
 // Finds an RNA sequence's most stable fold, and shows which of its stems have close rivals.
 
-import ./breakdown
-import ./tables
+import ./search

@@ -1,0 +1,47 @@
+// The energies here are made up.
+
+import random
+import ./exhaustive
+import ./samples { Question, made_up_table, partners_of, random_question }
+
+fn answer(question: Question) -> Fold {
+  best_fold(Strand.parse(question.sequence, question.keep_unpaired), question.energies)
+}
+
+fn folded(sequence: Str, keep_unpaired: [Size] = []) -> List<Size?> {
+  answer(Question { sequence, keep_unpaired, energies: made_up_table() }).partners
+}
+
+test "a designed hairpin forms, unless its bases are kept unpaired" {
+  expect folded("GGGGAAAACCCC") == partners_of("((((....))))")
+  expect folded("GGGGAAAACCCC", [0]) == partners_of(".(((....))).")
+  expect folded("GGGGAAAACCCC", [0, 1, 2]) == partners_of("............")
+}
+
+test "three stems meet in a multiloop" {
+  expect folded("GCGCAGGGGAAAACCCCACACAGAAAACUGUGAGCGC")
+    == partners_of("((((.((((....)))).(((((....))))).))))")
+}
+
+test "an interior loop may be far larger than the usual cap of 30 bases" {
+  (before, after) = each((45, 60), (0, 70), (70, 0), (1, 70), (70, 1))
+  sequence = "GGGG{"A".repeat(before)}CGCGAAAACGCG{"A".repeat(after)}CCCC"
+  expect folded(sequence)
+    == partners_of("(((({".".repeat(before)}((((....)))){".".repeat(after)}))))")
+}
+
+test "a tie goes to the fold that pairs the earliest base, with its farthest partner" {
+  energies = EnergyTable { ..made_up_table(), stack: [[0; 6]; 6], stem_end: [0; 6], hairpin: [0] }
+  expect answer(Question { sequence: "GAAACC", keep_unpaired: [], energies }).partners
+    == partners_of("(....)")
+}
+
+test "the fold is the exhaustive search's, ties included" (seed: u32) {
+  var rng = random.new(seed)
+  for length in 0..=17 {
+    question = random_question(edit rng, length)
+    fold = answer(question)
+    expected = exhaustive.best_of(exhaustive.every_fold(question))
+    expect (fold.partners, fold.energy) == (expected.partners, expected.energy)
+  }
+}
