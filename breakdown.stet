@@ -81,6 +81,12 @@ pub fn Stem.pair(self, depth: Size) -> Pair {
   Pair { first: @outer.first + depth, last: @outer.last - depth }
 }
 
+// Returns the other end of the stem's pair that begins at `first`, if it has one.
+pub fn Stem.partner(self, first: Int) -> Size? {
+  depth = first - @outer.first
+  if 0 <= depth < @length { @pair(depth).last } else { none }
+}
+
 fn stem_from(strand: Strand, energies: EnergyTable, partners: [Size?], outer: Pair) -> Stem {
   var first = outer.first, last = outer.last
   var energy: Int = energies.ending(kind_of(strand, first, last))

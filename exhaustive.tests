@@ -20,6 +20,11 @@ pub fn best_of(folds: [Candidate]) -> Candidate {
   best else panic("the open chain is always a fold")
 }
 
+// How many of the `length` pairs from (first, last) inward the fold has.
+pub fn Candidate.pairs_kept(self, first: Int, last: Int, length: Size) -> Int {
+  List.filled_by(length, depth => @partners[first + depth] == last - depth).count(kept => kept)
+}
+
 // The first base is either unpaired, or pairs with a later one, which splits the rest in two.
 fn folds_between(question: Question, from: Int, to: Int) -> List<List<Size?>> {
   if from == to { return [[]] }

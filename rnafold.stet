@@ -9,5 +9,5 @@ import ./strand { BadStrand, Strand }
 // letters ACGU, in either case, and T is read as U. `keep_unpaired` has positions, counted from 0.
 export fn fold(sequence: Str, energies: EnergyTable, keep_unpaired: [Size]) -> Fold
     fails BadStrand {
-  search.best_fold(Strand.parse(sequence, keep_unpaired), energies)
+  search.best_fold(Strand.parse(sequence, keep_unpaired), energies, :nothing)
 }

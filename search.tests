@@ -4,8 +4,8 @@ import random
 import ./exhaustive
 import ./samples { Question, made_up_table, partners_of, random_question }
 
-fn answer(question: Question) -> Fold {
-  best_fold(Strand.parse(question.sequence, question.keep_unpaired), question.energies)
+fn answer(question: Question, ban: Ban = :nothing) -> Fold {
+  best_fold(Strand.parse(question.sequence, question.keep_unpaired), question.energies, ban)
 }
 
 fn folded(sequence: Str, keep_unpaired: [Size] = []) -> List<Size?> {
@@ -43,5 +43,21 @@ test "the fold is the exhaustive search's, ties included" (seed: u32) {
     fold = answer(question)
     expected = exhaustive.best_of(exhaustive.every_fold(question))
     expect (fold.partners, fold.energy) == (expected.partners, expected.energy)
+  }
+}
+
+test "under a ban, the fold is the best that the exhaustive search has left" (seed: u32) {
+  var rng = random.new(seed)
+  for length in 12..=17 {
+    question = random_question(edit rng, length)
+    folds = exhaustive.every_fold(question)
+    for stem in answer(question).stems {
+      (first, last, pairs) = (stem.outer.first, stem.outer.last, stem.length)
+      lacking_one = folds.filter(fold => fold.pairs_kept(first, last, pairs) < pairs)
+      lacking_all = folds.filter(fold => fold.pairs_kept(first, last, pairs) == 0)
+      expect answer(question, :whole_stem(stem)).partners
+        == exhaustive.best_of(lacking_one).partners
+      expect answer(question, :each_pair(stem)).partners == exhaustive.best_of(lacking_all).partners
+    }
   }
 }

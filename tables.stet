@@ -3,6 +3,7 @@
 // Each table has a row for each position that an interval can start at. A row needs only the rows
 // after it, so it's worked out whole, by passes that the compiler turns into vector code.
 
+import ./ban { Ban }
 import ./energies { EnergyTable, for_size }
 import ./strand { Strand, min_hairpin }
 
@@ -20,13 +21,16 @@ pub data Tables {
   branches: List<Row>,
   // `exterior[from]` is for the bases from there on, with no pair around them.
   exterior: Row,
+  // If a whole stem is banned, `cut_short[first]` is like the cell of `stems` for its pair that
+  // begins there, but for the folds that stop before its innermost pair.
+  cut_short: Row,
 }
 
-pub fn fill(strand: Strand, energies: EnergyTable) -> Tables {
+pub fn fill(strand: Strand, energies: EnergyTable, ban: Ban) -> Tables {
   size = strand.size()
   blank = List.filled(size + 1, impossible)
   var stems = List.filled(size + 1, blank), branches = List.filled(size + 1, blank)
-  var exterior = List.filled(size + 1, i32(0))
+  var exterior = List.filled(size + 1, i32(0)), cut_short = copy blank
 
   // These two are only kept for the latest row. `forks` is like `branches`, with at least two
   // stems. `interiors[n][last]` is for an interior loop of n bases, before that size is charged.
@@ -36,12 +40,13 @@ pub fn fill(strand: Strand, energies: EnergyTable) -> Tables {
     widen_interiors(energies, stems, first, edit interiors)
     loops = loop_row(energies, stems, interiors, forks, first)
     stems[first] = stem_row(strand, energies, loops, stems[first + 1], first)
+    apply_ban(strand, energies, ban, loops, first, edit stems[first], edit cut_short)
     forks = fork_row(strand, energies, stems[first], branches, forks, first)
     branches[first] = branch_row(energies, stems[first], branches[first + 1], forks, first)
     exterior[first] = exterior_cell(stems[first], exterior, first)
   }
 
-  Tables { stems, branches, exterior }
+  Tables { stems, branches, exterior, cut_short }
 }
 
 // Lowers each cell from `start` on to `cost` plus the cell of `source` that's `shift` before it.
@@ -88,20 +93,55 @@ fn loop_row(energies: EnergyTable, stems: [Row], interiors: [Row], forks: Row, f
   loops
 }
 
-// A stem is either a lone pair around a loop, or one more pair on a stem of the next row.
 fn stem_row(strand: Strand, energies: EnergyTable, loops: Row, next: Row, first: Size) -> Row {
   var row = List.filled(loops.size, impossible)
   for last in first + 1..strand.size() {
-    kind = strand.pairing(first, last) else continue
-    var best = Int(loops[last]) + 2 * energies.ending(kind)
-    if strand.pairing(first + 1, last - 1) is some(inner) {
-      best = min(best, Int(next[last - 1]) + energies.extending(kind, inner))
-    }
-
-    row[last] = i32(best)
+    row[last] = stem_cell(strand, energies, first, last, loops[last], next[last - 1])
   }
 
   row
+}
+
+// A stem is either a lone pair around a loop, or one more pair on the stem that's inside it.
+fn stem_cell(
+  strand: Strand,
+  energies: EnergyTable,
+  first: Size,
+  last: Size,
+  inner_loop: i32,
+  inner_stem: i32,
+) -> i32 {
+  kind = strand.pairing(first, last) else return impossible
+  lone = inner_loop + i32(2 * energies.ending(kind))
+  inner = strand.pairing(first + 1, last - 1) else return lone
+  min(lone, inner_stem + i32(energies.extending(kind, inner)))
+}
+
+// Takes the banned folds out of a row of `stems`.
+fn apply_ban(
+  strand: Strand,
+  energies: EnergyTable,
+  ban: Ban,
+  loops: Row,
+  first: Size,
+  edit row: [i32],
+  edit cut_short: [i32],
+) {
+  match ban {
+    :nothing => {}
+    :each_pair(stem) => if stem.partner(first) is some(last) { row[last] = impossible }
+    // A fold without the outer pair already lacks the stem, so only that pair's cell changes.
+    :whole_stem(stem) => if stem.partner(first) is some(last) {
+      is_innermost = stem.partner(first + 1) is none
+      cut_short[first] = if is_innermost {
+        impossible
+      } else {
+        stem_cell(strand, energies, first, last, loops[last], cut_short[first + 1])
+      }
+
+      if first == stem.outer.first { row[last] = cut_short[first] }
+    }
+  }
 }
 
 // With two stems or more, `first` is either unpaired, or starts a stem that has more after it.

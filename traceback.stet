@@ -3,6 +3,7 @@
 // Every choice is tried from the 5' end, with the farthest partner first and "unpaired" last. That
 // order is what breaks ties.
 
+import ./ban { Ban }
 import ./energies { EnergyTable }
 import ./strand { Pair, Strand, min_hairpin }
 import ./tables { Tables }
@@ -10,14 +11,20 @@ import ./tables { Tables }
 type Trace {
   strand: read Strand,
   energies: read EnergyTable,
+  ban: Ban,
   tables: read Tables,
   partners: List<Size?>,
   // The outer pairs of the stems that have been chosen, but not yet followed inward.
   pending: List<Pair> = [],
 }
 
-pub fn best_partners(strand: Strand, energies: EnergyTable, tables: Tables) -> List<Size?> {
-  var trace = Trace { strand, energies, tables, partners: List.filled(strand.size(), none) }
+pub fn best_partners(
+  strand: Strand,
+  energies: EnergyTable,
+  ban: Ban,
+  tables: Tables,
+) -> List<Size?> {
+  var trace = Trace { strand, energies, ban, tables, partners: List.filled(strand.size(), none) }
   trace.choose_exterior()
   while trace.pending.pop() is some(outer) { trace.follow_stem(outer) }
   trace.partners
@@ -48,12 +55,19 @@ fn Trace.exterior_partner(self, first: Size) -> Size? {
 
 fn Trace.follow_stem(edit self, outer: Pair) {
   var first = outer.first, last = outer.last, energy = @stem_energy(first, last)
+  var must_stop_short = false
   loop {
     @partners[first] = last
     @partners[last] = first
 
     kind = @strand.pairing(first, last) else panic("a cell with a real energy is a pair")
-    inner_energy = @stem_energy(first + 1, last - 1)
+    if @ban is :whole_stem(stem) and stem.outer == (Pair { first, last }) { must_stop_short = true }
+    inner_energy: Int = if must_stop_short {
+      @tables.cut_short[first + 1]
+    } else {
+      @stem_energy(first + 1, last - 1)
+    }
+
     if @strand.pairing(first + 1, last - 1) is some(inner)
         and inner_energy + @energies.extending(kind, inner) == energy {
       (first, last, energy) = (first + 1, last - 1, inner_energy)
