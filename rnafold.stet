@@ -2,8 +2,29 @@
 
 import ./breakdown { Fold }
 import ./energies { EnergyTable }
+import ./firmness { Judgment, Margin, judge }
 import ./search
 import ./strand { BadStrand, Strand }
+
+// The most stable fold, and how firm its stems are.
+pub data Analysis {
+  fold: Fold,
+  // One for each of the fold's stems, in the same order.
+  judgments: List<Judgment>,
+}
+
+// Finds the same fold as `fold` does, and judges each of its stems against `margin`.
+export fn analyze(
+  sequence: Str,
+  energies: EnergyTable,
+  keep_unpaired: [Size],
+  margin: Margin,
+) -> Analysis fails BadStrand {
+  strand = Strand.parse(sequence, keep_unpaired)
+  best = search.best_fold(strand, energies, :nothing)
+  judgments = best.stems.map(stem => judge(strand, energies, best.energy, stem, margin))
+  Analysis { fold: best, judgments }
+}
 
 // Returns the most stable fold without crossing pairs. `sequence` is written from its 5' end in the
 // letters ACGU, in either case, and T is read as U. `keep_unpaired` has positions, counted from 0.

@@ -1,9 +1,73 @@
 // The energies here are made up.
 
-import ./samples { made_up_table, partners_of }
+import random
+import ./exhaustive
+import ./firmness { Firmness }
+import ./samples { made_up_table, partners_of, random_question }
 
 test "a sequence is read and folded" {
   best = fold("ggggtaaacccc", made_up_table(), [])
   expect best.partners == partners_of("((((....))))")
   expect fold("GGGG AAACCCC", made_up_table(), []) fails :not_a_base(4)
+}
+
+fn verdicts(sequence: Str, margin: Margin, keep_unpaired: [Size] = []) -> List<Firmness> {
+  analyze(sequence, made_up_table(), keep_unpaired, margin).judgments.map(each => each.firmness)
+}
+
+test "a sequence that doesn't fold has nothing to judge" {
+  expect verdicts(each("", "G", "GAAAC", "AAAAAAAAAA"), 100) == []
+}
+
+test "a verdict changes when the margin reaches a rival" {
+  // The hairpin is 40 - 203 - 322 - 313 + 2 + 450 = -346, and -181 without its outer pair.
+  hairpin = "AGCGAAAACGCU"
+  judgment = analyze(hairpin, made_up_table(), [], 0).judgments[0]
+  expect judgment.rival.partners == partners_of(".(((....))).")
+  expect judgment.full_rival.partners == partners_of("............")
+  expect verdicts(hairpin, 164) == [:firm]
+  expect verdicts(hairpin, 165) == [:partly_rivaled]
+  expect verdicts(hairpin, 345) == [:partly_rivaled]
+  expect verdicts(hairpin, 346) == [:rivaled]
+  expect verdicts(hairpin, Int.max_value()) == [:rivaled]
+}
+
+test "a stem that ties with another isn't firm, until the other is ruled out" {
+  // The Gs can pair with either run of Cs, and both loops are past the end of the table's list.
+  switch = "GGGGAAAAAACCCCACCCC"
+  expect verdicts(switch, 0) == [:rivaled]
+  expect verdicts(switch, 0, [10, 11, 12, 13]) == [:firm]
+}
+
+test "each verdict is what the folds within the margin say" (seed: u32) {
+  var rng = random.new(seed)
+  for length in 10..=16 {
+    question = random_question(edit rng, length)
+    folds = exhaustive.every_fold(question)
+    lowest = exhaustive.best_of(folds).energy
+
+    // The margins that matter are those at a close fold's energy, and just short of it.
+    gaps = folds.map(candidate => candidate.energy - lowest).sorted()
+    margin = max(gaps[rng.below(min(gaps.size, 6))] - rng.below(2), 0)
+    close = folds.filter(candidate => candidate.energy <= lowest + margin)
+
+    analysis = analyze(question.sequence, question.energies, question.keep_unpaired, margin)
+    expect analysis.fold.partners == exhaustive.best_of(folds).partners
+    expect analysis.judgments.map(judgment => judgment.stem) == analysis.fold.stems
+    for judgment in analysis.judgments {
+      (outer, pairs) = (judgment.stem.outer, judgment.stem.length)
+      lacking_one = folds.filter(other => other.pairs_kept(outer.first, outer.last, pairs) < pairs)
+      lacking_all = folds.filter(other => other.pairs_kept(outer.first, outer.last, pairs) == 0)
+      expect judgment.rival.partners == exhaustive.best_of(lacking_one).partners
+      expect judgment.full_rival.partners == exhaustive.best_of(lacking_all).partners
+      match judgment.firmness {
+        :firm => expect not lacking_one.any(other => close.has(other))
+        :partly_rivaled => {
+          expect lacking_one.any(other => close.has(other))
+          expect not lacking_all.any(other => close.has(other))
+        }
+        :rivaled => expect lacking_all.any(other => close.has(other))
+      }
+    }
+  }
 }

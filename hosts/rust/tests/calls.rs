@@ -1,5 +1,5 @@
 //! Calls the built library as a workbench would. All energies are made up.
-use stet_rnafold::{fold, stet, BadStrand, EnergyTable, LoopKind};
+use stet_rnafold::{analyze, fold, stet, BadStrand, EnergyTable, Firmness, LoopKind};
 use workbench::{dot_bracket, made_up_table};
 
 fn is_rejected<T>(result: Result<T, stet::Error<BadStrand>>) -> bool {
@@ -40,4 +40,22 @@ fn a_bad_table_is_rejected() {
     ] {
         assert!(is_rejected(fold("GGGGAAAACCCC", &table, &[])));
     }
+}
+
+#[test]
+fn a_stem_is_judged_against_the_margin() {
+    let judged = |margin| {
+        analyze("GGGGAAAACCCC", &made_up_table(), &[], margin).unwrap().judgments.remove(0)
+    };
+    assert_eq!(judged(299).firmness, Firmness::Firm);
+    assert_eq!(judged(300).firmness, Firmness::PartlyRivaled);
+    assert_eq!(dot_bracket(&judged(300).rival), ".(((....))).");
+    assert_eq!(judged(310).firmness, Firmness::Rivaled);
+    assert_eq!(dot_bracket(&judged(310).full_rival), "(((.....))).");
+    assert_eq!(judged(i64::MAX).firmness, Firmness::Rivaled);
+}
+
+#[test]
+fn a_negative_margin_is_rejected() {
+    assert!(is_rejected(analyze("GGGGAAAACCCC", &made_up_table(), &[], -1)));
 }

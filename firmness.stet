@@ -1,0 +1,60 @@
+// Judges how firm a stem is, by searching for the best folds without it.
+
+import ./ban { Ban }
+import ./breakdown { Fold, Stem }
+import ./energies { EnergyTable }
+import ./search
+import ./strand { Strand }
+
+// How far above the best energy a fold still counts as close, in the table's unit. A fold that's
+// exactly this far above does count.
+pub type Margin = Int where it >= 0, "the margin can't be negative"
+
+pub type Firmness =
+  // Every fold within the margin has all of the stem's pairs.
+  | firm
+  // Some fold within the margin lacks part of the stem, but each has at least one of its pairs.
+  | partly_rivaled
+  // Some fold within the margin has none of the stem's pairs.
+  | rivaled
+
+// How firm a stem is, and the folds that show it. They're given even if they're beyond the margin.
+pub data Judgment {
+  stem: Stem,
+  firmness: Firmness,
+  // The most stable fold that lacks at least one of the stem's pairs.
+  rival: Fold,
+  // The most stable fold that has none of them.
+  full_rival: Fold,
+}
+
+pub fn judge(
+  strand: Strand,
+  energies: EnergyTable,
+  best_energy: Int,
+  stem: Stem,
+  margin: Margin,
+) -> Judgment {
+  rival = search.best_fold(strand, energies, :whole_stem(stem))
+
+  // If the first rival has none of the pairs, a second search would only find it again.
+  each_pair = Ban.each_pair(stem)
+  full_rival = if each_pair.permits(rival.partners) {
+    copy rival
+  } else {
+    search.best_fold(strand, energies, each_pair)
+  }
+
+  firmness = verdict(rival.energy - best_energy, full_rival.energy - best_energy, margin)
+  Judgment { stem, firmness, rival, full_rival }
+}
+
+fn verdict(rival_gap: Int, full_rival_gap: Int, margin: Margin) -> Firmness {
+  if rival_gap > margin {
+    :firm
+  } else if full_rival_gap > margin {
+    :partly_rivaled
+  } else {
+    :rivaled
+  }
+}
