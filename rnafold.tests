@@ -3,6 +3,7 @@
 import random
 import ./exhaustive
 import ./firmness { Firmness }
+import ./plain
 import ./samples { made_up_table, partners_of, random_question }
 
 test "a sequence is read and folded" {
@@ -70,4 +71,18 @@ test "each verdict is what the folds within the margin say" (seed: u32) {
       }
     }
   }
+}
+
+test "on longer sequences, the fold and its rivals have the plain version's energies" (seed: u32) {
+  set_time_limit(120s)
+  var rng = random.new(seed)
+  question = random_question(edit rng, 25 + rng.below(25))
+  analysis = analyze(question.sequence, question.energies, question.keep_unpaired, 0)
+  expect analysis.fold.energy == plain.lowest_energy(question)
+
+  judgment = rng.choice(analysis.judgments) else return
+  outer = judgment.stem.outer
+  pairs = List.filled_by(judgment.stem.length, depth => (outer.first + depth, outer.last - depth))
+  expect judgment.rival.energy == pairs.map(pair => plain.lowest_energy(question, [pair])).min()
+  expect judgment.full_rival.energy == plain.lowest_energy(question, pairs)
 }
