@@ -26,27 +26,65 @@ pub data Tables {
   cut_short: Row,
 }
 
+// The finished rows of `stems`, and the best of them over a range of either end. Large loops all
+// cost the same, so they only need that best.
+type InnerStems {
+  exact: List<Row>,
+  // `ending_by[first][last]` allows any earlier end too.
+  ending_by: List<Row>,
+  // `starting_from[first][last]` allows any later start too.
+  starting_from: List<Row>,
+}
+
 pub fn fill(strand: Strand, energies: EnergyTable, ban: Ban) -> Tables {
   size = strand.size()
   blank = List.filled(size + 1, impossible)
-  var stems = List.filled(size + 1, blank), branches = List.filled(size + 1, blank)
-  var exterior = List.filled(size + 1, i32(0)), cut_short = copy blank
+  var unfilled = List<Row>.filled(size + 1, [])
+  unfilled[size] = blank
+
+  var stems = InnerStems { exact: unfilled, ending_by: unfilled, starting_from: unfilled }
+  var branches = copy unfilled, exterior = List.filled(size + 1, i32(0)), cut_short = copy blank
 
   // These two are only kept for the latest row. `forks` is like `branches`, with at least two
-  // stems. `interiors[n][last]` is for an interior loop of n bases, before that size is charged.
-  var forks = copy blank, interiors = List.filled(size + 1, blank)
+  // stems. `interiors[n][last]` is for an interior loop of n bases, before that size is charged,
+  // and its last row is for all the large ones.
+  var forks = copy blank, interiors = List.filled(large_loop(energies, size) + 1, blank)
 
   for first in reverse 0..size {
     widen_interiors(energies, stems, first, edit interiors)
     loops = loop_row(energies, stems, interiors, forks, first)
-    stems[first] = stem_row(strand, energies, loops, stems[first + 1], first)
-    apply_ban(strand, energies, ban, loops, first, edit stems[first], edit cut_short)
-    forks = fork_row(strand, energies, stems[first], branches, forks, first)
-    branches[first] = branch_row(energies, stems[first], branches[first + 1], forks, first)
-    exterior[first] = exterior_cell(stems[first], exterior, first)
+    var row = stem_row(strand, energies, loops, stems.exact[first + 1], first)
+    apply_ban(strand, energies, ban, loops, first, edit row, edit cut_short)
+
+    forks = fork_row(strand, energies, row, branches, forks, first)
+    branches[first] = branch_row(energies, row, branches[first + 1], forks, first)
+    exterior[first] = exterior_cell(row, exterior, first)
+    stems.add_row(first, row)
   }
 
-  Tables { stems, branches, exterior, cut_short }
+  Tables { stems: stems.exact, branches, exterior, cut_short }
+}
+
+// The size from which every bulge costs the same, and so does every interior loop, but for its
+// asymmetry. Even that is the same for those with a single base on one side.
+fn large_loop(energies: EnergyTable, strand_size: Size) -> Size {
+  listed = max(max(energies.bulge.size, energies.interior.size), energies.asymmetry.size + 2)
+  max(min(listed, strand_size), 4)
+}
+
+fn InnerStems.add_row(edit self, first: Size, take row: Row) {
+  var ending_by = copy row, best = impossible
+  for last in first..row.size {
+    best = min(best, row[last])
+    ending_by[last] = best
+  }
+
+  var starting_from = copy row
+  lower(edit starting_from, first, @starting_from[first + 1], 0, 0)
+
+  @exact[first] = row
+  @ending_by[first] = ending_by
+  @starting_from[first] = starting_from
 }
 
 // Lowers each cell from `start` on to `cost` plus the cell of `source` that's `shift` before it.
@@ -62,19 +100,34 @@ fn earliest_close(first: Size, unpaired: Size) -> Size { first + unpaired + min_
 // Moves `interiors` on from the row after `first`. A loop with two or more bases on each side is a
 // loop of that row with one more on each, and has the same asymmetry (Lyngsø, Zuker and Pedersen,
 // 1999). So only those with a single base on one side are new, and no size needs to be left out.
-fn widen_interiors(energies: EnergyTable, stems: [Row], first: Size, edit interiors: [Row]) {
-  for size in reverse 2..stems.size - earliest_close(first, 0) {
+fn widen_interiors(energies: EnergyTable, stems: InnerStems, first: Size, edit interiors: [Row]) {
+  // Each of the last three rows widens to a large loop.
+  large = interiors.size - 1
+  lower(edit interiors[large - 1], first, interiors[large], 0, 0)
+  lower(edit interiors[large - 2], first, interiors[large - 1], 0, 0)
+
+  // Going down, each row is read before it's replaced.
+  for size in reverse 2..interiors.size {
     start = earliest_close(first, size)
+    if start >= stems.exact.size { continue }
+
     asymmetry = i32(for_size(energies.asymmetry, size - 2))
-    interiors[size][start..].fill(impossible)
-    lower(edit interiors[size], start, interiors[size - 2], 1, 0)
-    lower(edit interiors[size], start, stems[first + 2], size, asymmetry)
-    lower(edit interiors[size], start, stems[first + size], 2, asymmetry)
+    by_end = if size == large { stems.ending_by } else { stems.exact }
+    by_start = if size == large { stems.starting_from } else { stems.exact }
+    interiors[size][start..].copy_from(interiors[size - 2][start - 1..stems.exact.size - 1])
+    lower(edit interiors[size], start, by_end[first + 2], size, asymmetry)
+    lower(edit interiors[size], start, by_start[first + size], 2, asymmetry)
   }
 }
 
 // For each last position, the best loop that it could close with `first`, and all that's inside.
-fn loop_row(energies: EnergyTable, stems: [Row], interiors: [Row], forks: Row, first: Size) -> Row {
+fn loop_row(
+  energies: EnergyTable,
+  stems: InnerStems,
+  interiors: [Row],
+  forks: Row,
+  first: Size,
+) -> Row {
   var loops = List.filled(forks.size, impossible)
   for last in first + 1..loops.size {
     loops[last] = i32(for_size(energies.hairpin, last - first - 1))
@@ -82,11 +135,16 @@ fn loop_row(energies: EnergyTable, stems: [Row], interiors: [Row], forks: Row, f
 
   lower(edit loops, first, forks, 0, i32(energies.multiloop + energies.multiloop_stem))
 
-  for size in 1..stems.size - earliest_close(first, 0) {
+  large = interiors.size - 1
+  for size in 1..interiors.size {
     start = earliest_close(first, size)
+    if start >= loops.size { break }
+
     bulge = i32(for_size(energies.bulge, size))
-    lower(edit loops, start, stems[first + 1], size + 1, bulge)
-    lower(edit loops, start, stems[first + size + 1], 1, bulge)
+    by_end = if size == large { stems.ending_by } else { stems.exact }
+    by_start = if size == large { stems.starting_from } else { stems.exact }
+    lower(edit loops, start, by_end[first + 1], size + 1, bulge)
+    lower(edit loops, start, by_start[first + size + 1], 1, bulge)
     lower(edit loops, start, interiors[size], 0, i32(for_size(energies.interior, size)))
   }
 
