@@ -1,5 +1,6 @@
 // Finds an RNA sequence's most stable fold, and shows which of its stems have close rivals.
 
+import parallel
 import ./breakdown { Fold }
 import ./energies { EnergyTable }
 import ./firmness { Judgment, Margin, judge }
@@ -13,7 +14,8 @@ pub data Analysis {
   judgments: List<Judgment>,
 }
 
-// Finds the same fold as `fold` does, and judges each of its stems against `margin`.
+// Finds the same fold as `fold` does, and judges each of its stems against `margin`. That takes
+// one or two more searches for each stem, which run on several threads.
 export fn analyze(
   sequence: Str,
   energies: EnergyTable,
@@ -22,7 +24,7 @@ export fn analyze(
 ) -> Analysis fails BadStrand {
   strand = Strand.parse(sequence, keep_unpaired)
   best = search.best_fold(strand, energies, :nothing)
-  judgments = best.stems.map(stem => judge(strand, energies, best.energy, stem, margin))
+  judgments = parallel.map(best.stems, stem => judge(strand, energies, best.energy, stem, margin))
   Analysis { fold: best, judgments }
 }
 

@@ -7,12 +7,15 @@ import ./ban { Ban }
 import ./energies { EnergyTable, for_size }
 import ./strand { Strand, min_hairpin }
 
+// The sum of two cells fits in 32 bits, which spares the vector code a test for overflow.
+pub type Cell = i32 where -1_050_000_000 <= it <= 1_050_000_000
+
 // Stands for "there's no such fold". A real energy is within 250 million of 0, since a pair and its
 // two bases are charged at most five entries of the table. So a sum that includes this is never
-// mistaken for a real one, and a sum of two cells still fits in 32 bits.
-pub const impossible: i32 = 1_000_000_000
+// mistaken for a real one.
+pub const impossible: Cell = 1_000_000_000
 
-pub type Row = List<i32>
+pub type Row = List<Cell>
 
 pub data Tables {
   // `stems[first][last]` is for a stem with that outer pair, and all that it encloses.
@@ -43,7 +46,7 @@ pub fn fill(strand: Strand, energies: EnergyTable, ban: Ban) -> Tables {
   unfilled[size] = blank
 
   var stems = InnerStems { exact: unfilled, ending_by: unfilled, starting_from: unfilled }
-  var branches = copy unfilled, exterior = List.filled(size + 1, i32(0)), cut_short = copy blank
+  var branches = copy unfilled, exterior = List.filled(size + 1, Cell(0)), cut_short = copy blank
 
   // These two are only kept for the latest row. `forks` is like `branches`, with at least two
   // stems. `interiors[n][last]` is for an interior loop of n bases, before that size is charged,
@@ -88,7 +91,7 @@ fn InnerStems.add_row(edit self, first: Size, take row: Row) {
 }
 
 // Lowers each cell from `start` on to `cost` plus the cell of `source` that's `shift` before it.
-simd fn lower(edit row: [i32], start: Size, source: [i32], shift: Size, cost: i32) {
+simd fn lower(edit row: [Cell], start: Size, source: [Cell], shift: Size, cost: Cell) {
   require shift <= start, source.size == row.size
 
   for at in start..row.size { row[at] = min(row[at], source[at - shift] + cost) }
@@ -166,8 +169,8 @@ fn stem_cell(
   energies: EnergyTable,
   first: Size,
   last: Size,
-  inner_loop: i32,
-  inner_stem: i32,
+  inner_loop: Cell,
+  inner_stem: Cell,
 ) -> i32 {
   kind = strand.pairing(first, last) else return impossible
   lone = inner_loop + i32(2 * energies.ending(kind))
@@ -182,8 +185,8 @@ fn apply_ban(
   ban: Ban,
   loops: Row,
   first: Size,
-  edit row: [i32],
-  edit cut_short: [i32],
+  edit row: [Cell],
+  edit cut_short: [Cell],
 ) {
   match ban {
     :nothing => {}

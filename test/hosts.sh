@@ -3,4 +3,4 @@
 set -e
 
 stet build --lib rust rnafold.stet -o dist/rust
-cargo test --offline --quiet --manifest-path hosts/rust/Cargo.toml
+cargo test --offline --quiet --release --manifest-path hosts/rust/Cargo.toml

@@ -1,0 +1,96 @@
+//! Runs the longest sequences that the library takes. All energies are made up.
+use stet_rnafold::{analyze, fold, stet, EnergyTable, Firmness, Fold, MAX_LENGTH};
+use workbench::made_up_table;
+
+const LONGEST: usize = MAX_LENGTH as usize;
+
+fn scrambled(length: usize) -> String {
+    let mut state = 1u64;
+    let mut letter = || {
+        state = state.wrapping_mul(6364136223846793005).wrapping_add(1442695040888963407);
+        ['A', 'C', 'G', 'U'][(state >> 62) as usize]
+    };
+    (0..length).map(|_| letter()).collect()
+}
+
+fn flat_table(energy: i64) -> EnergyTable {
+    EnergyTable {
+        stack: [[energy; 6]; 6],
+        stem_end: [energy; 6],
+        hairpin: vec![energy],
+        bulge: vec![energy],
+        interior: vec![energy],
+        asymmetry: vec![energy],
+        multiloop: energy,
+        multiloop_stem: energy,
+        multiloop_base: energy,
+    }
+}
+
+fn sum_of_parts(fold: &Fold) -> i64 {
+    fold.stems.iter().zip(&fold.loops).map(|(stem, closed)| stem.energy + closed.energy).sum()
+}
+
+#[test]
+fn the_longest_sequence_is_analyzed() {
+    let analysis = analyze(&scrambled(LONGEST), &made_up_table(), &[], 100).unwrap();
+    let best = &analysis.fold;
+    assert!(best.stems.len() > 20);
+    assert_eq!(sum_of_parts(best), best.energy);
+
+    // Each rival is a fold too, so it must not disprove another stem's verdict.
+    let rivals = analysis.judgments.iter().flat_map(|each| [&each.rival, &each.full_rival]);
+    for rival in rivals {
+        assert_eq!(sum_of_parts(rival), rival.energy);
+        assert!(rival.energy >= best.energy);
+        for judgment in &analysis.judgments {
+            let (outer, length) = (judgment.stem.outer, judgment.stem.length);
+            let has_stem =
+                (0..length).all(|at| rival.partners[outer.first + at] == Some(outer.last - at));
+            assert!(has_stem || rival.energy >= judgment.rival.energy);
+            assert!(
+                has_stem || rival.energy > best.energy + 100 || judgment.firmness != Firmness::Firm
+            );
+        }
+    }
+}
+
+#[test]
+fn the_ends_of_the_range_of_energies_fit() {
+    let sequence = "GC".repeat(LONGEST / 2);
+    assert_eq!(fold(&sequence, &flat_table(100_000), &[]).unwrap().energy, 0);
+    let best = fold(&sequence, &flat_table(-100_000), &[]).unwrap();
+    assert!(best.energy < -100_000_000);
+    assert_eq!(sum_of_parts(&best), best.energy);
+}
+
+#[test]
+fn the_longest_stem_is_judged() {
+    let sequence = format!("{}AAAA{}", "G".repeat(498), "C".repeat(498));
+    let analysis = analyze(&sequence, &made_up_table(), &[], 299).unwrap();
+    assert_eq!(analysis.fold.energy, 497 * -300 + 520);
+    assert_eq!(analysis.judgments[0].firmness, Firmness::Firm);
+    assert_eq!(analysis.judgments[0].full_rival.energy, 496 * -300 + 530);
+}
+
+#[test]
+fn a_list_that_repeats_its_last_entry_gives_the_same_fold() {
+    let (sequence, short) = (scrambled(LONGEST), made_up_table());
+    let mut long = short.clone();
+    for list in [&mut long.hairpin, &mut long.bulge, &mut long.interior, &mut long.asymmetry] {
+        list.resize(2 * LONGEST, *list.last().unwrap());
+    }
+    assert_eq!(fold(&sequence, &long, &[]).unwrap(), fold(&sequence, &short, &[]).unwrap());
+}
+
+#[test]
+fn the_answer_is_the_same_on_one_thread_and_for_callers_at_once() {
+    let (sequence, table) = (scrambled(200), made_up_table());
+    let run = || analyze(&sequence, &table, &[], 100).unwrap();
+    let alone = stet::Limits::new().loop_threads(1).run(run);
+    std::thread::scope(|scope| {
+        for _ in 0..4 {
+            scope.spawn(|| assert_eq!(run(), alone));
+        }
+    });
+}
