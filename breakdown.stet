@@ -1,6 +1,7 @@
 // Splits a fold into its stems and loops, and works out the energy of each.
 
 import ./energies { EnergyTable, for_size }
+import ./model
 import ./strand { Pair, PairKind, Strand }
 
 // A run of pairs, each directly inside the one before. A bulge ends a stem.
@@ -39,8 +40,12 @@ pub data Fold {
 
 // Whether each pair is one that the strand may form, is given from both sides and crosses no other.
 pub fn is_fold_of(strand: Strand, partners: [Size?]) -> Bool {
+  claim if result { model.is_fold(strand, partners) }
+
   if partners.size != strand.size() { return false }
   for at in 0..partners.size {
+    invariant every done in 0..at { model.is_sound_at(strand, partners, done) }
+
     other = partners[at] else continue
     if other >= partners.size or partners[other] != at { return false }
     if other < at { continue }
@@ -53,26 +58,60 @@ pub fn is_fold_of(strand: Strand, partners: [Size?]) -> Bool {
   true
 }
 
+// Whether the fold is one of this strand's, and has the energy that the table gives it, in parts
+// that add up.
+pub spec fn is_described(strand: Strand, energies: EnergyTable, fold: Fold) -> Bool {
+  model.is_fold(strand, fold.partners)
+    and lists_pairs(fold.pairs, fold.partners, fold.partners.size)
+    and fold.energy == model.energy_of(strand, energies, fold.partners)
+    and fold.energy == fold.stems.sum(stem => stem.energy) + fold.loops.sum(part => part.energy)
+}
+
+// Whether `pairs` has just the pairs that begin before `to`.
+spec fn lists_pairs(pairs: [Pair], partners: [Size?], to: Int) -> Bool {
+  (every pair in pairs { model.partner_in(partners, pair.first) == pair.last })
+    and pairs.map(pair => pair.first)
+      == range_list(0, to).filter(at => model.partner_in(partners, at) > at)
+}
+
 // Returns none if `partners` isn't a fold of the strand.
-pub fn describe(strand: Strand, energies: EnergyTable, partners: [Size?]) -> Fold? {
+pub fn describe(strand: Strand, energies: EnergyTable, partners: List<Size?>) -> Fold? {
+  claim if result is some(fold) {
+    fold.partners == partners and is_described(strand, energies, fold)
+  }
+
   if not is_fold_of(strand, partners) { return none }
 
-  var pairs = List<Pair>(), stems = List<Stem>(), loops = List<Loop>(), energy = 0
+  spec pairing = model.Pairing { strand, energies, partners }
+  var pairs = List<Pair>(), stems = List<Stem>(), loops = List<Loop>()
   for first in 0..partners.size {
+    invariant lists_pairs(pairs, partners, first)
+    invariant stems.sum(stem => stem.energy) + loops.sum(part => part.energy)
+      == pairing.energy_before(first)
+
+    prove model.is_sound_at(strand, partners, first)
+
     last = partners[first] else continue
     if last < first { continue }
 
     pair = Pair { first, last }
+    kind = kind_of(strand, first, last)
     pairs.push(pair)
-    if first > 0 and partners[first - 1] == last + 1 { continue }  // Its stem is already listed.
+    if first == 0 or partners[first - 1] != last + 1 {
+      stems.push(Stem { outer: pair, length: 0, energy: energies.ending(kind) })
+    }
 
-    stem = stem_from(strand, energies, partners, pair)
-    closed = loop_inside(energies, partners, stem.pair(stem.length - 1))
-    stems.push(stem)
-    loops.push(closed)
-    energy += stem.energy + closed.energy
+    edit stem = stems[stems.size - 1]
+    stem.length += 1
+    if partners[first + 1] == last - 1 {
+      stem.energy += energies.stacking(kind, kind_of(strand, first + 1, last - 1))
+    } else {
+      stem.energy += energies.ending(kind)
+      loops.push(loop_inside(energies, partners, pair))
+    }
   }
 
+  energy = stems.sum(stem => stem.energy) + loops.sum(part => part.energy)
   Fold { partners, pairs, stems, loops, energy }
 }
 
@@ -87,27 +126,25 @@ pub fn Stem.partner(self, first: Int) -> Size? {
   if 0 <= depth < @length { @pair(depth).last } else { none }
 }
 
-fn stem_from(strand: Strand, energies: EnergyTable, partners: [Size?], outer: Pair) -> Stem {
-  var first = outer.first, last = outer.last
-  var energy: Int = energies.ending(kind_of(strand, first, last))
-  while partners[first + 1] == last - 1 {
-    energy += energies.stacking(kind_of(strand, first, last), kind_of(strand, first + 1, last - 1))
-    (first, last) = (first + 1, last - 1)
-  }
-
-  energy += energies.ending(kind_of(strand, first, last))
-  Stem { outer, length: first - outer.first + 1, energy }
-}
-
 fn kind_of(strand: Strand, first: Int, last: Int) -> PairKind {
   strand.pairing(first, last) else panic("the fold's pairs have been checked")
 }
 
 fn loop_inside(energies: EnergyTable, partners: [Size?], closing: Pair) -> Loop {
+  spec from = closing.first + 1
+  spec to = closing.last
+  claim result.energy == model.loop_energy(energies, partners, from, to)
+
   // Walk around the loop, stepping over each stem. `before` counts the bases up to the first.
   var stems = 0, unpaired = 0, before = 0, at = closing.first + 1
   while at < closing.last {
-    if partners[at] is some(last) {
+    invariant stems + model.stem_count(partners, at, to) == model.stem_count(partners, from, to)
+    invariant unpaired + model.unpaired_count(partners, at, to)
+      == model.unpaired_count(partners, from, to)
+    invariant model.leading_count(partners, from, to)
+      == before + if stems == 0 { model.leading_count(partners, at, to) } else { 0 }
+
+    if partners[at] is some(last) and last > at {
       stems += 1
       at = last + 1
     } else {

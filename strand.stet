@@ -1,5 +1,7 @@
 // An RNA sequence, and which of its bases may pair with each other.
 
+import ./model
+
 // Judging the stems takes a search for each one, so the time grows with the fourth power of the
 // length.
 export const max_length = 1000
@@ -55,7 +57,30 @@ table pair_kind(first: Base, last: Base) -> PairKind? {
   _  | _  => none
 }
 
+// Whether the strand has the sequence's bases, and keeps just those positions unpaired.
+pub spec fn is_read_from(strand: Strand, sequence: Str, keep_unpaired: [Size]) -> Bool {
+  strand.bases.size == sequence.size and every at in 0..sequence.size {
+    spells(sequence.bytes[at], strand.bases[at])
+      and strand.is_kept_unpaired[at] == keep_unpaired.has(at)
+  }
+}
+
+spec fn spells(letter: u8, base: Base) -> Bool {
+  match base {
+    :a => letter is 'A' | 'a'
+    :c => letter is 'C' | 'c'
+    :g => letter is 'G' | 'g'
+    :u => letter is 'U' | 'u' | 'T' | 't'
+  }
+}
+
 pub fn Strand.parse(sequence: Str, keep_unpaired: [Size]) -> Strand fails BadStrand {
+  claim if succeeds { is_read_from(result, sequence, keep_unpaired) }
+  claim succeeds
+    == (sequence.size <= 1000
+      and (every letter in sequence.bytes { "ACGUTacgut".bytes.has(letter) })
+      and every at in keep_unpaired { at < sequence.size })
+
   // Spaces are refused too, since skipping them would shift the positions that the caller counted.
   var bases = List<Base>()
   for at, letter in sequence.bytes { bases.push(base_of(letter) else fail :not_a_base(at)) }
@@ -75,6 +100,8 @@ pub fn Strand.size(self) -> Size { @bases.size }
 // Returns the kind of pair that two positions would form, or none if they may not pair.
 pub fn Strand.pairing(self, first: Int, last: Int) -> PairKind? {
   require 0 <= first < @bases.size, 0 <= last < @bases.size
+  claim (result is not none) == model.may_pair(self, first, last)
+  claim if result is some(kind) { Int(kind) == model.kind_index(self, first, last) }
 
   if last - first <= min_hairpin { return none }
   if @is_kept_unpaired[first] or @is_kept_unpaired[last] { return none }
