@@ -1,6 +1,8 @@
 // What a fold is and what its energy is, for the claims to refer to. None of this is built, and it
 // calls nothing that is.
 
+part proofs/spans
+
 import ./energies { Energy, EnergyTable }
 import ./strand { Strand }
 

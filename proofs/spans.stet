@@ -1,0 +1,134 @@
+// How a fold's energy splits over the spans of its strand. Nothing here is about the tables.
+
+part of model
+
+pub spec fn Pairing.size(self) -> Int { @strand.bases.size }
+
+pub spec fn Pairing.is_valid(self) -> Bool {
+  opaque
+  is_fold(@strand, @partners)
+}
+
+pub spec fn Pairing.opens(self, first: Int) -> Bool { @partner(first) > first >= 0 }
+
+pub spec fn Pairing.energy_in(self, from: Int, to: Int) -> Int {
+  @energy_before(to) - @energy_before(from)
+}
+
+// The energy of the pair at `first` and all that it encloses, if a stem began there.
+pub spec fn Pairing.stem_energy(self, first: Int) -> Int {
+  opaque
+  @end(first) + @inward(first) + @energy_in(first + 1, @partner(first))
+}
+
+// The energy of `from..to` as part of a multiloop.
+pub spec fn Pairing.branch_energy(self, from: Int, to: Int) -> Int {
+  opaque
+  @energy_in(from, to)
+    + stem_count(@partners, from, to) * @energies.multiloop_stem
+    + unpaired_count(@partners, from, to) * @energies.multiloop_base
+}
+
+// Whether `from..to` is a stretch of one loop, with whole stems on it.
+pub spec fn Pairing.is_span(self, from: Int, to: Int) -> Bool {
+  opaque
+  0 <= from <= to <= @size() and is_closed(@partners, from, to) and not @is_stacked_in(from)
+}
+
+pub proof fn pair_is_allowed(fold: Pairing, first: Int) {
+  require fold.is_valid(), fold.opens(first)
+
+  spec last = fold.partner(first)
+  claim may_pair(fold.strand, first, last) and fold.partner(last) == first
+  claim fold.is_stacked_in(first + 1) or fold.is_span(first + 1, last)
+
+  prove is_sound_at(fold.strand, fold.partners, first)
+}
+
+pub proof fn whole_is_span(fold: Pairing) {
+  require fold.is_valid()
+  claim fold.is_span(0, fold.size()) and fold.partners.size == fold.size()
+
+  prove every at in 0..fold.size() { fold.partner(at) < fold.size() } by {
+    prove is_sound_at(fold.strand, fold.partners, at)
+  }
+}
+
+// A span is empty, or is an unpaired base or a stem, and then another span.
+pub proof fn split_span(fold: Pairing, from: Int, to: Int) {
+  require fold.is_valid(), fold.is_span(from, to)
+
+  spec last = fold.partner(from)
+  spec next = max(last, from) + 1
+  claim 0 <= from <= to <= fold.size()
+  claim if from < to { next <= to and fold.is_span(next, to) }
+  claim if from < to and fold.opens(from) {
+    may_pair(fold.strand, from, last)
+      and fold.energy_in(from, to) == fold.stem_energy(from) + fold.energy_in(next, to)
+  }
+
+  claim if from < to and not fold.opens(from) {
+    fold.energy_in(from, to) == fold.energy_in(next, to)
+  }
+
+  if from < to {
+    prove is_sound_at(fold.strand, fold.partners, from)
+    prove last == -1 or from < last < to
+    prove every at in next..to { fold.partner(at) == -1 or next <= fold.partner(at) < to } by {
+      prove is_sound_at(fold.strand, fold.partners, at)
+    }
+  }
+}
+
+pub proof fn split_branches(fold: Pairing, from: Int, to: Int) {
+  require fold.is_valid(), fold.is_span(from, to), from < to
+
+  spec next = max(fold.partner(from), from) + 1
+  claim fold.branch_energy(from, to)
+    == fold.branch_energy(next, to)
+      + if fold.opens(from) {
+        fold.stem_energy(from) + fold.energies.multiloop_stem
+      } else {
+        fold.energies.multiloop_base
+      }
+
+  split_span(fold, from, to)
+}
+
+pub proof fn span_with_no_stem(fold: Pairing, from: Int, to: Int) {
+  require fold.is_valid(), fold.is_span(from, to), stem_count(fold.partners, from, to) == 0
+  claim unpaired_count(fold.partners, from, to) == to - from and fold.energy_in(from, to) == 0
+  claim fold.branch_energy(from, to) == (to - from) * fold.energies.multiloop_base
+  decreases max(to - from, 0)
+
+  split_span(fold, from, to)
+  if from < to { span_with_no_stem(fold, from + 1, to) }
+}
+
+pub proof fn span_with_one_stem(fold: Pairing, from: Int, to: Int) {
+  require fold.is_valid(), fold.is_span(from, to), stem_count(fold.partners, from, to) == 1
+
+  spec first = from + leading_count(fold.partners, from, to)
+  spec last = fold.partner(first)
+  claim first + 3 < last < to
+  claim unpaired_count(fold.partners, from, to) == (first - from) + (to - last - 1)
+  claim fold.energy_in(from, to) == fold.stem_energy(first)
+
+  decreases max(to - from, 0)
+
+  split_span(fold, from, to)
+  if fold.opens(from) {
+    span_with_no_stem(fold, fold.partner(from) + 1, to)
+  } else {
+    span_with_one_stem(fold, from + 1, to)
+  }
+}
+
+pub proof fn stem_grows_outward(fold: Pairing, first: Int) {
+  require fold.is_valid(), fold.opens(first), fold.is_stacked_in(first + 1)
+  claim fold.stem_energy(first)
+    == fold.stem_energy(first + 1) + fold.inward(first) + fold.end(first) - fold.end(first + 1)
+
+  pair_is_allowed(fold, first)
+  pair_is_allowed(fold, first + 1)
+}
