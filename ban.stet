@@ -1,6 +1,7 @@
 // What a rival fold has to do without.
 
 import ./breakdown { Stem }
+import ./model
 
 pub type Ban =
   | nothing
@@ -9,7 +10,38 @@ pub type Ban =
   // The fold has to lack all of them.
   | each_pair(Stem)
 
+// Whether the fold has the stem's pair that begins at `first`.
+pub spec fn has_pair(stem: Stem, partners: [Size?], first: Int) -> Bool {
+  last = stem.outer.last - (first - stem.outer.first)
+  last >= 0 and model.partner_in(partners, first) == last
+}
+
+// Whether it has that pair and all of the stem's that are inside it.
+pub spec fn has_pairs_from(stem: Stem, partners: [Size?], from: Int) -> Bool {
+  every first in from..stem.outer.first + stem.length { has_pair(stem, partners, first) }
+}
+
+pub spec fn lacks_some(stem: Stem, partners: [Size?]) -> Bool {
+  not has_pairs_from(stem, partners, stem.outer.first)
+}
+
+pub spec fn lacks_all(stem: Stem, partners: [Size?]) -> Bool {
+  every first in stem.outer.first..stem.outer.first + stem.length {
+    not has_pair(stem, partners, first)
+  }
+}
+
+pub spec fn obeys(partners: [Size?], ban: Ban) -> Bool {
+  match ban {
+    :nothing => true
+    :whole_stem(stem) => lacks_some(stem, partners)
+    :each_pair(stem) => lacks_all(stem, partners)
+  }
+}
+
 pub fn Ban.permits(self, partners: [Size?]) -> Bool {
+  claim result == obeys(partners, self)
+
   match self {
     :nothing => true
     :whole_stem(stem) => kept_pairs(stem, partners) < stem.length
@@ -18,8 +50,20 @@ pub fn Ban.permits(self, partners: [Size?]) -> Bool {
 }
 
 fn kept_pairs(stem: Stem, partners: [Size?]) -> Size {
+  claim (result < stem.length) == lacks_some(stem, partners)
+  claim (result == 0) == lacks_all(stem, partners)
+
   var kept = 0
   for depth in 0..stem.length {
+    invariant 0 <= kept <= depth
+    invariant (kept == depth) == every first in stem.outer.first..stem.outer.first + depth {
+      has_pair(stem, partners, first)
+    }
+
+    invariant (kept == 0) == every first in stem.outer.first..stem.outer.first + depth {
+      not has_pair(stem, partners, first)
+    }
+
     pair = stem.pair(depth)
     if partners[pair.first] == pair.last { kept += 1 }
   }

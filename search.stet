@@ -1,13 +1,25 @@
 // Finds the most stable fold that a ban permits.
 
-import ./ban { Ban }
-import ./breakdown { Fold, describe }
+import ./ban { Ban, obeys }
+import ./breakdown { Fold, describe, is_described }
 import ./energies { EnergyTable }
+import ./model
 import ./strand { Strand }
 import ./tables
 import ./traceback
 
+// Whether the fold obeys the ban, and no other that does is more stable.
+pub spec fn is_best(strand: Strand, energies: EnergyTable, ban: Ban, fold: Fold) -> Bool {
+  is_described(strand, energies, fold) and obeys(fold.partners, ban) and every other: List<Size?> {
+    if model.is_fold(strand, other) and obeys(other, ban) {
+      fold.energy <= model.energy_of(strand, energies, other)
+    }
+  }
+}
+
 pub fn best_fold(strand: Strand, energies: EnergyTable, ban: Ban) -> Fold {
+  claim is_best(strand, energies, ban, result)
+
   filled = tables.fill(strand, energies, ban)
   partners = traceback.best_partners(strand, energies, ban, filled)
 
@@ -16,5 +28,14 @@ pub fn best_fold(strand: Strand, energies: EnergyTable, ban: Ban) -> Fold {
   fold = describe(strand, energies, partners) else panic("the traceback didn't give a fold")
   if not ban.permits(partners) { panic("the traceback's fold is banned") }
   if fold.energy != filled.exterior[0] { panic("the traceback's fold isn't the tables' best") }
+
+  prove every other: List<Size?> {
+    if model.is_fold(strand, other) and obeys(other, ban) {
+      fold.energy <= model.energy_of(strand, energies, other)
+    }
+  } by {
+    prove (model.Pairing { strand, energies, partners: other }).is_valid()
+  }
+
   fold
 }

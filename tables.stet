@@ -3,8 +3,11 @@
 // Each table has a row for each position that an interval can start at. A row needs only the rows
 // after it, so it's worked out whole, by passes that the compiler turns into vector code.
 
-import ./ban { Ban }
+part proofs/bounds
+
+import ./ban { Ban, has_pair, has_pairs_from, obeys }
 import ./energies { EnergyTable, for_size }
+import ./model { Pairing }
 import ./strand { Strand, min_hairpin }
 
 // The sum of two cells fits in 32 bits, which spares the vector code a test for overflow.
@@ -40,6 +43,13 @@ type InnerStems {
 }
 
 pub fn fill(strand: Strand, energies: EnergyTable, ban: Ban) -> Tables {
+  // No fold that obeys the ban is below the first exterior cell.
+  claim every fold: Pairing {
+    if is_fold_for(fold, strand, energies) and obeys(fold.partners, ban) {
+      is_at_most(result.exterior, 0, fold.energy_before(fold.partners.size))
+    }
+  }
+
   size = strand.size()
   blank = List.filled(size + 1, impossible)
   var unfilled = List<Row>.filled(size + 1, [])
@@ -53,7 +63,29 @@ pub fn fill(strand: Strand, energies: EnergyTable, ban: Ban) -> Tables {
   // and its last row is for all the large ones.
   var forks = copy blank, interiors = List.filled(large_loop(energies, size) + 1, blank)
 
+  prove every fold: Pairing {
+    if is_fold_for(fold, strand, energies) { not fold.opens(size) }
+  } by {
+    model.whole_is_span(fold)
+  }
+
   for first in reverse 0..size {
+    invariant stems.has_rows(first, size) and has_rows(branches, first, size)
+    invariant forks.size == size + 1 and exterior.size == size + 1 and cut_short.size == size + 1
+    invariant is_large(energies, size, interiors.size - 1)
+      and every row in interiors { row.size == size + 1 }
+    invariant every fold: Pairing {
+      if is_fold_for(fold, strand, energies) and obeys(fold.partners, ban) {
+        bounds_inner_stems(fold, first, stems)
+          and bounds_stem(fold, first, stems.exact[first])
+          and bounds_interiors(fold, first, interiors)
+          and bounds_cut_short(fold, ban, first, cut_short)
+          and bounds_branches(fold, first, 2, forks)
+          and (every from in first..=size { bounds_branches(fold, from, 1, branches[from]) })
+          and every from in first..=size { bounds_exterior(fold, from, exterior) }
+      }
+    }
+
     widen_interiors(energies, stems, first, edit interiors)
     loops = loop_row(energies, stems, interiors, forks, first)
     var row = stem_row(strand, energies, loops, stems.exact[first + 1], first)
@@ -63,6 +95,14 @@ pub fn fill(strand: Strand, energies: EnergyTable, ban: Ban) -> Tables {
     branches[first] = branch_row(energies, row, branches[first + 1], forks, first)
     exterior[first] = exterior_cell(row, exterior, first)
     stems.add_row(first, row)
+  }
+
+  prove every fold: Pairing {
+    if fold.is_valid() {
+      fold.is_span(0, fold.size()) and fold.partners.size == fold.size()
+    }
+  } by {
+    model.whole_is_span(fold)
   }
 
   Tables { stems: stems.exact, branches, exterior, cut_short }
@@ -76,8 +116,23 @@ fn large_loop(energies: EnergyTable, strand_size: Size) -> Size {
 }
 
 fn InnerStems.add_row(edit self, first: Size, take row: Row) {
+  proved require @has_rows(first + 1, row.size - 1)
+  claim @has_rows(first, row.size - 1) and @exact[first] == row
+  claim every fold: Pairing {
+    if fold.is_valid()
+        and bounds_inner_stems(fold, first + 1, old self)
+        and bounds_stem(fold, first, row) {
+      bounds_inner_stems(fold, first, self)
+    }
+  }
+
   var ending_by = copy row, best = impossible
   for last in first..row.size {
+    invariant ending_by.size == row.size
+    invariant every at in first..last {
+      best <= row[at] and every later in at..last { ending_by[later] <= row[at] }
+    }
+
     best = min(best, row[last])
     ending_by[last] = best
   }
@@ -93,6 +148,14 @@ fn InnerStems.add_row(edit self, first: Size, take row: Row) {
 // Lowers each cell from `start` on to `cost` plus the cell of `source` that's `shift` before it.
 simd fn lower(edit row: [Cell], start: Size, source: [Cell], shift: Size, cost: Cell) {
   require shift <= start, source.size == row.size
+  claim every at in 0..row.size {
+    row[at]
+      == if at < start {
+        Int((old row)[at])
+      } else {
+        min(Int((old row)[at]), Int(source[at - shift]) + cost)
+      }
+  }
 
   for at in start..row.size { row[at] = min(row[at], source[at - shift] + cost) }
 }
@@ -104,13 +167,37 @@ fn earliest_close(first: Size, unpaired: Size) -> Size { first + unpaired + min_
 // loop of that row with one more on each, and has the same asymmetry (Lyngsø, Zuker and Pedersen,
 // 1999). So only those with a single base on one side are new, and no size needs to be left out.
 fn widen_interiors(energies: EnergyTable, stems: InnerStems, first: Size, edit interiors: [Row]) {
+  spec width = stems.exact.size
+  proved require stems.has_rows(first + 1, width - 1),
+    is_large(energies, width - 1, interiors.size - 1)
+  proved require every row in interiors { row.size == width }
+  claim every row in interiors { row.size == width }
+  claim every fold: Pairing {
+    if fold.is_valid()
+        and identical(fold.energies, energies)
+        and bounds_inner_stems(fold, first + 1, stems)
+        and bounds_interiors(fold, first + 1, old interiors) {
+      bounds_interiors(fold, first, interiors)
+    }
+  }
+
   // Each of the last three rows widens to a large loop.
   large = interiors.size - 1
   lower(edit interiors[large - 1], first, interiors[large], 0, 0)
   lower(edit interiors[large - 2], first, interiors[large - 1], 0, 0)
 
+  spec merged = interiors
+
   // Going down, each row is read before it's replaced.
   for size in reverse 2..interiors.size {
+    invariant every row in interiors { row.size == width }
+    invariant every left in 0..size { interiors[left] == merged[left] }
+    invariant every done in size..interiors.size {
+      every last in first + done + 6..width {
+        is_widened(energies, stems, first, merged, done, last, interiors[done][last])
+      }
+    }
+
     start = earliest_close(first, size)
     if start >= stems.exact.size { continue }
 
@@ -120,6 +207,26 @@ fn widen_interiors(energies: EnergyTable, stems: InnerStems, first: Size, edit i
     interiors[size][start..].copy_from(interiors[size - 2][start - 1..stems.exact.size - 1])
     lower(edit interiors[size], start, by_end[first + 2], size, asymmetry)
     lower(edit interiors[size], start, by_start[first + size], 2, asymmetry)
+  }
+
+  prove every fold: Pairing {
+    if fold.is_valid()
+        and identical(fold.energies, energies)
+        and bounds_inner_stems(fold, first + 1, stems)
+        and bounds_interiors(fold, first + 1, old interiors) {
+      bounds_interiors(fold, first, interiors)
+    }
+  } by {
+    prove every inner in first + 2..fold.size() {
+      every last in inner..=fold.size() { bounds_interior(fold, first, last, inner, interiors) }
+    } by {
+      if fold.opens(inner) and last > fold.partner(inner) + 1 {
+        inner_stem_is_bounded(fold, first + 1, stems, inner)
+        spec size = min(inner - first + last - fold.partner(inner) - 2, large)
+        prove is_widened(energies, stems, first, merged, size, last, interiors[size][last])
+        prove bounds_interior(fold, first + 1, last - 1, inner, old interiors)
+      }
+    }
   }
 }
 
@@ -131,6 +238,21 @@ fn loop_row(
   forks: Row,
   first: Size,
 ) -> Row {
+  spec width = forks.size
+  proved require stems.has_rows(first + 1, width - 1),
+    is_large(energies, width - 1, interiors.size - 1)
+  proved require every row in interiors { row.size == width }
+  claim result.size == width
+  claim every fold: Pairing {
+    if fold.is_valid()
+        and identical(fold.energies, energies)
+        and bounds_inner_stems(fold, first + 1, stems)
+        and bounds_interiors(fold, first, interiors)
+        and bounds_branches(fold, first + 1, 2, forks) {
+      bounds_loop(fold, first, result)
+    }
+  }
+
   var loops = List.filled(forks.size, impossible)
   for last in first + 1..loops.size {
     loops[last] = i32(for_size(energies.hairpin, last - first - 1))
@@ -140,6 +262,11 @@ fn loop_row(
 
   large = interiors.size - 1
   for size in 1..interiors.size {
+    invariant loops.size == width
+    invariant every last in first + 1..width {
+      tries_loops(energies, stems, interiors, forks, first, size, last, loops[last])
+    }
+
     start = earliest_close(first, size)
     if start >= loops.size { break }
 
@@ -151,12 +278,53 @@ fn loop_row(
     lower(edit loops, start, interiors[size], 0, i32(for_size(energies.interior, size)))
   }
 
+  prove every fold: Pairing {
+    if fold.is_valid()
+        and identical(fold.energies, energies)
+        and bounds_inner_stems(fold, first + 1, stems)
+        and bounds_interiors(fold, first, interiors)
+        and bounds_branches(fold, first + 1, 2, forks) {
+      bounds_loop(fold, first, loops)
+    }
+  } by {
+    if fold.opens(first) and not fold.is_stacked_in(first + 1) {
+      model.pair_is_allowed(fold, first)
+      loop_is_bounded(fold, stems, interiors, forks, first, loops[fold.partner(first)])
+    }
+  }
+
   loops
 }
 
 fn stem_row(strand: Strand, energies: EnergyTable, loops: Row, next: Row, first: Size) -> Row {
+  proved require loops.size == strand.size() + 1
+  claim result.size == loops.size
+  claim every fold: Pairing {
+    if is_fold_for(fold, strand, energies)
+        and bounds_loop(fold, first, loops)
+        and bounds_stem(fold, first + 1, next) {
+      bounds_stem(fold, first, result)
+    }
+  }
+
+  prove every fold: Pairing {
+    if fold.is_valid() and fold.opens(first) { fold.partner(first) < fold.size() }
+  } by {
+    model.pair_is_allowed(fold, first)
+  }
+
   var row = List.filled(loops.size, impossible)
   for last in first + 1..strand.size() {
+    invariant row.size == loops.size
+    invariant every fold: Pairing {
+      if is_fold_for(fold, strand, energies)
+          and bounds_loop(fold, first, loops)
+          and bounds_stem(fold, first + 1, next)
+          and fold.partner(first) < last {
+        bounds_stem(fold, first, row)
+      }
+    }
+
     row[last] = stem_cell(strand, energies, first, last, loops[last], next[last - 1])
   }
 
@@ -172,6 +340,25 @@ fn stem_cell(
   inner_loop: Cell,
   inner_stem: Cell,
 ) -> i32 {
+  claim every fold: Pairing {
+    if is_fold_for(fold, strand, energies)
+        and fold.opens(first)
+        and fold.partner(first) == last
+        and (if fold.is_stacked_in(first + 1) {
+          inner_stem <= fold.stem_energy(first + 1)
+        } else {
+          inner_loop <= enclosed_energy(fold, first)
+        }) {
+      result <= fold.stem_energy(first)
+    }
+  } by {
+    model.pair_is_allowed(fold, first)
+    if fold.is_stacked_in(first + 1) {
+      model.pair_is_allowed(fold, first + 1)
+      model.stem_grows_outward(fold, first)
+    }
+  }
+
   kind = strand.pairing(first, last) else return impossible
   lone = inner_loop + i32(2 * energies.ending(kind))
   inner = strand.pairing(first + 1, last - 1) else return lone
@@ -188,6 +375,16 @@ fn apply_ban(
   edit row: [Cell],
   edit cut_short: [Cell],
 ) {
+  claim every fold: Pairing {
+    if is_fold_for(fold, strand, energies)
+        and obeys(fold.partners, ban)
+        and bounds_loop(fold, first, loops)
+        and bounds_stem(fold, first, old row)
+        and bounds_cut_short(fold, ban, first + 1, old cut_short) {
+      bounds_stem(fold, first, row) and bounds_cut_short(fold, ban, first, cut_short)
+    }
+  }
+
   match ban {
     :nothing => {}
     :each_pair(stem) => if stem.partner(first) is some(last) { row[last] = impossible }
@@ -214,9 +411,41 @@ fn fork_row(
   next: Row,
   first: Size,
 ) -> Row {
+  proved require next.size == strand.size() + 1, has_rows(branches, first + 1, strand.size())
+  claim result.size == next.size
+  claim every fold: Pairing {
+    if is_fold_for(fold, strand, energies)
+        and bounds_stem(fold, first, stems)
+        and bounds_branches(fold, first + 1, 2, next)
+        and every from in first + 1..branches.size {
+          bounds_branches(fold, from, 1, branches[from])
+        } {
+      bounds_branches(fold, first, 2, result)
+    }
+  } by {
+    prove every to in first + 1..=fold.size() {
+      if fold.is_span(first, to) and model.stem_count(fold.partners, first, to) >= 2 {
+        is_at_most(result, to, fold.branch_energy(first, to))
+      }
+    } by {
+      model.split_span(fold, first, to)
+      model.split_branches(fold, first, to)
+    }
+  }
+
   var row = List.filled(next.size, impossible)
   lower(edit row, first, next, 0, i32(energies.multiloop_base))
   for last in first + 1..strand.size() {
+    invariant row.size == next.size
+    invariant every to in first..row.size { row[to] <= Int(next[to]) + energies.multiloop_base }
+    invariant every done in first + 1..last {
+      if model.may_pair(strand, first, done) {
+        done < stems.size and every to in done + 1..row.size {
+          row[to] <= Int(branches[done + 1][to]) + stems[done] + energies.multiloop_stem
+        }
+      }
+    }
+
     if strand.pairing(first, last) is none { continue }
     lower(edit row, last + 1, branches[last + 1], 0, stems[last] + i32(energies.multiloop_stem))
   }
@@ -226,11 +455,50 @@ fn fork_row(
 
 // With one stem or more, there's also the case where `first` starts the only one.
 fn branch_row(energies: EnergyTable, stems: Row, next: Row, forks: Row, first: Size) -> Row {
+  claim result.size == forks.size
+  claim every fold: Pairing {
+    if fold.is_valid()
+        and identical(fold.energies, energies)
+        and forks.size == fold.size() + 1
+        and bounds_stem(fold, first, stems)
+        and bounds_branches(fold, first + 1, 1, next)
+        and bounds_branches(fold, first, 2, forks) {
+      bounds_branches(fold, first, 1, result)
+    }
+  } by {
+    prove every to in first + 1..=fold.size() {
+      if fold.is_span(first, to) and model.stem_count(fold.partners, first, to) >= 1 {
+        is_at_most(result, to, fold.branch_energy(first, to))
+      }
+    } by {
+      model.split_span(fold, first, to)
+      model.split_branches(fold, first, to)
+      if fold.opens(first) and model.stem_count(fold.partners, first, to) == 1 {
+        model.span_with_no_stem(fold, fold.partner(first) + 1, to)
+      }
+    }
+  }
+
   var row = copy forks
   lower(edit row, first, next, 0, i32(energies.multiloop_base))
 
   var only_stem = impossible
   for to in first + 1..row.size {
+    invariant row.size == forks.size
+    invariant every at in first..row.size {
+      row[at] <= forks[at] and row[at] <= Int(next[at]) + energies.multiloop_base
+    }
+
+    invariant every last in first..to - 1 {
+      last < stems.size and only_stem <= lone_branch(energies, stems[last], to - last - 2)
+    }
+
+    invariant every done in first + 1..to {
+      every last in first..done {
+        row[done] <= lone_branch(energies, stems[last], done - last - 1)
+      }
+    }
+
     only_stem =
       min(only_stem + i32(energies.multiloop_base), stems[to - 1] + i32(energies.multiloop_stem))
     row[to] = min(row[to], only_stem)
@@ -240,7 +508,28 @@ fn branch_row(energies: EnergyTable, stems: Row, next: Row, forks: Row, first: S
 }
 
 fn exterior_cell(stems: Row, exterior: Row, first: Size) -> i32 {
+  claim every fold: Pairing {
+    if fold.is_valid()
+        and exterior.size == fold.size() + 1
+        and fold.is_span(first, fold.size())
+        and bounds_stem(fold, first, stems)
+        and every from in first + 1..exterior.size { bounds_exterior(fold, from, exterior) } {
+      result <= fold.energy_in(first, fold.size())
+    }
+  } by {
+    model.split_span(fold, first, fold.size())
+    prove bounds_exterior(fold, max(fold.partner(first), first) + 1, exterior)
+  }
+
   var best = exterior[first + 1]
-  for last in first + 1..exterior.size - 1 { best = min(best, stems[last] + exterior[last + 1]) }
+  for last in first + 1..exterior.size - 1 {
+    invariant best <= exterior[first + 1]
+    invariant every done in first + 1..last {
+      done < stems.size and best <= Int(stems[done]) + exterior[done + 1]
+    }
+
+    best = min(best, stems[last] + exterior[last + 1])
+  }
+
   best
 }
