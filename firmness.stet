@@ -28,6 +28,14 @@ pub data Judgment {
   full_rival: Fold,
 }
 
+// Whether the rivals are the best that there are, and the verdict follows from them.
+pub spec fn is_fair(strand: Strand, energies: EnergyTable, limit: Int, judgment: Judgment) -> Bool {
+  search.is_best(strand, energies, :whole_stem(judgment.stem), judgment.rival)
+    and search.is_best(strand, energies, :each_pair(judgment.stem), judgment.full_rival)
+    and (judgment.firmness == :firm) == (judgment.rival.energy > limit)
+    and (judgment.firmness == :rivaled) == (judgment.full_rival.energy <= limit)
+}
+
 pub fn judge(
   strand: Strand,
   energies: EnergyTable,
@@ -35,6 +43,9 @@ pub fn judge(
   stem: Stem,
   margin: Margin,
 ) -> Judgment {
+  require stem.length > 0
+  claim result.stem == stem and is_fair(strand, energies, best_energy + margin, result)
+
   rival = search.best_fold(strand, energies, :whole_stem(stem))
 
   // If the first rival has none of the pairs, a second search would only find it again.

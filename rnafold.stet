@@ -1,9 +1,11 @@
 // Finds an RNA sequence's most stable fold, and shows which of its stems have close rivals.
 
 import parallel
+import ./ban
 import ./breakdown { Fold }
 import ./energies { EnergyTable }
-import ./firmness { Judgment, Margin, judge }
+import ./firmness { Judgment, Margin, is_fair, judge }
+import ./model
 import ./search
 import ./strand { BadStrand, Strand }
 
@@ -22,6 +24,28 @@ export fn analyze(
   keep_unpaired: [Size],
   margin: Margin,
 ) -> Analysis fails BadStrand {
+  claim succeeds == (Strand.parse(sequence, keep_unpaired) returns _)
+  claim if succeeds and Strand.parse(sequence, keep_unpaired) returns parsed {
+    search.is_best(parsed, energies, :nothing, result.fold)
+      and result.judgments.map(judgment => judgment.stem) == result.fold.stems
+      and every judgment in result.judgments {
+        is_fair(parsed, energies, result.fold.energy + margin, judgment)
+      }
+  }
+
+  // The harm: she trusts a stem, and a fold within her margin lacks it.
+  claim if succeeds and Strand.parse(sequence, keep_unpaired) returns parsed {
+    every judgment in result.judgments {
+      every other: List<Size?> {
+        if judgment.firmness == :firm
+            and model.is_fold(parsed, other)
+            and model.energy_of(parsed, energies, other) <= result.fold.energy + margin {
+          not ban.lacks_some(judgment.stem, other) and not ban.lacks_all(judgment.stem, other)
+        }
+      }
+    }
+  }
+
   strand = Strand.parse(sequence, keep_unpaired)
   best = search.best_fold(strand, energies, :nothing)
   judgments = parallel.map(best.stems, stem => judge(strand, energies, best.energy, stem, margin))
@@ -32,5 +56,10 @@ export fn analyze(
 // letters ACGU, in either case, and T is read as U. `keep_unpaired` has positions, counted from 0.
 export fn fold(sequence: Str, energies: EnergyTable, keep_unpaired: [Size]) -> Fold
     fails BadStrand {
+  claim succeeds == (Strand.parse(sequence, keep_unpaired) returns _)
+  claim if succeeds and Strand.parse(sequence, keep_unpaired) returns parsed {
+    search.is_best(parsed, energies, :nothing, result)
+  }
+
   search.best_fold(Strand.parse(sequence, keep_unpaired), energies, :nothing)
 }
