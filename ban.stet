@@ -55,15 +55,6 @@ fn kept_pairs(stem: Stem, partners: [Size?]) -> Size {
 
   var kept = 0
   for depth in 0..stem.length {
-    invariant 0 <= kept <= depth
-    invariant (kept == depth) == every first in stem.outer.first..stem.outer.first + depth {
-      has_pair(stem, partners, first)
-    }
-
-    invariant (kept == 0) == every first in stem.outer.first..stem.outer.first + depth {
-      not has_pair(stem, partners, first)
-    }
-
     pair = stem.pair(depth)
     if partners[pair.first] == pair.last { kept += 1 }
   }

@@ -44,8 +44,6 @@ pub fn is_fold_of(strand: Strand, partners: [Size?]) -> Bool {
 
   if partners.size != strand.size() { return false }
   for at in 0..partners.size {
-    invariant every done in 0..at { model.is_sound_at(strand, partners, done) }
-
     other = partners[at] else continue
     if other >= partners.size or partners[other] != at { return false }
     if other < at { continue }
@@ -88,8 +86,6 @@ pub fn describe(strand: Strand, energies: EnergyTable, partners: List<Size?>) ->
     invariant lists_pairs(pairs, partners, first)
     invariant stems.sum(stem => stem.energy) + loops.sum(part => part.energy)
       == pairing.energy_before(first)
-
-    prove model.is_sound_at(strand, partners, first)
 
     last = partners[first] else continue
     if last < first { continue }

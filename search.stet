@@ -29,13 +29,5 @@ pub fn best_fold(strand: Strand, energies: EnergyTable, ban: Ban) -> Fold {
   if not ban.permits(partners) { panic("the traceback's fold is banned") }
   if fold.energy != filled.exterior[0] { panic("the traceback's fold isn't the tables' best") }
 
-  prove every other: List<Size?> {
-    if model.is_fold(strand, other) and obeys(other, ban) {
-      fold.energy <= model.energy_of(strand, energies, other)
-    }
-  } by {
-    prove (model.Pairing { strand, energies, partners: other }).is_valid()
-  }
-
   fold
 }

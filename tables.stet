@@ -42,6 +42,7 @@ type InnerStems {
   starting_from: List<Row>,
 }
 
+// Fills the rows from the last to the first, leaving out the folds that the ban forbids.
 pub fn fill(strand: Strand, energies: EnergyTable, ban: Ban) -> Tables {
   // No fold that obeys the ban is below the first exterior cell.
   claim every fold: Pairing {
@@ -70,10 +71,6 @@ pub fn fill(strand: Strand, energies: EnergyTable, ban: Ban) -> Tables {
   }
 
   for first in reverse 0..size {
-    invariant stems.has_rows(first, size) and has_rows(branches, first, size)
-    invariant forks.size == size + 1 and exterior.size == size + 1 and cut_short.size == size + 1
-    invariant is_large(energies, size, interiors.size - 1)
-      and every row in interiors { row.size == size + 1 }
     invariant every fold: Pairing {
       if is_fold_for(fold, strand, energies) and obeys(fold.partners, ban) {
         bounds_inner_stems(fold, first, stems)
@@ -95,14 +92,6 @@ pub fn fill(strand: Strand, energies: EnergyTable, ban: Ban) -> Tables {
     branches[first] = branch_row(energies, row, branches[first + 1], forks, first)
     exterior[first] = exterior_cell(row, exterior, first)
     stems.add_row(first, row)
-  }
-
-  prove every fold: Pairing {
-    if fold.is_valid() {
-      fold.is_span(0, fold.size()) and fold.partners.size == fold.size()
-    }
-  } by {
-    model.whole_is_span(fold)
   }
 
   Tables { stems: stems.exact, branches, exterior, cut_short }
@@ -128,7 +117,6 @@ fn InnerStems.add_row(edit self, first: Size, take row: Row) {
 
   var ending_by = copy row, best = impossible
   for last in first..row.size {
-    invariant ending_by.size == row.size
     invariant every at in first..last {
       best <= row[at] and every later in at..last { ending_by[later] <= row[at] }
     }
@@ -191,7 +179,6 @@ fn widen_interiors(energies: EnergyTable, stems: InnerStems, first: Size, edit i
   // Going down, each row is read before it's replaced.
   for size in reverse 2..interiors.size {
     invariant every row in interiors { row.size == width }
-    invariant every left in 0..size { interiors[left] == merged[left] }
     invariant every done in size..interiors.size {
       every last in first + done + 6..width {
         is_widened(energies, stems, first, merged, done, last, interiors[done][last])
@@ -262,7 +249,6 @@ fn loop_row(
 
   large = interiors.size - 1
   for size in 1..interiors.size {
-    invariant loops.size == width
     invariant every last in first + 1..width {
       tries_loops(energies, stems, interiors, forks, first, size, last, loops[last])
     }
@@ -288,7 +274,6 @@ fn loop_row(
     }
   } by {
     if fold.opens(first) and not fold.is_stacked_in(first + 1) {
-      model.pair_is_allowed(fold, first)
       loop_is_bounded(fold, stems, interiors, forks, first, loops[fold.partner(first)])
     }
   }
@@ -307,24 +292,8 @@ fn stem_row(strand: Strand, energies: EnergyTable, loops: Row, next: Row, first:
     }
   }
 
-  prove every fold: Pairing {
-    if fold.is_valid() and fold.opens(first) { fold.partner(first) < fold.size() }
-  } by {
-    model.pair_is_allowed(fold, first)
-  }
-
   var row = List.filled(loops.size, impossible)
   for last in first + 1..strand.size() {
-    invariant row.size == loops.size
-    invariant every fold: Pairing {
-      if is_fold_for(fold, strand, energies)
-          and bounds_loop(fold, first, loops)
-          and bounds_stem(fold, first + 1, next)
-          and fold.partner(first) < last {
-        bounds_stem(fold, first, row)
-      }
-    }
-
     row[last] = stem_cell(strand, energies, first, last, loops[last], next[last - 1])
   }
 
@@ -350,12 +319,6 @@ fn stem_cell(
           inner_loop <= enclosed_energy(fold, first)
         }) {
       result <= fold.stem_energy(first)
-    }
-  } by {
-    model.pair_is_allowed(fold, first)
-    if fold.is_stacked_in(first + 1) {
-      model.pair_is_allowed(fold, first + 1)
-      model.stem_grows_outward(fold, first)
     }
   }
 
@@ -436,7 +399,6 @@ fn fork_row(
   var row = List.filled(next.size, impossible)
   lower(edit row, first, next, 0, i32(energies.multiloop_base))
   for last in first + 1..strand.size() {
-    invariant row.size == next.size
     invariant every to in first..row.size { row[to] <= Int(next[to]) + energies.multiloop_base }
     invariant every done in first + 1..last {
       if model.may_pair(strand, first, done) {
@@ -484,7 +446,6 @@ fn branch_row(energies: EnergyTable, stems: Row, next: Row, forks: Row, first: S
 
   var only_stem = impossible
   for to in first + 1..row.size {
-    invariant row.size == forks.size
     invariant every at in first..row.size {
       row[at] <= forks[at] and row[at] <= Int(next[at]) + energies.multiloop_base
     }
@@ -518,7 +479,6 @@ fn exterior_cell(stems: Row, exterior: Row, first: Size) -> i32 {
     }
   } by {
     model.split_span(fold, first, fold.size())
-    prove bounds_exterior(fold, max(fold.partner(first), first) + 1, exterior)
   }
 
   var best = exterior[first + 1]

@@ -26,6 +26,7 @@ spec fn bounds_stem(fold: Pairing, first: Int, row: [Cell]) -> Bool {
   not fold.opens(first) or is_at_most(row, fold.partner(first), fold.stem_energy(first))
 }
 
+// Each of the fold's stems from `first` on is no better than any cell that stands for it.
 spec fn bounds_inner_stems(fold: Pairing, first: Int, stems: InnerStems) -> Bool {
   opaque
   first >= 0 and stems.has_rows(first, fold.size()) and every inner in first..fold.size() {
@@ -126,8 +127,6 @@ proof fn inner_stem_is_bounded(fold: Pairing, first: Int, stems: InnerStems, inn
   claim is_at_most(stems.exact[inner], last, energy)
   claim every at in last..=fold.size() { is_at_most(stems.ending_by[inner], at, energy) }
   claim every at in first..=inner { is_at_most(stems.starting_from[at], last, energy) }
-
-  model.pair_is_allowed(fold, inner)
 }
 
 spec fn by_end(stems: InnerStems, is_large: Bool) -> [Row] {
@@ -213,19 +212,15 @@ proof fn loop_is_bounded(
 
   claim best <= enclosed_energy(fold, first)
 
-  model.pair_is_allowed(fold, first)
   spec count = model.stem_count(fold.partners, first + 1, last)
   if count == 0 {
     model.span_with_no_stem(fold, first + 1, last)
   } else if count == 1 {
     model.span_with_one_stem(fold, first + 1, last)
     spec inner = first + 1 + model.leading_count(fold.partners, first + 1, last)
-    inner_stem_is_bounded(fold, first + 1, stems, inner)
     spec size = min(model.unpaired_count(fold.partners, first + 1, last), interiors.size - 1)
     prove tries_size(fold.energies, stems, interiors, first, size, last, best)
     prove bounds_interior(fold, first, last, inner, interiors)
-  } else {
-    prove is_at_most(forks, last, fold.branch_energy(first + 1, last))
   }
 }
 

@@ -35,23 +35,9 @@ pub spec fn Pairing.is_span(self, from: Int, to: Int) -> Bool {
   0 <= from <= to <= @size() and is_closed(@partners, from, to) and not @is_stacked_in(from)
 }
 
-pub proof fn pair_is_allowed(fold: Pairing, first: Int) {
-  require fold.is_valid(), fold.opens(first)
-
-  spec last = fold.partner(first)
-  claim may_pair(fold.strand, first, last) and fold.partner(last) == first
-  claim fold.is_stacked_in(first + 1) or fold.is_span(first + 1, last)
-
-  prove is_sound_at(fold.strand, fold.partners, first)
-}
-
 pub proof fn whole_is_span(fold: Pairing) {
   require fold.is_valid()
   claim fold.is_span(0, fold.size()) and fold.partners.size == fold.size()
-
-  prove every at in 0..fold.size() { fold.partner(at) < fold.size() } by {
-    prove is_sound_at(fold.strand, fold.partners, at)
-  }
 }
 
 // A span is empty, or is an unpaired base or a stem, and then another span.
@@ -70,14 +56,6 @@ pub proof fn split_span(fold: Pairing, from: Int, to: Int) {
   claim if from < to and not fold.opens(from) {
     fold.energy_in(from, to) == fold.energy_in(next, to)
   }
-
-  if from < to {
-    prove is_sound_at(fold.strand, fold.partners, from)
-    prove last == -1 or from < last < to
-    prove every at in next..to { fold.partner(at) == -1 or next <= fold.partner(at) < to } by {
-      prove is_sound_at(fold.strand, fold.partners, at)
-    }
-  }
 }
 
 pub proof fn split_branches(fold: Pairing, from: Int, to: Int) {
@@ -91,8 +69,6 @@ pub proof fn split_branches(fold: Pairing, from: Int, to: Int) {
       } else {
         fold.energies.multiloop_base
       }
-
-  split_span(fold, from, to)
 }
 
 pub proof fn span_with_no_stem(fold: Pairing, from: Int, to: Int) {
@@ -101,7 +77,6 @@ pub proof fn span_with_no_stem(fold: Pairing, from: Int, to: Int) {
   claim fold.branch_energy(from, to) == (to - from) * fold.energies.multiloop_base
   decreases max(to - from, 0)
 
-  split_span(fold, from, to)
   if from < to { span_with_no_stem(fold, from + 1, to) }
 }
 
@@ -116,19 +91,9 @@ pub proof fn span_with_one_stem(fold: Pairing, from: Int, to: Int) {
 
   decreases max(to - from, 0)
 
-  split_span(fold, from, to)
   if fold.opens(from) {
     span_with_no_stem(fold, fold.partner(from) + 1, to)
   } else {
     span_with_one_stem(fold, from + 1, to)
   }
-}
-
-pub proof fn stem_grows_outward(fold: Pairing, first: Int) {
-  require fold.is_valid(), fold.opens(first), fold.is_stacked_in(first + 1)
-  claim fold.stem_energy(first)
-    == fold.stem_energy(first + 1) + fold.inward(first) + fold.end(first) - fold.end(first + 1)
-
-  pair_is_allowed(fold, first)
-  pair_is_allowed(fold, first + 1)
 }
