@@ -78,5 +78,10 @@ test "every fold's parts add up to what the definitions give it" (seed: u32) {
     expect fold.stems.sum(stem => stem.energy) + fold.loops.sum(part => part.energy) == fold.energy
     expect fold.stems.flat_map(stem => List.filled_by(stem.length, depth => stem.pair(depth)))
       == fold.pairs
+
+    // Each stem goes as far in as it can, and closes the loop that's listed beside it.
+    closing = fold.loops.map(part => part.closing)
+    expect closing == fold.stems.map(stem => stem.pair(stem.length - 1))
+    expect closing.all(inner => fold.partners[inner.first + 1] != inner.last - 1)
   }
 }
