@@ -1,6 +1,11 @@
 //! The workbench's side of the job: a table of energies, and drawing.
 use stet_rnafold::{EnergyTable, Fold};
 
+// The README's example is run as a test.
+#[cfg(doctest)]
+#[doc = include_str!("../../../README.md")]
+struct Readme;
+
 /// MADE-UP energies of about the usual sizes, in hundredths of a kcal/mol. They weren't measured,
 /// so don't order an RNA on their word.
 pub fn made_up_table() -> EnergyTable {
