@@ -1,7 +1,9 @@
 // Splits a fold into its stems and loops, and works out the energy of each.
 
+part proofs/parts
+
 import ./energies { EnergyTable, for_size }
-import ./model
+import ./model { Pairing }
 import ./strand { Pair, PairKind, Strand }
 
 // A run of pairs, each directly inside the one before. A bulge ends a stem.
@@ -56,11 +58,14 @@ pub fn is_fold_of(strand: Strand, partners: [Size?]) -> Bool {
   true
 }
 
-// Whether the fold is one of this strand's, and has the energy that the table gives it, in parts
-// that add up.
+// Whether the fold is one of this strand's, lists its own pairs and stems, and has the energy that
+// the table gives it, in parts that add up.
 pub spec fn is_described(strand: Strand, energies: EnergyTable, fold: Fold) -> Bool {
+  pairing = Pairing { strand, energies, partners: fold.partners }
   model.is_fold(strand, fold.partners)
     and lists_pairs(fold.pairs, fold.partners, fold.partners.size)
+    and shares_out(fold.stems, fold.pairs)
+    and (every stem in fold.stems { is_run(pairing, stem) and is_ended(pairing, stem) })
     and fold.energy == model.energy_of(strand, energies, fold.partners)
     and fold.energy == fold.stems.sum(stem => stem.energy) + fold.loops.sum(part => part.energy)
 }
@@ -72,6 +77,36 @@ spec fn lists_pairs(pairs: [Pair], partners: [Size?], to: Int) -> Bool {
       == range_list(0, to).filter(at => model.partner_in(partners, at) > at)
 }
 
+// Whether the stems go through the pairs in order, so that each pair is in just one.
+spec fn shares_out(stems: [Stem], pairs: [Pair]) -> Bool {
+  firsts(stems) == pairs.map(pair => Int(pair.first))
+}
+
+// Where the stems' pairs begin, one stem after another.
+spec fn firsts(stems: [Stem]) -> [Int] {
+  claim every first in result {
+    any stem in stems { stem.outer.first <= first < stem.past() }
+  }
+
+  stem = stems.last() else return []
+  firsts(stems[..stems.size - 1]) + range_list(stem.outer.first, stem.past())
+}
+
+// The position just after the stem's 5' side.
+pub spec fn Stem.past(self) -> Int { @outer.first + @length }
+
+// Whether the fold has each of the stem's pairs, and none directly around them.
+pub spec fn is_run(fold: Pairing, stem: Stem) -> Bool {
+  stem.length > 0
+    and not fold.is_stacked_in(stem.outer.first)
+    and every first in stem.outer.first..stem.past() {
+      fold.opens(first) and fold.partner(first) == stem.outer.last - (first - stem.outer.first)
+    }
+}
+
+// Whether it has none directly inside them either.
+spec fn is_ended(fold: Pairing, stem: Stem) -> Bool { not fold.is_stacked_in(stem.past()) }
+
 // Returns none if `partners` isn't a fold of the strand.
 pub fn describe(strand: Strand, energies: EnergyTable, partners: List<Size?>) -> Fold? {
   claim if result is some(fold) {
@@ -80,16 +115,27 @@ pub fn describe(strand: Strand, energies: EnergyTable, partners: List<Size?>) ->
 
   if not is_fold_of(strand, partners) { return none }
 
-  spec pairing = model.Pairing { strand, energies, partners }
+  spec pairing = Pairing { strand, energies, partners }
   var pairs = List<Pair>(), stems = List<Stem>(), loops = List<Loop>()
   for first in 0..partners.size {
-    invariant lists_pairs(pairs, partners, first)
+    invariant lists_pairs(pairs, partners, first) and shares_out(stems, pairs)
+    invariant every at, stem in stems {
+      is_run(pairing, stem)
+        and if at == stems.size - 1 and pairing.is_stacked_in(first) {
+          stem.past() == first
+        } else {
+          is_ended(pairing, stem)
+        }
+    }
+
+    invariant if pairing.is_stacked_in(first) { stems.size > 0 }
     invariant stems.sum(stem => stem.energy) + loops.sum(part => part.energy)
       == pairing.energy_before(first)
 
     last = partners[first] else continue
     if last < first { continue }
 
+    spec earlier = stems
     pair = Pair { first, last }
     kind = kind_of(strand, first, last)
     pairs.push(pair)
@@ -105,6 +151,9 @@ pub fn describe(strand: Strand, energies: EnergyTable, partners: List<Size?>) ->
       stem.energy += energies.ending(kind)
       loops.push(loop_inside(energies, partners, pair))
     }
+
+    prove stems[..stems.size - 1] == earlier[..stems.size - 1]
+    prove firsts(stems) == firsts(earlier) + [first]
   }
 
   energy = stems.sum(stem => stem.energy) + loops.sum(part => part.energy)

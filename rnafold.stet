@@ -46,9 +46,27 @@ export fn analyze(
     }
   }
 
+  // The same harm, from the pairs' side: a close fold lacks one of hers, and no verdict warns her.
+  claim if succeeds and Strand.parse(sequence, keep_unpaired) returns parsed {
+    every pair in result.fold.pairs {
+      every other: List<Size?> {
+        if model.is_fold(parsed, other)
+            and model.energy_of(parsed, energies, other) <= result.fold.energy + margin
+            and model.partner_in(other, pair.first) != pair.last {
+          any judgment in result.judgments {
+            judgment.firmness != :firm
+              and judgment.stem.outer.first <= pair.first < judgment.stem.past()
+          }
+        }
+      }
+    }
+  }
+
   strand = Strand.parse(sequence, keep_unpaired)
   best = search.best_fold(strand, energies, :nothing)
   judgments = parallel.map(best.stems, stem => judge(strand, energies, best.energy, stem, margin))
+  proof breakdown.pair_is_in_a_stem(strand, energies, best)
+  prove every at, stem in best.stems { judgments[at].stem == stem }
   Analysis { fold: best, judgments }
 }
 
