@@ -65,7 +65,10 @@ pub spec fn is_described(strand: Strand, energies: EnergyTable, fold: Fold) -> B
   model.is_fold(strand, fold.partners)
     and lists_pairs(fold.pairs, fold.partners, fold.partners.size)
     and shares_out(fold.stems, fold.pairs)
-    and (every stem in fold.stems { is_run(pairing, stem) and is_ended(pairing, stem) })
+    and fold.loops.size == fold.stems.size
+    and (every at, stem in fold.stems {
+      is_stem(pairing, stem) and is_loop_at(pairing, stem.past() - 1, fold.loops[at])
+    })
     and fold.energy == model.energy_of(strand, energies, fold.partners)
     and fold.energy == fold.stems.sum(stem => stem.energy) + fold.loops.sum(part => part.energy)
 }
@@ -104,8 +107,36 @@ pub spec fn is_run(fold: Pairing, stem: Stem) -> Bool {
     }
 }
 
-// Whether it has none directly inside them either.
-spec fn is_ended(fold: Pairing, stem: Stem) -> Bool { not fold.is_stacked_in(stem.past()) }
+// Whether the run goes as far in as the fold's does, and is charged its stacks and its two ends.
+spec fn is_stem(fold: Pairing, stem: Stem) -> Bool {
+  (outermost, innermost) = (stem.outer.first, stem.past() - 1)
+  is_run(fold, stem)
+    and not fold.is_stacked_in(stem.past())
+    and stem.energy == fold.end(outermost) + fold.stacks(outermost, innermost) + fold.end(innermost)
+}
+
+// Whether this is the loop that the fold's pair at `first` closes.
+spec fn is_loop_at(fold: Pairing, first: Int, part: Loop) -> Bool {
+  part.closing.first == first
+    and part.closing.last == fold.partner(first)
+    and is_loop(fold.energies, fold.partners, part)
+}
+
+// Whether the loop has the kind, the size and the energy of what its closing pair encloses.
+spec fn is_loop(energies: EnergyTable, partners: [Size?], part: Loop) -> Bool {
+  (from, to) = (part.closing.first + 1, part.closing.last)
+  stems = model.stem_count(partners, from, to)
+  before = model.leading_count(partners, from, to)
+  has_both_sides = 0 < before < part.unpaired
+  part.unpaired == model.unpaired_count(partners, from, to)
+    and part.energy == model.loop_energy(energies, partners, from, to)
+    and match part.kind {
+      :hairpin => stems == 0
+      :bulge => stems == 1 and not has_both_sides
+      :interior => stems == 1 and has_both_sides
+      :multiloop => stems >= 2
+    }
+}
 
 // Returns none if `partners` isn't a fold of the strand.
 pub fn describe(strand: Strand, energies: EnergyTable, partners: List<Size?>) -> Fold? {
@@ -119,16 +150,7 @@ pub fn describe(strand: Strand, energies: EnergyTable, partners: List<Size?>) ->
   var pairs = List<Pair>(), stems = List<Stem>(), loops = List<Loop>()
   for first in 0..partners.size {
     invariant lists_pairs(pairs, partners, first) and shares_out(stems, pairs)
-    invariant every at, stem in stems {
-      is_run(pairing, stem)
-        and if at == stems.size - 1 and pairing.is_stacked_in(first) {
-          stem.past() == first
-        } else {
-          is_ended(pairing, stem)
-        }
-    }
-
-    invariant if pairing.is_stacked_in(first) { stems.size > 0 }
+    invariant are_parts_before(pairing, first, stems, loops)
     invariant stems.sum(stem => stem.energy) + loops.sum(part => part.energy)
       == pairing.energy_before(first)
 
@@ -178,7 +200,7 @@ fn kind_of(strand: Strand, first: Int, last: Int) -> PairKind {
 fn loop_inside(energies: EnergyTable, partners: [Size?], closing: Pair) -> Loop {
   spec from = closing.first + 1
   spec to = closing.last
-  claim result.energy == model.loop_energy(energies, partners, from, to)
+  claim result.closing == closing and is_loop(energies, partners, result)
 
   // Walk around the loop, stepping over each stem. `before` counts the bases up to the first.
   var stems = 0, unpaired = 0, before = 0, at = closing.first + 1

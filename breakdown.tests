@@ -85,3 +85,28 @@ test "every fold's parts add up to what the definitions give it" (seed: u32) {
     expect closing.all(inner => fold.partners[inner.first + 1] != inner.last - 1)
   }
 }
+
+// The claims walk a loop much as the code does, and the exhaustive search doesn't.
+test "each stem and each loop has its own share of the energy" (seed: u32) {
+  var rng = random.new(seed)
+  question = random_question(edit rng, 15)
+  strand = Strand.parse(question.sequence, question.keep_unpaired)
+  for candidate in exhaustive.every_fold(question) {
+    fold = describe(strand, question.energies, candidate.partners) else panic("it's a fold")
+    pairs = exhaustive.pairs_of(candidate.partners)
+    for stem in fold.stems {
+      (first, last) = (stem.outer.first, stem.outer.last)
+      shares = List.filled_by(stem.length, depth => {
+        exhaustive.stem_share(question, pairs, first + depth, last - depth)
+      })
+
+      expect stem.energy == shares.sum()
+    }
+
+    for part in fold.loops {
+      named = exhaustive.loop_of(question, pairs, part.closing.first, part.closing.last)
+      expect part.kind.name == named.kind
+      expect part.unpaired == named.unpaired and part.energy == named.energy
+    }
+  }
+}

@@ -72,41 +72,61 @@ pub fn kind_at(question: Question, first: Int, last: Int) -> Int? {
 }
 
 pub fn energy_of(question: Question, partners: [Size?]) -> Int {
-  energies = question.energies
+  pairs = pairs_of(partners)
+  var total = 0
+  for (i, j) in pairs {
+    total += stem_share(question, pairs, i, j)
+    if not pairs.has((i + 1, j - 1)) { total += loop_of(question, pairs, i, j).energy }
+  }
+
+  total
+}
+
+pub fn pairs_of(partners: [Size?]) -> List<(Int, Int)> {
   var pairs = List<(Int, Int)>()
   for i, partner in partners {
     if partner is some(j) and i < j { pairs.push((i, j)) }
   }
 
-  var total = 0
-  for (i, j) in pairs {
-    kind = kind_at(question, i, j) else panic("these bases don't pair")
-    if not pairs.has((i - 1, j + 1)) { total += energies.stem_end[kind] }
-    if pairs.has((i + 1, j - 1)) {
-      inner_kind = kind_at(question, i + 1, j - 1) else panic("these bases don't pair")
-      total += energies.stack[kind][inner_kind]
-      continue
-    }
+  pairs
+}
 
-    inside = pairs.filter(((k, l)) => i < k and l < j)
-    children = inside.filter(((k, l)) => not inside.any(((m, n)) => m < k and l < n))
-    unpaired = j - i - 1 - children.sum(((k, l)) => l - k + 1)
-    total += energies.stem_end[kind]
-    total += match children {
-      [] => entry(energies.hairpin, unpaired)
-      [(k, l)] if k == i + 1 or l == j - 1 => entry(energies.bulge, unpaired)
-      [(k, l)] => {
-        entry(energies.interior, unpaired) + entry(energies.asymmetry, ((k - i) - (j - l)).abs())
-      }
-      else => {
-        energies.multiloop
-          + energies.multiloop_stem * (children.size + 1)
-          + energies.multiloop_base * unpaired
-      }
+// What the pair (i, j) adds to its stem: each end that it's at, and its stack on the next pair in.
+pub fn stem_share(question: Question, pairs: [(Int, Int)], i: Int, j: Int) -> Int {
+  energies = question.energies
+  kind = kind_at(question, i, j) else panic("these bases don't pair")
+  outward = if pairs.has((i - 1, j + 1)) { 0 } else { energies.stem_end[kind] }
+  if not pairs.has((i + 1, j - 1)) { return outward + energies.stem_end[kind] }
+
+  inner_kind = kind_at(question, i + 1, j - 1) else panic("these bases don't pair")
+  outward + energies.stack[kind][inner_kind]
+}
+
+pub data NamedLoop { kind: Text, unpaired: Int, energy: Int }
+
+// The loop that the pair (i, j) closes.
+pub fn loop_of(question: Question, pairs: [(Int, Int)], i: Int, j: Int) -> NamedLoop {
+  energies = question.energies
+  inside = pairs.filter(((k, l)) => i < k and l < j)
+  children = inside.filter(((k, l)) => not inside.any(((m, n)) => m < k and l < n))
+  unpaired = j - i - 1 - children.sum(((k, l)) => l - k + 1)
+  match children {
+    [] => NamedLoop { kind: "hairpin", unpaired, energy: entry(energies.hairpin, unpaired) }
+    [(k, l)] if k == i + 1 or l == j - 1 => {
+      NamedLoop { kind: "bulge", unpaired, energy: entry(energies.bulge, unpaired) }
+    }
+    [(k, l)] => {
+      asymmetry = entry(energies.asymmetry, ((k - i) - (j - l)).abs())
+      energy = entry(energies.interior, unpaired) + asymmetry
+      NamedLoop { kind: "interior", unpaired, energy }
+    }
+    else => {
+      energy = energies.multiloop
+        + energies.multiloop_stem * (children.size + 1)
+        + energies.multiloop_base * unpaired
+      NamedLoop { kind: "multiloop", unpaired, energy }
     }
   }
-
-  total
 }
 
 pub fn entry(energies: [Energy], size: Int) -> Int {

@@ -87,6 +87,17 @@ pub spec fn Pairing.kind(self, first: Int) -> Int {
 
 pub spec fn Pairing.end(self, first: Int) -> Int { @energies.stem_end[@kind(first)] }
 
+// The stacks between the pairs that begin in `from..=to`.
+pub spec fn Pairing.stacks(self, from: Int, to: Int) -> Int {
+  decreases max(to - from, 0)
+
+  if to <= from {
+    0
+  } else {
+    @stacks(from, to - 1) + @energies.stack[@kind(to - 1)][@kind(to)]
+  }
+}
+
 // Inside a pair there's either another pair, or the stem's end and a loop.
 pub spec fn Pairing.inward(self, first: Int) -> Int {
   if @is_stacked_in(first + 1) { return @energies.stack[@kind(first)][@kind(first + 1)] }
