@@ -13,11 +13,15 @@ pub fn every_fold(question: Question) -> List<Candidate> {
   })
 }
 
-// Of the folds with the lowest energy, the one that's ahead at the first position where they
-// differ. A farther partner is ahead of a nearer one, and any is ahead of none.
 pub fn best_of(folds: [Candidate]) -> Candidate {
-  best = folds.min_by(fold => (fold.energy, fold.partners.map(partner => -(partner else -1))))
-  best else panic("the open chain is always a fold")
+  folds.min_by(fold => fold.rank()) else panic("the open chain is always a fold")
+}
+
+// The lowest rank is the best. Of two folds with the same energy, that's the one that's ahead at
+// the first position where they differ. A farther partner is ahead of a nearer one, and any is
+// ahead of none.
+pub fn Candidate.rank(self) -> (Int, List<Int>) {
+  (@energy, @partners.map(partner => -(partner else -1)))
 }
 
 // How many of the `length` pairs from (first, last) inward the fold has.

@@ -1,10 +1,10 @@
 // The energies here are made up.
 
 import random
-import ./exhaustive
+import ./exhaustive { Candidate }
 import ./firmness { Firmness }
 import ./plain
-import ./samples { made_up_table, partners_of, random_question }
+import ./samples { Question, made_up_table, partners_of, random_question, tied_question }
 
 test "a sequence is read and folded" {
   best = fold("ggggtaaacccc", made_up_table(), [])
@@ -73,16 +73,33 @@ test "each verdict is what the folds within the margin say" (seed: u32) {
   }
 }
 
-test "on longer sequences, the fold and its rivals have the plain version's energies" (seed: u32) {
+test "on longer sequences, the fold and its rivals are the plain version's" (seed: u32) {
   set_time_limit(120s)
   var rng = random.new(seed)
-  question = random_question(edit rng, 25 + rng.below(25))
+  length = 25 + rng.below(25)
+  expect_plain_answers(random_question(edit rng, length), edit rng)
+}
+
+test "ties inside multiloops are settled as the plain version settles them" (seed: u32) {
+  set_time_limit(120s)
+  var rng = random.new(seed)
+  length = 20 + rng.below(30)
+  expect_plain_answers(tied_question(edit rng, length), edit rng)
+}
+
+// Compares the fold, and the rivals of one of its stems.
+fn expect_plain_answers(question: Question, edit rng: random.Rng) {
   analysis = analyze(question.sequence, question.energies, question.keep_unpaired, 0)
-  expect analysis.fold.energy == plain.lowest_energy(question)
+  expect as_candidate(analysis.fold) == plain.best_fold(question)
 
   judgment = rng.choice(analysis.judgments) else return
   outer = judgment.stem.outer
   pairs = List.filled_by(judgment.stem.length, depth => (outer.first + depth, outer.last - depth))
-  expect judgment.rival.energy == pairs.map(pair => plain.lowest_energy(question, [pair])).min()
-  expect judgment.full_rival.energy == plain.lowest_energy(question, pairs)
+  expect as_candidate(judgment.rival)
+    == exhaustive.best_of(pairs.map(pair => plain.best_fold(question, [pair])))
+  expect as_candidate(judgment.full_rival) == plain.best_fold(question, pairs)
+}
+
+fn as_candidate(found: Fold) -> Candidate {
+  Candidate { partners: found.partners, energy: found.energy }
 }

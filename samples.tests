@@ -57,6 +57,27 @@ pub fn random_question(edit rng: random.Rng, length: Size) -> Question {
   Question { sequence, keep_unpaired, energies: random_table(edit rng) }
 }
 
+// Draws a question whose best folds tie, mostly in how they fill their multiloops.
+pub fn tied_question(edit rng: random.Rng, length: Size) -> Question {
+  var question = random_question(edit rng, length)
+
+  // Small hairpins cost a multiloop nothing, however many it has. The other ways to fill it usually
+  // cost something, which leaves room for several.
+  question.energies = EnergyTable {
+    stack: [[[-1, 0, 1, 1][rng.below(4)]; 6]; 6],
+    stem_end: [0; 6],
+    hairpin: [0, 0, 0, 0, rng.below(2), rng.below(4)],
+    bulge: [rng.below(4)],
+    interior: [rng.below(4)],
+    asymmetry: [0],
+    multiloop: -rng.below(2),
+    multiloop_stem: 0,
+    multiloop_base: 0,
+  }
+
+  question
+}
+
 // The energies have any sign and follow no trend, so that each kind of loop gets its turn to win.
 // The smallest scales give many ties, and the largest reaches the ends of the range.
 fn random_table(edit rng: random.Rng) -> EnergyTable {

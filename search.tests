@@ -36,6 +36,29 @@ test "a tie goes to the fold that pairs the earliest base, with its farthest par
     == partners_of("(....)")
 }
 
+test "a tie inside a multiloop goes to the earliest stem, and then to one more stem" {
+  // All the folds that have a multiloop and only small hairpins tie.
+  energies = EnergyTable {
+    stack: [[0; 6]; 6],
+    stem_end: [0; 6],
+    hairpin: [0, 0, 0, 0, 0, 1],
+    bulge: [1],
+    interior: [1],
+    asymmetry: [0],
+    multiloop: -1,
+    multiloop_stem: 0,
+    multiloop_base: 0,
+  }
+
+  (sequence, drawing) = each(
+    ("GGAAACGAAACCC", "((...)(....))"),
+    ("GGAAACGGAAACAC", "((...)(....).)"),
+    ("GGAAACGAAACGAAACC", "((...)(...)(...))"),
+  )
+
+  expect answer(Question { sequence, keep_unpaired: [], energies }).partners == partners_of(drawing)
+}
+
 test "the fold is the exhaustive search's, ties included" (seed: u32) {
   var rng = random.new(seed)
   for length in 0..=17 {
