@@ -10,9 +10,21 @@ pub type Ban =
   // The fold has to lack all of them.
   | each_pair(Stem)
 
+// Whether the stem has a pair, and all of its pairs lie in a strand of this size.
+pub spec fn lies_in(stem: Stem, size: Int) -> Bool {
+  stem.length > 0 and stem.past() <= stem.facing(stem.past() - 1) and stem.outer.last < size
+}
+
+pub spec fn Ban.fits(self, size: Int) -> Bool {
+  match self {
+    :nothing => true
+    :whole_stem(stem) | :each_pair(stem) => lies_in(stem, size)
+  }
+}
+
 // Whether the fold has the stem's pair that begins at `first`.
 pub spec fn has_pair(stem: Stem, partners: [Size?], first: Int) -> Bool {
-  last = stem.outer.last - (first - stem.outer.first)
+  last = stem.facing(first)
   last >= 0 and model.partner_in(partners, first) == last
 }
 

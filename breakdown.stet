@@ -98,12 +98,15 @@ spec fn firsts(stems: [Stem]) -> [Int] {
 // The position just after the stem's 5' side.
 pub spec fn Stem.past(self) -> Int { @outer.first + @length }
 
+// The position on its 3' side that faces `first`.
+pub spec fn Stem.facing(self, first: Int) -> Int { @outer.last - (first - @outer.first) }
+
 // Whether the fold has each of the stem's pairs, and none directly around them.
 pub spec fn is_run(fold: Pairing, stem: Stem) -> Bool {
   stem.length > 0
     and not fold.is_stacked_in(stem.outer.first)
     and every first in stem.outer.first..stem.past() {
-      fold.opens(first) and fold.partner(first) == stem.outer.last - (first - stem.outer.first)
+      fold.opens(first) and fold.partner(first) == stem.facing(first)
     }
 }
 

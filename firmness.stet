@@ -1,6 +1,6 @@
 // Judges how firm a stem is, by searching for the best folds without it.
 
-import ./ban { Ban }
+import ./ban { Ban, lies_in }
 import ./breakdown { Fold, Stem }
 import ./energies { EnergyTable }
 import ./search
@@ -44,6 +44,7 @@ pub fn judge(
   margin: Margin,
 ) -> Judgment {
   require stem.length > 0
+  proved require lies_in(stem, strand.size())
   claim result.stem == stem and is_fair(strand, energies, best_energy + margin, result)
 
   rival = search.best_fold(strand, energies, :whole_stem(stem))

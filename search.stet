@@ -18,6 +18,7 @@ pub spec fn is_best(strand: Strand, energies: EnergyTable, ban: Ban, fold: Fold)
 }
 
 pub fn best_fold(strand: Strand, energies: EnergyTable, ban: Ban) -> Fold {
+  proved require ban.fits(strand.size())
   claim is_best(strand, energies, ban, result)
 
   filled = tables.fill(strand, energies, ban)

@@ -3,7 +3,7 @@
 // Each table has a row for each position that an interval can start at. A row needs only the rows
 // after it, so it's worked out whole, by passes that the compiler turns into vector code.
 
-part proofs/bounds
+part proofs/bounds, proofs/ranges
 
 import ./ban { Ban, has_pair, has_pairs_from, obeys }
 import ./energies { EnergyTable, for_size }
@@ -13,9 +13,8 @@ import ./strand { Strand, min_hairpin }
 // The sum of two cells fits in 32 bits, which spares the vector code a test for overflow.
 pub type Cell = i32 where -1_050_000_000 <= it <= 1_050_000_000
 
-// Stands for "there's no such fold". A real energy is within 250 million of 0, since a pair and its
-// two bases are charged at most five entries of the table. So a sum that includes this is never
-// mistaken for a real one.
+// Stands for "there's no such fold". A whole strand's `reach` is only half of this, so a sum that
+// includes it is never mistaken for a real energy.
 pub const impossible: Cell = 1_000_000_000
 
 pub type Row = List<Cell>
@@ -44,6 +43,10 @@ type InnerStems {
 
 // Fills the rows from the last to the first, leaving out the folds that the ban forbids.
 pub fn fill(strand: Strand, energies: EnergyTable, ban: Ban) -> Tables {
+  proved require ban.fits(strand.size())
+  claim never panics
+  claim terminates
+
   // No fold that obeys the ban is below the first exterior cell.
   claim every fold: Pairing {
     if is_fold_for(fold, strand, energies) and obeys(fold.partners, ban) {
@@ -71,6 +74,10 @@ pub fn fill(strand: Strand, energies: EnergyTable, ban: Ban) -> Tables {
   }
 
   for first in reverse 0..size {
+    invariant stems.are_in_range(first, size + 1) and are_in_range(branches, first, size + 1)
+    invariant is_in_range(forks, first, size + 1) and is_exterior_in_range(exterior, size + 1)
+    invariant every row in interiors { is_in_range(row, first + 1, size + 1) }
+    invariant is_cut_short_in_range(ban, cut_short, size + 1)
     invariant every fold: Pairing {
       if is_fold_for(fold, strand, energies) and obeys(fold.partners, ban) {
         bounds_inner_stems(fold, first, stems)
@@ -105,8 +112,10 @@ fn large_loop(energies: EnergyTable, strand_size: Size) -> Size {
 }
 
 fn InnerStems.add_row(edit self, first: Size, take row: Row) {
-  proved require @has_rows(first + 1, row.size - 1)
-  claim @has_rows(first, row.size - 1) and @exact[first] == row
+  proved require first + 1 < row.size, @are_in_range(first + 1, row.size)
+  proved require is_in_range(row, first, row.size)
+  claim never panics
+  claim @are_in_range(first, row.size) and @exact[first] == row
   claim every fold: Pairing {
     if fold.is_valid()
         and bounds_inner_stems(fold, first + 1, old self)
@@ -117,6 +126,7 @@ fn InnerStems.add_row(edit self, first: Size, take row: Row) {
 
   var ending_by = copy row, best = impossible
   for last in first..row.size {
+    invariant is_in_range(ending_by, first, row.size) and best >= -reach(first, last)
     invariant every at in first..last {
       best <= row[at] and every later in at..last { ending_by[later] <= row[at] }
     }
@@ -136,6 +146,8 @@ fn InnerStems.add_row(edit self, first: Size, take row: Row) {
 // Lowers each cell from `start` on to `cost` plus the cell of `source` that's `shift` before it.
 simd fn lower(edit row: [Cell], start: Size, source: [Cell], shift: Size, cost: Cell) {
   require shift <= start, source.size == row.size
+  proved require every cell in source { cell + cost >= -1_050_000_000 }
+  claim never panics
   claim every at in 0..row.size {
     row[at]
       == if at < start {
@@ -156,10 +168,11 @@ fn earliest_close(first: Size, unpaired: Size) -> Size { first + unpaired + min_
 // 1999). So only those with a single base on one side are new, and no size needs to be left out.
 fn widen_interiors(energies: EnergyTable, stems: InnerStems, first: Size, edit interiors: [Row]) {
   spec width = stems.exact.size
-  proved require stems.has_rows(first + 1, width - 1),
-    is_large(energies, width - 1, interiors.size - 1)
-  proved require every row in interiors { row.size == width }
-  claim every row in interiors { row.size == width }
+  proved require first + 1 < width, stems.are_in_range(first + 1, width)
+  proved require is_large(energies, width - 1, interiors.size - 1)
+  proved require every row in interiors { is_in_range(row, first + 2, width) }
+  claim never panics
+  claim every row in interiors { is_in_range(row, first + 1, width) }
   claim every fold: Pairing {
     if fold.is_valid()
         and identical(fold.energies, energies)
@@ -178,7 +191,7 @@ fn widen_interiors(energies: EnergyTable, stems: InnerStems, first: Size, edit i
 
   // Going down, each row is read before it's replaced.
   for size in reverse 2..interiors.size {
-    invariant every row in interiors { row.size == width }
+    invariant every row in interiors { is_in_range(row, first + 1, width) }
     invariant every done in size..interiors.size {
       every last in first + done + 6..width {
         is_widened(energies, stems, first, merged, done, last, interiors[done][last])
@@ -226,10 +239,12 @@ fn loop_row(
   first: Size,
 ) -> Row {
   spec width = forks.size
-  proved require stems.has_rows(first + 1, width - 1),
-    is_large(energies, width - 1, interiors.size - 1)
-  proved require every row in interiors { row.size == width }
-  claim result.size == width
+  proved require first + 1 < width, stems.are_in_range(first + 1, width)
+  proved require is_large(energies, width - 1, interiors.size - 1)
+  proved require every row in interiors { is_in_range(row, first + 1, width) }
+  proved require is_in_range(forks, first + 1, width)
+  claim never panics
+  claim is_loop_row_in_range(result, first, width)
   claim every fold: Pairing {
     if fold.is_valid()
         and identical(fold.energies, energies)
@@ -249,6 +264,7 @@ fn loop_row(
 
   large = interiors.size - 1
   for size in 1..interiors.size {
+    invariant is_loop_row_in_range(loops, first, width)
     invariant every last in first + 1..width {
       tries_loops(energies, stems, interiors, forks, first, size, last, loops[last])
     }
@@ -282,8 +298,10 @@ fn loop_row(
 }
 
 fn stem_row(strand: Strand, energies: EnergyTable, loops: Row, next: Row, first: Size) -> Row {
-  proved require loops.size == strand.size() + 1
-  claim result.size == loops.size
+  spec width = strand.size() + 1
+  proved require is_loop_row_in_range(loops, first, width), is_in_range(next, first + 1, width)
+  claim never panics
+  claim is_in_range(result, first, width)
   claim every fold: Pairing {
     if is_fold_for(fold, strand, energies)
         and bounds_loop(fold, first, loops)
@@ -309,6 +327,11 @@ fn stem_cell(
   inner_loop: Cell,
   inner_stem: Cell,
 ) -> i32 {
+  proved require first < last < strand.size()
+  proved require -reach(first + 1, last) - 200_000 <= inner_loop <= 100_000
+  proved require -reach(first + 1, last - 1) <= inner_stem
+  claim never panics
+  claim -reach(first, last) <= result <= impossible
   claim every fold: Pairing {
     if is_fold_for(fold, strand, energies)
         and fold.opens(first)
@@ -338,6 +361,11 @@ fn apply_ban(
   edit row: [Cell],
   edit cut_short: [Cell],
 ) {
+  spec width = strand.size() + 1
+  proved require ban.fits(strand.size()), is_loop_row_in_range(loops, first, width)
+  proved require is_in_range(row, first, width), is_cut_short_in_range(ban, cut_short, width)
+  claim never panics
+  claim is_in_range(row, first, width) and is_cut_short_in_range(ban, cut_short, width)
   claim every fold: Pairing {
     if is_fold_for(fold, strand, energies)
         and obeys(fold.partners, ban)
@@ -374,8 +402,11 @@ fn fork_row(
   next: Row,
   first: Size,
 ) -> Row {
-  proved require next.size == strand.size() + 1, has_rows(branches, first + 1, strand.size())
-  claim result.size == next.size
+  spec width = strand.size() + 1
+  proved require first + 1 < width, is_in_range(stems, first, width)
+  proved require is_in_range(next, first + 1, width), are_in_range(branches, first + 1, width)
+  claim never panics
+  claim is_in_range(result, first, width)
   claim every fold: Pairing {
     if is_fold_for(fold, strand, energies)
         and bounds_stem(fold, first, stems)
@@ -397,9 +428,10 @@ fn fork_row(
   }
 
   var row = List.filled(next.size, impossible)
-  lower(edit row, first, next, 0, i32(energies.multiloop_base))
+  lower(edit row, first + 1, next, 0, i32(energies.multiloop_base))
   for last in first + 1..strand.size() {
-    invariant every to in first..row.size { row[to] <= Int(next[to]) + energies.multiloop_base }
+    invariant is_in_range(row, first, width)
+    invariant every to in first + 1..row.size { row[to] <= Int(next[to]) + energies.multiloop_base }
     invariant every done in first + 1..last {
       if model.may_pair(strand, first, done) {
         done < stems.size and every to in done + 1..row.size {
@@ -417,7 +449,11 @@ fn fork_row(
 
 // With one stem or more, there's also the case where `first` starts the only one.
 fn branch_row(energies: EnergyTable, stems: Row, next: Row, forks: Row, first: Size) -> Row {
-  claim result.size == forks.size
+  spec width = forks.size
+  proved require first + 1 < width, is_in_range(stems, first, width)
+  proved require is_in_range(next, first + 1, width), is_in_range(forks, first, width)
+  claim never panics
+  claim is_in_range(result, first, width)
   claim every fold: Pairing {
     if fold.is_valid()
         and identical(fold.energies, energies)
@@ -442,11 +478,13 @@ fn branch_row(energies: EnergyTable, stems: Row, next: Row, forks: Row, first: S
   }
 
   var row = copy forks
-  lower(edit row, first, next, 0, i32(energies.multiloop_base))
+  lower(edit row, first + 1, next, 0, i32(energies.multiloop_base))
 
   var only_stem = impossible
   for to in first + 1..row.size {
-    invariant every at in first..row.size {
+    invariant is_in_range(row, first, width)
+    invariant -reach(first, to - 1) <= only_stem <= impossible + 100_000
+    invariant every at in first + 1..row.size {
       row[at] <= forks[at] and row[at] <= Int(next[at]) + energies.multiloop_base
     }
 
@@ -469,6 +507,11 @@ fn branch_row(energies: EnergyTable, stems: Row, next: Row, forks: Row, first: S
 }
 
 fn exterior_cell(stems: Row, exterior: Row, first: Size) -> i32 {
+  spec width = exterior.size
+  proved require first + 1 < width, is_in_range(stems, first, width)
+  proved require is_exterior_in_range(exterior, width)
+  claim never panics
+  claim -reach(first, width - 1) <= result <= 0
   claim every fold: Pairing {
     if fold.is_valid()
         and exterior.size == fold.size() + 1
@@ -483,7 +526,7 @@ fn exterior_cell(stems: Row, exterior: Row, first: Size) -> i32 {
 
   var best = exterior[first + 1]
   for last in first + 1..exterior.size - 1 {
-    invariant best <= exterior[first + 1]
+    invariant -reach(first, width - 1) <= best <= exterior[first + 1]
     invariant every done in first + 1..last {
       done < stems.size and best <= Int(stems[done]) + exterior[done + 1]
     }
