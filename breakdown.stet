@@ -101,6 +101,10 @@ pub spec fn Stem.past(self) -> Int { @outer.first + @length }
 // The position on its 3' side that faces `first`.
 pub spec fn Stem.facing(self, first: Int) -> Int { @outer.last - (first - @outer.first) }
 
+pub spec fn Stem.has(self, first: Int, last: Int) -> Bool {
+  @outer.first <= first < @past() and last == @facing(first)
+}
+
 // Whether the fold has each of the stem's pairs, and none directly around them.
 pub spec fn is_run(fold: Pairing, stem: Stem) -> Bool {
   stem.length > 0

@@ -21,9 +21,7 @@ spec fn are_parts_before(fold: Pairing, first: Int, stems: [Stem], loops: [Loop]
 pub proof fn pair_is_in_a_stem(strand: Strand, energies: EnergyTable, fold: Fold) {
   require is_described(strand, energies, fold)
   claim every pair in fold.pairs {
-    any stem in fold.stems {
-      stem.outer.first <= pair.first < stem.past() and pair.last == stem.facing(pair.first)
-    }
+    any stem in fold.stems { stem.has(pair.first, pair.last) }
   }
 
   prove every at, pair in fold.pairs { firsts(fold.stems)[at] == pair.first }

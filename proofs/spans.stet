@@ -35,9 +35,26 @@ pub spec fn Pairing.is_span(self, from: Int, to: Int) -> Bool {
   0 <= from <= to <= @size() and is_closed(@partners, from, to) and not @is_stacked_in(from)
 }
 
+pub spec fn Pairing.is_blank(self, from: Int, to: Int) -> Bool {
+  every at in from..to { @partner(at) == -1 }
+}
+
 pub proof fn whole_is_span(fold: Pairing) {
   require fold.is_valid()
   claim fold.is_span(0, fold.size()) and fold.partners.size == fold.size()
+}
+
+pub proof fn inside_is_span(fold: Pairing, first: Int) {
+  require fold.is_valid(), fold.opens(first)
+
+  spec last = fold.partner(first)
+  claim may_pair(fold.strand, first, last) and fold.partner(last) == first
+  claim fold.is_stacked_in(first + 1) or fold.is_span(first + 1, last)
+  claim if fold.is_stacked_in(first + 1) {
+    may_pair(fold.strand, first + 1, last - 1)
+      and fold.partner(last - 1) == first + 1
+      and fold.energy_in(first + 1, last) == fold.stem_energy(first + 1) - fold.end(first + 1)
+  }
 }
 
 // A span is empty, or is an unpaired base or a stem, and then another span.
@@ -75,9 +92,29 @@ pub proof fn span_with_no_stem(fold: Pairing, from: Int, to: Int) {
   require fold.is_valid(), fold.is_span(from, to), stem_count(fold.partners, from, to) == 0
   claim unpaired_count(fold.partners, from, to) == to - from and fold.energy_in(from, to) == 0
   claim fold.branch_energy(from, to) == (to - from) * fold.energies.multiloop_base
+  claim fold.is_blank(from, to)
   decreases max(to - from, 0)
 
   if from < to { span_with_no_stem(fold, from + 1, to) }
+}
+
+// A span with a stem is some unpaired bases, its first stem, and then another span.
+pub proof fn span_with_a_stem(fold: Pairing, from: Int, to: Int) {
+  require fold.is_valid(), fold.is_span(from, to), stem_count(fold.partners, from, to) > 0
+
+  spec first = from + leading_count(fold.partners, from, to)
+  spec next = fold.partner(first) + 1
+  claim may_pair(fold.strand, first, next - 1) and fold.partner(next - 1) == first
+  claim next <= to and fold.is_blank(from, first) and fold.is_span(next, to)
+  claim stem_count(fold.partners, from, to) == 1 + stem_count(fold.partners, next, to)
+  claim unpaired_count(fold.partners, from, to)
+    == first - from + unpaired_count(fold.partners, next, to)
+  claim fold.energy_in(from, to) == fold.stem_energy(first) + fold.energy_in(next, to)
+
+  decreases max(to - from, 0)
+
+  split_span(fold, from, to)
+  if not fold.opens(from) { span_with_a_stem(fold, from + 1, to) }
 }
 
 pub proof fn span_with_one_stem(fold: Pairing, from: Int, to: Int) {
