@@ -53,6 +53,10 @@ pub spec fn Filled.value(self, span: Span) -> Int {
   }
 }
 
+pub spec fn Filled.stem(self, choice: Choice) -> Int {
+  cell(@tables.stems, choice.first, choice.last)
+}
+
 // Whether the stem around the span has to stop before the banned stem's innermost pair.
 pub spec fn Filled.must_stop_short(self, span: Span) -> Bool {
   span.kind == :cut_short

@@ -3,11 +3,12 @@
 // Each table has a row for each position that an interval can start at. A row needs only the rows
 // after it, so it's worked out whole, by passes that the compiler turns into vector code.
 
-part proofs/bounds, proofs/ranges
+part proofs/bounds, proofs/loops, proofs/ranges
 
 import ./ban { Ban, has_pair, has_pairs_from, obeys }
 import ./energies { EnergyTable, for_size }
-import ./model { Pairing }
+import ./model { Pairing, entry, may_pair }
+import ./recurrences { Choice, Filled, Span, cell, cell_in, two_sided }
 import ./strand { Strand, min_hairpin }
 
 // The sum of two cells fits in 32 bits, which spares the vector code a test for overflow.
@@ -77,6 +78,7 @@ pub fn fill(strand: Strand, energies: EnergyTable, ban: Ban) -> Tables {
     invariant stems.are_in_range(first, size + 1) and are_in_range(branches, first, size + 1)
     invariant is_in_range(forks, first, size + 1) and is_exterior_in_range(exterior, size + 1)
     invariant every row in interiors { is_in_range(row, first + 1, size + 1) }
+    invariant is_blank_without_room(interiors, first)
     invariant is_cut_short_in_range(ban, cut_short, size + 1)
     invariant every fold: Pairing {
       if is_fold_for(fold, strand, energies) and obeys(fold.partners, ban) {
@@ -124,8 +126,29 @@ fn InnerStems.add_row(edit self, first: Size, take row: Row) {
     }
   }
 
+  claim every filled: Filled {
+    if holds_inner_stems(filled, first + 1, old self) and is_stem_row(filled, first, row) {
+      holds_inner_stems(filled, first, self)
+    }
+  } by {
+    prove every last in 0..row.size { holds_inner_stem(filled, first, last, self) } by {
+      prove holds_inner_stem(filled, first + 1, last, old self)
+      spec later = cell((old self).starting_from, first + 1, last)
+      new_stem_is_held(filled, first, last, row, @ending_by[first][last], later)
+    }
+  }
+
   var ending_by = copy row, best = impossible
   for last in first..row.size {
+    invariant is_running_min(row, first, last - 1, best)
+    invariant every at in 0..row.size {
+      if first <= at < last {
+        is_running_min(row, first, at, ending_by[at])
+      } else {
+        ending_by[at] == row[at]
+      }
+    }
+
     invariant is_in_range(ending_by, first, row.size) and best >= -reach(first, last)
     invariant every at in first..last {
       best <= row[at] and every later in at..last { ending_by[later] <= row[at] }
@@ -146,7 +169,7 @@ fn InnerStems.add_row(edit self, first: Size, take row: Row) {
 // Lowers each cell from `start` on to `cost` plus the cell of `source` that's `shift` before it.
 simd fn lower(edit row: [Cell], start: Size, source: [Cell], shift: Size, cost: Cell) {
   require shift <= start, source.size == row.size
-  proved require every cell in source { cell + cost >= -1_050_000_000 }
+  proved require every energy in source { energy + cost >= -1_050_000_000 }
   claim never panics
   claim every at in 0..row.size {
     row[at]
@@ -182,6 +205,22 @@ fn widen_interiors(energies: EnergyTable, stems: InnerStems, first: Size, edit i
     }
   }
 
+  proved require is_blank_without_room(interiors, first + 1)
+  claim is_blank_without_room(interiors, first)
+  claim every filled: Filled {
+    if is_for(filled, energies, width)
+        and holds_inner_stems(filled, first + 1, stems)
+        and holds_interiors(filled, first + 1, old interiors) {
+      holds_interiors(filled, first, interiors)
+    }
+  } by {
+    prove every size in 0..interiors.size {
+      every last in 0..width { holds_interior(filled, first, size, last, interiors) }
+    } by {
+      widened_is_best(filled, stems, old interiors, first, size, last)
+    }
+  }
+
   // Each of the last three rows widens to a large loop.
   large = interiors.size - 1
   lower(edit interiors[large - 1], first, interiors[large], 0, 0)
@@ -191,6 +230,13 @@ fn widen_interiors(energies: EnergyTable, stems: InnerStems, first: Size, edit i
 
   // Going down, each row is read before it's replaced.
   for size in reverse 2..interiors.size {
+    invariant every left in 0..size { interiors[left] == merged[left] }
+    invariant every done in size..interiors.size {
+      every last in 0..width {
+        interiors[done][last] == widened(energies, stems, old interiors, first, done, last)
+      }
+    }
+
     invariant every row in interiors { is_in_range(row, first + 1, width) }
     invariant every done in size..interiors.size {
       every last in first + done + 6..width {
@@ -255,6 +301,22 @@ fn loop_row(
     }
   }
 
+  claim every filled: Filled {
+    if is_for(filled, energies, width)
+        and holds_inner_stems(filled, first + 1, stems)
+        and holds_interiors(filled, first, interiors)
+        and holds_branches(filled, first + 1, 2, forks) {
+      holds_loops(filled, first, result)
+    }
+  } by {
+    prove every last in first + 1..width {
+      is_best_loop(filled, first, last, filled.size(), result[last])
+    } by {
+      spec sizes = min(interiors.size, last - first - 5)
+      tried_is_best(filled, stems, interiors, forks, first, last, sizes)
+    }
+  }
+
   var loops = List.filled(forks.size, impossible)
   for last in first + 1..loops.size {
     loops[last] = i32(for_size(energies.hairpin, last - first - 1))
@@ -265,6 +327,11 @@ fn loop_row(
   large = interiors.size - 1
   for size in 1..interiors.size {
     invariant is_loop_row_in_range(loops, first, width)
+    invariant every last in first + 1..width {
+      loops[last]
+        == tried(energies, stems, interiors, forks, first, last, min(size, last - first - 5))
+    }
+
     invariant every last in first + 1..width {
       tries_loops(energies, stems, interiors, forks, first, size, last, loops[last])
     }

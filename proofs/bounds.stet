@@ -108,15 +108,6 @@ spec fn bounds_cut_short(fold: Pairing, ban: Ban, first: Int, cut_short: [Cell])
   }
 }
 
-// Whether no loop of `large` bases or more is told apart from another by the table.
-spec fn is_large(energies: EnergyTable, strand_size: Int, large: Int) -> Bool {
-  large >= 4
-    and (large >= strand_size
-      or (large >= energies.bulge.size
-        and large >= energies.interior.size
-        and large >= energies.asymmetry.size + 2))
-}
-
 // One of the fold's stems, with the cells that stand for it.
 proof fn inner_stem_is_bounded(fold: Pairing, first: Int, stems: InnerStems, inner: Int) {
   require fold.is_valid(), bounds_inner_stems(fold, first, stems), first <= inner, fold.opens(inner)
@@ -135,10 +126,6 @@ spec fn by_end(stems: InnerStems, is_large: Bool) -> [Row] {
 
 spec fn by_start(stems: InnerStems, is_large: Bool) -> [Row] {
   if is_large { stems.starting_from } else { stems.exact }
-}
-
-spec fn cell(rows: [Row], row: Int, at: Int) -> Int {
-  if 0 <= row < rows.size and 0 <= at < rows[row].size { rows[row][at] } else { 0 }
 }
 
 // Whether a cell of `interiors` has tried the three ways to make a loop of its size.
