@@ -164,9 +164,12 @@ pub spec fn Filled.total(self, span: Span, choice: Choice) -> Int {
   @cost(span, choice) + @value(@inner(span, choice)) + rest
 }
 
-pub spec fn Span.reach(self) -> Int {
-  reach(if @is_in_pair() { @from - 1 } else { @from }, @to)
+// The row of its table that has the span's cell.
+pub spec fn Span.row(self) -> Int {
+  if @is_in_pair() { @from - 1 } else { @from }
 }
+
+pub spec fn Span.reach(self) -> Int { reach(@row(), @to) }
 
 // Whether the cell is too low to have come from an impossible one.
 pub spec fn Filled.is_real(self, span: Span) -> Bool { @value(span) < impossible - span.reach() }

@@ -4,6 +4,7 @@ import ./ban { Ban, obeys }
 import ./breakdown { Fold, describe, is_described }
 import ./energies { EnergyTable }
 import ./model
+import ./recurrences { Filled }
 import ./strand { Strand }
 import ./tables
 import ./traceback
@@ -22,6 +23,17 @@ pub fn best_fold(strand: Strand, energies: EnergyTable, ban: Ban) -> Fold {
   claim is_best(strand, energies, ban, result)
 
   filled = tables.fill(strand, energies, ban)
+  prove every other: List<Size?> {
+    if model.is_fold(strand, other) and obeys(other, ban) {
+      filled.exterior[0] <= model.energy_of(strand, energies, other)
+    }
+  } by {
+    spec solved = Filled { strand, energies, ban, tables: filled }
+    spec rival = model.Pairing { strand, energies, partners: other }
+    model.whole_is_span(rival)
+    recurrences.no_fold_is_lower(solved, rival, solved.whole())
+  }
+
   partners = traceback.best_partners(strand, energies, ban, filled)
 
   // The traceback isn't trusted. Its fold is checked, and scored afresh from the researcher's

@@ -3,11 +3,11 @@
 // Each table has a row for each position that an interval can start at. A row needs only the rows
 // after it, so it's worked out whole, by passes that the compiler turns into vector code.
 
-part proofs/bounds, proofs/loops, proofs/ranges
+part proofs/ranges, proofs/loops, proofs/rows
 
-import ./ban { Ban, has_pair, has_pairs_from, obeys }
+import ./ban { Ban }
 import ./energies { EnergyTable, for_size }
-import ./model { Pairing, entry, may_pair }
+import ./model { entry, may_pair }
 import ./recurrences { Choice, Filled, Span, cell, cell_in, two_sided }
 import ./strand { Strand, min_hairpin }
 
@@ -32,6 +32,14 @@ pub data Tables {
   cut_short: Row,
 }
 
+// Whether each table has a cell for every position in `0..=size`.
+pub spec fn Tables.has_size(self, size: Int) -> Bool {
+  are_in_range(@stems, 0, size + 1)
+    and are_in_range(@branches, 0, size + 1)
+    and is_exterior_in_range(@exterior, size + 1)
+    and @cut_short.size == size + 1
+}
+
 // The finished rows of `stems`, and the best of them over a range of either end. Large loops all
 // cost the same, so they only need that best.
 type InnerStems {
@@ -48,12 +56,8 @@ pub fn fill(strand: Strand, energies: EnergyTable, ban: Ban) -> Tables {
   claim never panics
   claim terminates
 
-  // No fold that obeys the ban is below the first exterior cell.
-  claim every fold: Pairing {
-    if is_fold_for(fold, strand, energies) and obeys(fold.partners, ban) {
-      is_at_most(result.exterior, 0, fold.energy_before(fold.partners.size))
-    }
-  }
+  claim Filled { strand, energies, ban, tables: result }.is_solved()
+  claim result.has_size(strand.size())
 
   size = strand.size()
   blank = List.filled(size + 1, impossible)
@@ -68,30 +72,24 @@ pub fn fill(strand: Strand, energies: EnergyTable, ban: Ban) -> Tables {
   // and its last row is for all the large ones.
   var forks = copy blank, interiors = List.filled(large_loop(energies, size) + 1, blank)
 
-  prove every fold: Pairing {
-    if is_fold_for(fold, strand, energies) { not fold.opens(size) }
-  } by {
-    model.whole_is_span(fold)
-  }
-
   for first in reverse 0..size {
     invariant stems.are_in_range(first, size + 1) and are_in_range(branches, first, size + 1)
     invariant is_in_range(forks, first, size + 1) and is_exterior_in_range(exterior, size + 1)
     invariant every row in interiors { is_in_range(row, first + 1, size + 1) }
     invariant is_blank_without_room(interiors, first)
     invariant is_cut_short_in_range(ban, cut_short, size + 1)
-    invariant every fold: Pairing {
-      if is_fold_for(fold, strand, energies) and obeys(fold.partners, ban) {
-        bounds_inner_stems(fold, first, stems)
-          and bounds_stem(fold, first, stems.exact[first])
-          and bounds_interiors(fold, first, interiors)
-          and bounds_cut_short(fold, ban, first, cut_short)
-          and bounds_branches(fold, first, 2, forks)
-          and (every from in first..=size { bounds_branches(fold, from, 1, branches[from]) })
-          and every from in first..=size { bounds_exterior(fold, from, exterior) }
+    invariant every filled: Filled {
+      if is_asked(filled, strand, energies, ban)
+          and has_rows(filled, first, stems.exact, branches, exterior, cut_short) {
+        is_solved_from(filled, first)
+          and holds_inner_stems(filled, first, stems)
+          and holds_interiors(filled, first, interiors)
+          and holds_branches(filled, first, 2, forks)
+          and holds_branches(filled, first, 1, branches[first])
       }
     }
 
+    spec was = Tables { stems: stems.exact, branches, exterior, cut_short }
     widen_interiors(energies, stems, first, edit interiors)
     loops = loop_row(energies, stems, interiors, forks, first)
     var row = stem_row(strand, energies, loops, stems.exact[first + 1], first)
@@ -100,7 +98,37 @@ pub fn fill(strand: Strand, energies: EnergyTable, ban: Ban) -> Tables {
     forks = fork_row(strand, energies, row, branches, forks, first)
     branches[first] = branch_row(energies, row, branches[first + 1], forks, first)
     exterior[first] = exterior_cell(row, exterior, first)
+    spec pairs = row
     stems.add_row(first, row)
+
+    prove are_pair_cells(
+      strand,
+      energies,
+      ban,
+      loops,
+      was.stems[first + 1],
+      first,
+      pairs,
+      cut_short,
+    )
+    prove every filled: Filled {
+      if is_asked(filled, strand, energies, ban)
+          and has_rows(filled, first, stems.exact, branches, exterior, cut_short) {
+        has_rows(filled, first + 1, was.stems, was.branches, was.exterior, was.cut_short)
+          and is_stem_row(filled, first, pairs)
+          and holds_branches(filled, first, 2, forks)
+          and holds_branches(filled, first, 1, branches[first])
+          and is_solved_from(filled, first)
+      }
+    } by {
+      prove has_rows(filled, first + 1, was.stems, was.branches, was.exterior, was.cut_short)
+      prove holds_loops(filled, first, loops)
+      pairs_are_solved(filled, loops, was.stems[first + 1], first, pairs, cut_short)
+      prove holds_branches(filled, first, 2, forks)
+      prove holds_branches(filled, first, 1, branches[first])
+      exterior_is_lowest(filled, pairs, was.exterior, first, exterior[first])
+      row_is_solved(filled, first, branches[first])
+    }
   }
 
   Tables { stems: stems.exact, branches, exterior, cut_short }
@@ -117,14 +145,7 @@ fn InnerStems.add_row(edit self, first: Size, take row: Row) {
   proved require first + 1 < row.size, @are_in_range(first + 1, row.size)
   proved require is_in_range(row, first, row.size)
   claim never panics
-  claim @are_in_range(first, row.size) and @exact[first] == row
-  claim every fold: Pairing {
-    if fold.is_valid()
-        and bounds_inner_stems(fold, first + 1, old self)
-        and bounds_stem(fold, first, row) {
-      bounds_inner_stems(fold, first, self)
-    }
-  }
+  claim @are_in_range(first, row.size) and @exact == (old @exact).with_item_at(first, row)
 
   claim every filled: Filled {
     if holds_inner_stems(filled, first + 1, old self) and is_stem_row(filled, first, row) {
@@ -150,9 +171,6 @@ fn InnerStems.add_row(edit self, first: Size, take row: Row) {
     }
 
     invariant is_in_range(ending_by, first, row.size) and best >= -reach(first, last)
-    invariant every at in first..last {
-      best <= row[at] and every later in at..last { ending_by[later] <= row[at] }
-    }
 
     best = min(best, row[last])
     ending_by[last] = best
@@ -196,14 +214,6 @@ fn widen_interiors(energies: EnergyTable, stems: InnerStems, first: Size, edit i
   proved require every row in interiors { is_in_range(row, first + 2, width) }
   claim never panics
   claim every row in interiors { is_in_range(row, first + 1, width) }
-  claim every fold: Pairing {
-    if fold.is_valid()
-        and identical(fold.energies, energies)
-        and bounds_inner_stems(fold, first + 1, stems)
-        and bounds_interiors(fold, first + 1, old interiors) {
-      bounds_interiors(fold, first, interiors)
-    }
-  }
 
   proved require is_blank_without_room(interiors, first + 1)
   claim is_blank_without_room(interiors, first)
@@ -238,11 +248,6 @@ fn widen_interiors(energies: EnergyTable, stems: InnerStems, first: Size, edit i
     }
 
     invariant every row in interiors { is_in_range(row, first + 1, width) }
-    invariant every done in size..interiors.size {
-      every last in first + done + 6..width {
-        is_widened(energies, stems, first, merged, done, last, interiors[done][last])
-      }
-    }
 
     start = earliest_close(first, size)
     if start >= stems.exact.size { continue }
@@ -253,26 +258,6 @@ fn widen_interiors(energies: EnergyTable, stems: InnerStems, first: Size, edit i
     interiors[size][start..].copy_from(interiors[size - 2][start - 1..stems.exact.size - 1])
     lower(edit interiors[size], start, by_end[first + 2], size, asymmetry)
     lower(edit interiors[size], start, by_start[first + size], 2, asymmetry)
-  }
-
-  prove every fold: Pairing {
-    if fold.is_valid()
-        and identical(fold.energies, energies)
-        and bounds_inner_stems(fold, first + 1, stems)
-        and bounds_interiors(fold, first + 1, old interiors) {
-      bounds_interiors(fold, first, interiors)
-    }
-  } by {
-    prove every inner in first + 2..fold.size() {
-      every last in inner..=fold.size() { bounds_interior(fold, first, last, inner, interiors) }
-    } by {
-      if fold.opens(inner) and last > fold.partner(inner) + 1 {
-        inner_stem_is_bounded(fold, first + 1, stems, inner)
-        spec size = min(inner - first + last - fold.partner(inner) - 2, large)
-        prove is_widened(energies, stems, first, merged, size, last, interiors[size][last])
-        prove bounds_interior(fold, first + 1, last - 1, inner, old interiors)
-      }
-    }
   }
 }
 
@@ -291,15 +276,6 @@ fn loop_row(
   proved require is_in_range(forks, first + 1, width)
   claim never panics
   claim is_loop_row_in_range(result, first, width)
-  claim every fold: Pairing {
-    if fold.is_valid()
-        and identical(fold.energies, energies)
-        and bounds_inner_stems(fold, first + 1, stems)
-        and bounds_interiors(fold, first, interiors)
-        and bounds_branches(fold, first + 1, 2, forks) {
-      bounds_loop(fold, first, result)
-    }
-  }
 
   claim every filled: Filled {
     if is_for(filled, energies, width)
@@ -332,10 +308,6 @@ fn loop_row(
         == tried(energies, stems, interiors, forks, first, last, min(size, last - first - 5))
     }
 
-    invariant every last in first + 1..width {
-      tries_loops(energies, stems, interiors, forks, first, size, last, loops[last])
-    }
-
     start = earliest_close(first, size)
     if start >= loops.size { break }
 
@@ -347,20 +319,6 @@ fn loop_row(
     lower(edit loops, start, interiors[size], 0, i32(for_size(energies.interior, size)))
   }
 
-  prove every fold: Pairing {
-    if fold.is_valid()
-        and identical(fold.energies, energies)
-        and bounds_inner_stems(fold, first + 1, stems)
-        and bounds_interiors(fold, first, interiors)
-        and bounds_branches(fold, first + 1, 2, forks) {
-      bounds_loop(fold, first, loops)
-    }
-  } by {
-    if fold.opens(first) and not fold.is_stacked_in(first + 1) {
-      loop_is_bounded(fold, stems, interiors, forks, first, loops[fold.partner(first)])
-    }
-  }
-
   loops
 }
 
@@ -369,12 +327,8 @@ fn stem_row(strand: Strand, energies: EnergyTable, loops: Row, next: Row, first:
   proved require is_loop_row_in_range(loops, first, width), is_in_range(next, first + 1, width)
   claim never panics
   claim is_in_range(result, first, width)
-  claim every fold: Pairing {
-    if is_fold_for(fold, strand, energies)
-        and bounds_loop(fold, first, loops)
-        and bounds_stem(fold, first + 1, next) {
-      bounds_stem(fold, first, result)
-    }
+  claim every last in 0..width {
+    result[last] == stem_value(strand, energies, first, last, loops[last], cell_in(next, last - 1))
   }
 
   var row = List.filled(loops.size, impossible)
@@ -399,18 +353,7 @@ fn stem_cell(
   proved require -reach(first + 1, last - 1) <= inner_stem
   claim never panics
   claim -reach(first, last) <= result <= impossible
-  claim every fold: Pairing {
-    if is_fold_for(fold, strand, energies)
-        and fold.opens(first)
-        and fold.partner(first) == last
-        and (if fold.is_stacked_in(first + 1) {
-          inner_stem <= fold.stem_energy(first + 1)
-        } else {
-          inner_loop <= enclosed_energy(fold, first)
-        }) {
-      result <= fold.stem_energy(first)
-    }
-  }
+  claim result == stem_value(strand, energies, first, last, inner_loop, inner_stem)
 
   kind = strand.pairing(first, last) else return impossible
   lone = inner_loop + i32(2 * energies.ending(kind))
@@ -433,13 +376,10 @@ fn apply_ban(
   proved require is_in_range(row, first, width), is_cut_short_in_range(ban, cut_short, width)
   claim never panics
   claim is_in_range(row, first, width) and is_cut_short_in_range(ban, cut_short, width)
-  claim every fold: Pairing {
-    if is_fold_for(fold, strand, energies)
-        and obeys(fold.partners, ban)
-        and bounds_loop(fold, first, loops)
-        and bounds_stem(fold, first, old row)
-        and bounds_cut_short(fold, ban, first + 1, old cut_short) {
-      bounds_stem(fold, first, row) and bounds_cut_short(fold, ban, first, cut_short)
+  claim every at in first + 1..width { cut_short[at] == (old cut_short)[at] }
+  claim every next: Row {
+    if are_pair_cells(strand, energies, :nothing, loops, next, first, old row, cut_short) {
+      are_pair_cells(strand, energies, ban, loops, next, first, row, cut_short)
     }
   }
 
@@ -474,23 +414,17 @@ fn fork_row(
   proved require is_in_range(next, first + 1, width), are_in_range(branches, first + 1, width)
   claim never panics
   claim is_in_range(result, first, width)
-  claim every fold: Pairing {
-    if is_fold_for(fold, strand, energies)
-        and bounds_stem(fold, first, stems)
-        and bounds_branches(fold, first + 1, 2, next)
-        and every from in first + 1..branches.size {
-          bounds_branches(fold, from, 1, branches[from])
-        } {
-      bounds_branches(fold, first, 2, result)
+  claim every filled: Filled {
+    if is_for(filled, energies, width)
+        and identical(filled.strand, strand)
+        and is_stem_row(filled, first, stems)
+        and holds_branches(filled, first + 1, 2, next)
+        and every from in first + 1..width { has_row(filled.tables.branches, branches, from) } {
+      holds_branches(filled, first, 2, result)
     }
   } by {
-    prove every to in first + 1..=fold.size() {
-      if fold.is_span(first, to) and model.stem_count(fold.partners, first, to) >= 2 {
-        is_at_most(result, to, fold.branch_energy(first, to))
-      }
-    } by {
-      model.split_span(fold, first, to)
-      model.split_branches(fold, first, to)
+    prove every to in first + 1..width { is_best_branch(filled, first, to, 2, result[to]) } by {
+      fork_is_best(filled, stems, branches, next, first, to, result[to])
     }
   }
 
@@ -498,13 +432,9 @@ fn fork_row(
   lower(edit row, first + 1, next, 0, i32(energies.multiloop_base))
   for last in first + 1..strand.size() {
     invariant is_in_range(row, first, width)
-    invariant every to in first + 1..row.size { row[to] <= Int(next[to]) + energies.multiloop_base }
-    invariant every done in first + 1..last {
-      if model.may_pair(strand, first, done) {
-        done < stems.size and every to in done + 1..row.size {
-          row[to] <= Int(branches[done + 1][to]) + stems[done] + energies.multiloop_stem
-        }
-      }
+    invariant row[first] == impossible
+    invariant every to in first + 1..width {
+      is_fork_cell(strand, energies, stems, branches, next, first, to, last, row[to])
     }
 
     if strand.pairing(first, last) is none { continue }
@@ -521,47 +451,33 @@ fn branch_row(energies: EnergyTable, stems: Row, next: Row, forks: Row, first: S
   proved require is_in_range(next, first + 1, width), is_in_range(forks, first, width)
   claim never panics
   claim is_in_range(result, first, width)
-  claim every fold: Pairing {
-    if fold.is_valid()
-        and identical(fold.energies, energies)
-        and forks.size == fold.size() + 1
-        and bounds_stem(fold, first, stems)
-        and bounds_branches(fold, first + 1, 1, next)
-        and bounds_branches(fold, first, 2, forks) {
-      bounds_branches(fold, first, 1, result)
+  claim every filled: Filled {
+    if is_for(filled, energies, width)
+        and is_stem_row(filled, first, stems)
+        and holds_branches(filled, first + 1, 1, next)
+        and holds_branches(filled, first, 2, forks) {
+      holds_branches(filled, first, 1, result)
     }
   } by {
-    prove every to in first + 1..=fold.size() {
-      if fold.is_span(first, to) and model.stem_count(fold.partners, first, to) >= 1 {
-        is_at_most(result, to, fold.branch_energy(first, to))
-      }
-    } by {
-      model.split_span(fold, first, to)
-      model.split_branches(fold, first, to)
-      if fold.opens(first) and model.stem_count(fold.partners, first, to) == 1 {
-        model.span_with_no_stem(fold, fold.partner(first) + 1, to)
-      }
+    prove every to in first + 1..width { is_best_branch(filled, first, to, 1, result[to]) } by {
+      branch_is_best(filled, stems, next, forks, first, to, result[to])
     }
   }
 
   var row = copy forks
   lower(edit row, first + 1, next, 0, i32(energies.multiloop_base))
 
+  spec skipped = row
   var only_stem = impossible
   for to in first + 1..row.size {
     invariant is_in_range(row, first, width)
     invariant -reach(first, to - 1) <= only_stem <= impossible + 100_000
-    invariant every at in first + 1..row.size {
-      row[at] <= forks[at] and row[at] <= Int(next[at]) + energies.multiloop_base
-    }
-
-    invariant every last in first..to - 1 {
-      last < stems.size and only_stem <= lone_branch(energies, stems[last], to - last - 2)
-    }
-
-    invariant every done in first + 1..to {
-      every last in first..done {
-        row[done] <= lone_branch(energies, stems[last], done - last - 1)
+    invariant is_lone_cell(energies, stems, first, to - 1, impossible + 100_001, only_stem)
+    invariant every at in first..width {
+      if first < at < to {
+        is_branch_cell(energies, stems, next, forks, first, at, row[at])
+      } else {
+        row[at] == skipped[at]
       }
     }
 
@@ -579,24 +495,12 @@ fn exterior_cell(stems: Row, exterior: Row, first: Size) -> i32 {
   proved require is_exterior_in_range(exterior, width)
   claim never panics
   claim -reach(first, width - 1) <= result <= 0
-  claim every fold: Pairing {
-    if fold.is_valid()
-        and exterior.size == fold.size() + 1
-        and fold.is_span(first, fold.size())
-        and bounds_stem(fold, first, stems)
-        and every from in first + 1..exterior.size { bounds_exterior(fold, from, exterior) } {
-      result <= fold.energy_in(first, fold.size())
-    }
-  } by {
-    model.split_span(fold, first, fold.size())
-  }
+  claim is_exterior_cell(stems, exterior, first, width - 1, result)
 
   var best = exterior[first + 1]
   for last in first + 1..exterior.size - 1 {
     invariant -reach(first, width - 1) <= best <= exterior[first + 1]
-    invariant every done in first + 1..last {
-      done < stems.size and best <= Int(stems[done]) + exterior[done + 1]
-    }
+    invariant is_exterior_cell(stems, exterior, first, last, best)
 
     best = min(best, stems[last] + exterior[last + 1])
   }

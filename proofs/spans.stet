@@ -75,19 +75,6 @@ pub proof fn split_span(fold: Pairing, from: Int, to: Int) {
   }
 }
 
-pub proof fn split_branches(fold: Pairing, from: Int, to: Int) {
-  require fold.is_valid(), fold.is_span(from, to), from < to
-
-  spec next = max(fold.partner(from), from) + 1
-  claim fold.branch_energy(from, to)
-    == fold.branch_energy(next, to)
-      + if fold.opens(from) {
-        fold.stem_energy(from) + fold.energies.multiloop_stem
-      } else {
-        fold.energies.multiloop_base
-      }
-}
-
 pub proof fn span_with_no_stem(fold: Pairing, from: Int, to: Int) {
   require fold.is_valid(), fold.is_span(from, to), stem_count(fold.partners, from, to) == 0
   claim unpaired_count(fold.partners, from, to) == to - from and fold.energy_in(from, to) == 0
@@ -115,22 +102,4 @@ pub proof fn span_with_a_stem(fold: Pairing, from: Int, to: Int) {
 
   split_span(fold, from, to)
   if not fold.opens(from) { span_with_a_stem(fold, from + 1, to) }
-}
-
-pub proof fn span_with_one_stem(fold: Pairing, from: Int, to: Int) {
-  require fold.is_valid(), fold.is_span(from, to), stem_count(fold.partners, from, to) == 1
-
-  spec first = from + leading_count(fold.partners, from, to)
-  spec last = fold.partner(first)
-  claim first + 3 < last < to
-  claim unpaired_count(fold.partners, from, to) == (first - from) + (to - last - 1)
-  claim fold.energy_in(from, to) == fold.stem_energy(first)
-
-  decreases max(to - from, 0)
-
-  if fold.opens(from) {
-    span_with_no_stem(fold, fold.partner(from) + 1, to)
-  } else {
-    span_with_one_stem(fold, from + 1, to)
-  }
 }
