@@ -23,12 +23,13 @@ pub fn best_fold(strand: Strand, energies: EnergyTable, ban: Ban) -> Fold {
   claim is_best(strand, energies, ban, result)
 
   filled = tables.fill(strand, energies, ban)
+  spec solved = Filled { strand, energies, ban, tables: filled }
+  proof recurrences.whole_can_fold(solved)
   prove every other: List<Size?> {
     if model.is_fold(strand, other) and obeys(other, ban) {
       filled.exterior[0] <= model.energy_of(strand, energies, other)
     }
   } by {
-    spec solved = Filled { strand, energies, ban, tables: filled }
     spec rival = model.Pairing { strand, energies, partners: other }
     model.whole_is_span(rival)
     recurrences.no_fold_is_lower(solved, rival, solved.whole())
