@@ -52,6 +52,8 @@ pub spec fn obeys(partners: [Size?], ban: Ban) -> Bool {
 }
 
 pub fn Ban.permits(self, partners: [Size?]) -> Bool {
+  proved require @fits(partners.size)
+  claim never panics
   claim result == obeys(partners, self)
 
   match self {
@@ -62,6 +64,8 @@ pub fn Ban.permits(self, partners: [Size?]) -> Bool {
 }
 
 fn kept_pairs(stem: Stem, partners: [Size?]) -> Size {
+  proved require lies_in(stem, partners.size)
+  claim never panics
   claim (result < stem.length) == lacks_some(stem, partners)
   claim (result == 0) == lacks_all(stem, partners)
 

@@ -42,7 +42,8 @@ pub data Fold {
 
 // Whether each pair is one that the strand may form, is given from both sides and crosses no other.
 pub fn is_fold_of(strand: Strand, partners: [Size?]) -> Bool {
-  claim if result { model.is_fold(strand, partners) }
+  claim never panics
+  claim result == model.is_fold(strand, partners)
 
   if partners.size != strand.size() { return false }
   for at in 0..partners.size {
@@ -147,6 +148,8 @@ spec fn is_loop(energies: EnergyTable, partners: [Size?], part: Loop) -> Bool {
 
 // Returns none if `partners` isn't a fold of the strand.
 pub fn describe(strand: Strand, energies: EnergyTable, partners: List<Size?>) -> Fold? {
+  claim never panics
+  claim (result is not none) == model.is_fold(strand, partners)
   claim if result is some(fold) {
     fold.partners == partners and is_described(strand, energies, fold)
   }
@@ -158,12 +161,17 @@ pub fn describe(strand: Strand, energies: EnergyTable, partners: List<Size?>) ->
   for first in 0..partners.size {
     invariant lists_pairs(pairs, partners, first) and shares_out(stems, pairs)
     invariant are_parts_before(pairing, first, stems, loops)
+    invariant stems.size <= first and loops.size <= first
+    invariant every stem in stems { stem.energy.abs() <= 200_000 * (first + 1) }
+    invariant every part in loops { part.energy.abs() <= 200_000_000 }
     invariant stems.sum(stem => stem.energy) + loops.sum(part => part.energy)
       == pairing.energy_before(first)
 
     last = partners[first] else continue
     if last < first { continue }
 
+    prove model.is_sound_at(strand, partners, first)
+      and model.is_sound_at(strand, partners, first + 1)
     spec earlier = stems
     pair = Pair { first, last }
     kind = kind_of(strand, first, last)
@@ -183,6 +191,14 @@ pub fn describe(strand: Strand, energies: EnergyTable, partners: List<Size?>) ->
 
     prove stems[..stems.size - 1] == earlier[..stems.size - 1]
     prove firsts(stems) == firsts(earlier) + [first]
+  }
+
+  prove every size in 0..=stems.size {
+    stems[..size].sum(stem => stem.energy).abs() <= size * 200_200_000
+  }
+
+  prove every size in 0..=loops.size {
+    loops[..size].sum(part => part.energy).abs() <= size * 200_000_000
   }
 
   energy = stems.sum(stem => stem.energy) + loops.sum(part => part.energy)
@@ -207,11 +223,16 @@ fn kind_of(strand: Strand, first: Int, last: Int) -> PairKind {
 fn loop_inside(energies: EnergyTable, partners: [Size?], closing: Pair) -> Loop {
   spec from = closing.first + 1
   spec to = closing.last
+  proved require closing.last < partners.size <= 1000, from <= to
+  proved require every at in 0..partners.size { model.partner_in(partners, at) < partners.size }
+  claim never panics
+  claim result.energy.abs() <= 200_000_000
   claim result.closing == closing and is_loop(energies, partners, result)
 
   // Walk around the loop, stepping over each stem. `before` counts the bases up to the first.
   var stems = 0, unpaired = 0, before = 0, at = closing.first + 1
   while at < closing.last {
+    invariant stems + unpaired <= at <= partners.size and 0 <= before <= unpaired and stems >= 0
     invariant stems + model.stem_count(partners, at, to) == model.stem_count(partners, from, to)
     invariant unpaired + model.unpaired_count(partners, at, to)
       == model.unpaired_count(partners, from, to)

@@ -45,6 +45,8 @@ pub fn judge(
 ) -> Judgment {
   require stem.length > 0
   proved require lies_in(stem, strand.size())
+  proved require -500_000_000 <= best_energy <= 0
+  claim never panics
   claim result.stem == stem and is_fair(strand, energies, best_energy + margin, result)
 
   rival = search.best_fold(strand, energies, :whole_stem(stem))

@@ -24,6 +24,8 @@ export fn analyze(
   keep_unpaired: [Size],
   margin: Margin,
 ) -> Analysis fails BadStrand {
+  claim never panics
+  claim terminates
   claim succeeds == (Strand.parse(sequence, keep_unpaired) returns _)
   claim if succeeds and Strand.parse(sequence, keep_unpaired) returns parsed {
     search.is_best(parsed, energies, :nothing, result.fold)
@@ -74,6 +76,8 @@ export fn analyze(
 // letters ACGU, in either case, and T is read as U. `keep_unpaired` has positions, counted from 0.
 export fn fold(sequence: Str, energies: EnergyTable, keep_unpaired: [Size]) -> Fold
     fails BadStrand {
+  claim never panics
+  claim terminates
   claim succeeds == (Strand.parse(sequence, keep_unpaired) returns _)
   claim if succeeds and Strand.parse(sequence, keep_unpaired) returns parsed {
     search.is_best(parsed, energies, :nothing, result)

@@ -20,6 +20,9 @@ pub spec fn is_best(strand: Strand, energies: EnergyTable, ban: Ban, fold: Fold)
 
 pub fn best_fold(strand: Strand, energies: EnergyTable, ban: Ban) -> Fold {
   proved require ban.fits(strand.size())
+  claim never panics
+  claim terminates
+  claim -500_000_000 <= result.energy <= 0
   claim is_best(strand, energies, ban, result)
 
   filled = tables.fill(strand, energies, ban)
@@ -37,8 +40,10 @@ pub fn best_fold(strand: Strand, energies: EnergyTable, ban: Ban) -> Fold {
 
   partners = traceback.best_partners(strand, energies, ban, filled)
 
-  // The traceback isn't trusted. Its fold is checked, and scored afresh from the researcher's
-  // table.
+  proof recurrences.plan_is_a_best_fold(solved, model.Pairing { strand, energies, partners })
+
+  // The fold is scored afresh from the researcher's table. These checks are proved to pass, and
+  // stay since they cost little and a build needn't have been proved.
   fold = describe(strand, energies, partners) else panic("the traceback didn't give a fold")
   if not ban.permits(partners) { panic("the traceback's fold is banned") }
   if fold.energy != filled.exterior[0] { panic("the traceback's fold isn't the tables' best") }

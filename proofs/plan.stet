@@ -205,3 +205,15 @@ pub proof fn plan_obeys_the_ban(filled: Filled, fold: Pairing, span: Span) {
     }
   }
 }
+
+pub proof fn plan_is_a_best_fold(filled: Filled, fold: Pairing) {
+  require filled.is_followed(fold, filled.whole()), fold.partners.size == filled.size()
+  require identical(fold.strand, filled.strand), identical(fold.energies, filled.energies)
+  claim filled.is_rival_in(fold, filled.whole()) and model.is_fold(fold.strand, fold.partners)
+  claim fold.energy_before(filled.size()) == filled.value(filled.whole())
+
+  plan_is_sound(filled, fold, filled.whole())
+  model.whole_is_span(fold)
+  plan_has_the_energy(filled, fold, filled.whole())
+  plan_obeys_the_ban(filled, fold, filled.whole())
+}
