@@ -60,6 +60,17 @@ pub spec fn is_fold(strand: Strand, partners: [Size?]) -> Bool {
     and every at in 0..partners.size { is_sound_at(strand, partners, at) }
 }
 
+// The rule for ties: where two folds first differ, the farther partner wins, and having none loses.
+pub spec fn wins_tie(winner: [Size?], loser: [Size?]) -> Bool {
+  any at in 0..winner.size {
+    agree_before(winner, loser, at) and partner_in(winner, at) > partner_in(loser, at)
+  }
+}
+
+pub spec fn agree_before(one: [Size?], other: [Size?], to: Int) -> Bool {
+  every at in 0..to { partner_in(one, at) == partner_in(other, at) }
+}
+
 // The fold's energy.
 pub spec fn energy_of(strand: Strand, energies: EnergyTable, partners: List<Size?>) -> Int {
   Pairing { strand, energies, partners }.energy_before(partners.size)

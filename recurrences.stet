@@ -4,7 +4,7 @@
 // one, which leaves two smaller spans: the one inside that pair, and the rest. The cell is the
 // lowest total of all those choices.
 
-part proofs/splits, proofs/plan
+part proofs/splits, proofs/plan, proofs/ties
 
 import ./ban { Ban, has_pair, has_pairs_from, obeys }
 import ./energies { EnergyTable }

@@ -9,13 +9,17 @@ import ./strand { Strand }
 import ./tables
 import ./traceback
 
-// Whether the fold obeys the ban, and no other that does is more stable.
+// Whether the fold obeys the ban, and beats every other that does.
 pub spec fn is_best(strand: Strand, energies: EnergyTable, ban: Ban, fold: Fold) -> Bool {
   is_described(strand, energies, fold) and obeys(fold.partners, ban) and every other: List<Size?> {
-    if model.is_fold(strand, other) and obeys(other, ban) {
-      fold.energy <= model.energy_of(strand, energies, other)
-    }
+    if model.is_fold(strand, other) and obeys(other, ban) { beats(strand, energies, fold, other) }
   }
+}
+
+// Whether the fold is more stable than the other, or is as stable and doesn't lose the tie.
+pub spec fn beats(strand: Strand, energies: EnergyTable, fold: Fold, other: List<Size?>) -> Bool {
+  energy = model.energy_of(strand, energies, other)
+  fold.energy < energy or (fold.energy == energy and not model.wins_tie(other, fold.partners))
 }
 
 pub fn best_fold(strand: Strand, energies: EnergyTable, ban: Ban) -> Fold {
@@ -28,19 +32,11 @@ pub fn best_fold(strand: Strand, energies: EnergyTable, ban: Ban) -> Fold {
   filled = tables.fill(strand, energies, ban)
   spec solved = Filled { strand, energies, ban, tables: filled }
   proof recurrences.whole_can_fold(solved)
-  prove every other: List<Size?> {
-    if model.is_fold(strand, other) and obeys(other, ban) {
-      filled.exterior[0] <= model.energy_of(strand, energies, other)
-    }
-  } by {
-    spec rival = model.Pairing { strand, energies, partners: other }
-    model.whole_is_span(rival)
-    recurrences.no_fold_is_lower(solved, rival, solved.whole())
-  }
 
   partners = traceback.best_partners(strand, energies, ban, filled)
 
-  proof recurrences.plan_is_a_best_fold(solved, model.Pairing { strand, energies, partners })
+  spec plan = model.Pairing { strand, energies, partners }
+  proof recurrences.plan_is_a_best_fold(solved, plan)
 
   // The fold is scored afresh from the researcher's table. These checks are proved to pass, and
   // stay since they cost little and a build needn't have been proved.
@@ -48,5 +44,27 @@ pub fn best_fold(strand: Strand, energies: EnergyTable, ban: Ban) -> Fold {
   if not ban.permits(partners) { panic("the traceback's fold is banned") }
   if fold.energy != filled.exterior[0] { panic("the traceback's fold isn't the tables' best") }
 
+  prove every other: List<Size?> {
+    if model.is_fold(strand, other) and obeys(other, ban) { beats(strand, energies, fold, other) }
+  } by {
+    recurrences.plan_beats(solved, plan, other)
+  }
+
   fold
+}
+
+// The rule for ties leaves nothing to chance: any search that's correct gives the same pairs.
+pub proof fn best_is_unique(
+  strand: Strand,
+  energies: EnergyTable,
+  ban: Ban,
+  one: Fold,
+  other: Fold,
+) {
+  require is_best(strand, energies, ban, one), is_best(strand, energies, ban, other)
+  claim one.partners == other.partners
+
+  prove beats(strand, energies, one, other.partners)
+    and beats(strand, energies, other, one.partners)
+  prove every to in 0..=one.partners.size { model.agree_before(one.partners, other.partners, to) }
 }
