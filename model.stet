@@ -60,6 +60,21 @@ pub spec fn is_fold(strand: Strand, partners: [Size?]) -> Bool {
     and every at in 0..partners.size { is_sound_at(strand, partners, at) }
 }
 
+// The same rule, pair by pair. If `is_fold` were too loose a bad fold could be returned, and if it
+// were too strict the claims would overlook some rivals.
+pub proof fn fold_is_uncrossed_pairs(strand: Strand, partners: [Size?]) {
+  require partners.size == strand.bases.size
+  claim is_fold(strand, partners) == every first in 0..partners.size {
+    last = partner_in(partners, first)
+    last == -1
+      or (partner_in(partners, last) == first
+        and may_pair(strand, min(first, last), max(first, last))
+        and every second in 0..partners.size {
+          not (first < second < last < partner_in(partners, second))
+        })
+  }
+}
+
 // The rule for ties: where two folds first differ, the farther partner wins, and having none loses.
 pub spec fn wins_tie(winner: [Size?], loser: [Size?]) -> Bool {
   any at in 0..winner.size {

@@ -7,7 +7,7 @@ import ./energies { EnergyTable }
 import ./firmness { Judgment, Margin, is_fair, judge }
 import ./model
 import ./search
-import ./strand { BadStrand, Strand }
+import ./strand { BadStrand, Strand, is_true_of }
 
 // The most stable fold, and how firm its stems are.
 pub data Analysis {
@@ -27,6 +27,7 @@ export fn analyze(
   claim never panics
   claim terminates
   claim succeeds == (Strand.parse(sequence, keep_unpaired) returns _)
+  claim if fails problem { is_true_of(problem, sequence, keep_unpaired) }
   claim if succeeds and Strand.parse(sequence, keep_unpaired) returns parsed {
     search.is_best(parsed, energies, :nothing, result.fold)
       and result.judgments.map(judgment => judgment.stem) == result.fold.stems
@@ -79,8 +80,14 @@ export fn fold(sequence: Str, energies: EnergyTable, keep_unpaired: [Size]) -> F
   claim never panics
   claim terminates
   claim succeeds == (Strand.parse(sequence, keep_unpaired) returns _)
+  claim if fails problem { is_true_of(problem, sequence, keep_unpaired) }
   claim if succeeds and Strand.parse(sequence, keep_unpaired) returns parsed {
     search.is_best(parsed, energies, :nothing, result)
+  }
+
+  // The harm: a base that she kept unpaired comes back with a partner.
+  claim if succeeds {
+    every at in keep_unpaired { model.partner_in(result.partners, at) == -1 }
   }
 
   search.best_fold(Strand.parse(sequence, keep_unpaired), energies, :nothing)

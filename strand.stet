@@ -74,12 +74,23 @@ spec fn spells(letter: u8, base: Base) -> Bool {
   }
 }
 
+// Whether a refusal points at something that's really wrong.
+pub spec fn is_true_of(problem: BadStrand, sequence: Str, keep_unpaired: [Size]) -> Bool {
+  match problem {
+    :not_a_base(at) => sequence.bytes.find_where(letter => not "ACGUTacgut".bytes.has(letter)) == at
+    :too_long(length) => length == sequence.size and length > 1000
+    :no_such_position(at) => keep_unpaired.has(at) and at >= sequence.size
+  }
+}
+
 pub fn Strand.parse(sequence: Str, keep_unpaired: [Size]) -> Strand fails BadStrand {
   claim if succeeds { is_read_from(result, sequence, keep_unpaired) }
   claim succeeds
     == (sequence.size <= 1000
       and (every letter in sequence.bytes { "ACGUTacgut".bytes.has(letter) })
       and every at in keep_unpaired { at < sequence.size })
+
+  claim if fails problem { is_true_of(problem, sequence, keep_unpaired) }
 
   // Spaces are refused too, since skipping them would shift the positions that the caller counted.
   var bases = List<Base>()
