@@ -161,11 +161,13 @@ pub fn describe(strand: Strand, energies: EnergyTable, partners: List<Size?>) ->
   for first in 0..partners.size {
     invariant lists_pairs(pairs, partners, first) and shares_out(stems, pairs)
     invariant are_parts_before(pairing, first, stems, loops)
+    invariant stems.sum(stem => stem.energy) + loops.sum(part => part.energy)
+      == pairing.energy_before(first)
+
+    // The parts are few and small, so their sum can't overflow.
     invariant stems.size <= first and loops.size <= first
     invariant every stem in stems { stem.energy.abs() <= 200_000 * (first + 1) }
     invariant every part in loops { part.energy.abs() <= 200_000_000 }
-    invariant stems.sum(stem => stem.energy) + loops.sum(part => part.energy)
-      == pairing.energy_before(first)
 
     last = partners[first] else continue
     if last < first { continue }

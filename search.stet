@@ -31,7 +31,6 @@ pub fn best_fold(strand: Strand, energies: EnergyTable, ban: Ban) -> Fold {
 
   filled = tables.fill(strand, energies, ban)
   spec solved = Filled { strand, energies, ban, tables: filled }
-  proof recurrences.whole_can_fold(solved)
 
   partners = traceback.best_partners(strand, energies, ban, filled)
 

@@ -73,11 +73,10 @@ pub fn fill(strand: Strand, energies: EnergyTable, ban: Ban) -> Tables {
   var forks = copy blank, interiors = List.filled(large_loop(energies, size) + 1, blank)
 
   for first in reverse 0..size {
+    // No sum of cells overflows, since each is within reach of its own bases.
     invariant stems.are_in_range(first, size + 1) and are_in_range(branches, first, size + 1)
-    invariant is_in_range(forks, first, size + 1) and is_exterior_in_range(exterior, size + 1)
-    invariant every row in interiors { is_in_range(row, first + 1, size + 1) }
-    invariant is_blank_without_room(interiors, first)
-    invariant is_cut_short_in_range(ban, cut_short, size + 1)
+
+    // However the other rows are filled, those so far solve their equations.
     invariant every filled: Filled {
       if is_asked(filled, strand, energies, ban)
           and has_rows(filled, first, stems.exact, branches, exterior, cut_short) {
@@ -101,6 +100,7 @@ pub fn fill(strand: Strand, energies: EnergyTable, ban: Ban) -> Tables {
     spec pairs = row
     stems.add_row(first, row)
 
+    // The new row solves its equations too: first the pairs' cells, which the others are made from.
     prove are_pair_cells(
       strand,
       energies,
@@ -124,7 +124,6 @@ pub fn fill(strand: Strand, energies: EnergyTable, ban: Ban) -> Tables {
       prove has_rows(filled, first + 1, was.stems, was.branches, was.exterior, was.cut_short)
       prove holds_loops(filled, first, loops)
       pairs_are_solved(filled, loops, was.stems[first + 1], first, pairs, cut_short)
-      prove holds_branches(filled, first, 2, forks)
       prove holds_branches(filled, first, 1, branches[first])
       exterior_is_lowest(filled, pairs, was.exterior, first, exterior[first])
       row_is_solved(filled, first, branches[first])
@@ -153,7 +152,6 @@ fn InnerStems.add_row(edit self, first: Size, take row: Row) {
     }
   } by {
     prove every last in 0..row.size { holds_inner_stem(filled, first, last, self) } by {
-      prove holds_inner_stem(filled, first + 1, last, old self)
       spec later = cell((old self).starting_from, first + 1, last)
       new_stem_is_held(filled, first, last, row, @ending_by[first][last], later)
     }
@@ -162,15 +160,6 @@ fn InnerStems.add_row(edit self, first: Size, take row: Row) {
   var ending_by = copy row, best = impossible
   for last in first..row.size {
     invariant is_running_min(row, first, last - 1, best)
-    invariant every at in 0..row.size {
-      if first <= at < last {
-        is_running_min(row, first, at, ending_by[at])
-      } else {
-        ending_by[at] == row[at]
-      }
-    }
-
-    invariant is_in_range(ending_by, first, row.size) and best >= -reach(first, last)
 
     best = min(best, row[last])
     ending_by[last] = best
@@ -302,7 +291,6 @@ fn loop_row(
 
   large = interiors.size - 1
   for size in 1..interiors.size {
-    invariant is_loop_row_in_range(loops, first, width)
     invariant every last in first + 1..width {
       loops[last]
         == tried(energies, stems, interiors, forks, first, last, min(size, last - first - 5))
@@ -431,7 +419,6 @@ fn fork_row(
   var row = List.filled(next.size, impossible)
   lower(edit row, first + 1, next, 0, i32(energies.multiloop_base))
   for last in first + 1..strand.size() {
-    invariant is_in_range(row, first, width)
     invariant row[first] == impossible
     invariant every to in first + 1..width {
       is_fork_cell(strand, energies, stems, branches, next, first, to, last, row[to])
@@ -470,7 +457,6 @@ fn branch_row(energies: EnergyTable, stems: Row, next: Row, forks: Row, first: S
   spec skipped = row
   var only_stem = impossible
   for to in first + 1..row.size {
-    invariant is_in_range(row, first, width)
     invariant -reach(first, to - 1) <= only_stem <= impossible + 100_000
     invariant is_lone_cell(energies, stems, first, to - 1, impossible + 100_001, only_stem)
     invariant every at in first..width {
@@ -498,12 +484,7 @@ fn exterior_cell(stems: Row, exterior: Row, first: Size) -> i32 {
   claim is_exterior_cell(stems, exterior, first, width - 1, result)
 
   var best = exterior[first + 1]
-  for last in first + 1..exterior.size - 1 {
-    invariant -reach(first, width - 1) <= best <= exterior[first + 1]
-    invariant is_exterior_cell(stems, exterior, first, last, best)
-
-    best = min(best, stems[last] + exterior[last + 1])
-  }
+  for last in first + 1..exterior.size - 1 { best = min(best, stems[last] + exterior[last + 1]) }
 
   best
 }

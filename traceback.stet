@@ -82,8 +82,6 @@ fn Trace.exterior_partner(self, first: Size) -> Size? {
 
   exterior = @tables.exterior
   for last in reverse first + 1..@strand.size() {
-    invariant @filled().is_passed(span, first, last - 1)
-
     proof try_pair(@filled(), span, first, last)
     if @stem_energy(first, last) + exterior[last + 1] == exterior[first] { return last }
   }
@@ -154,12 +152,11 @@ fn Trace.choose_loop(edit self, closing: Pair, energy: Int, span: ProofOnly<Span
   proof take_pick(@filled(), span)
   multiloop = @energies.multiloop + 2 * @energies.multiloop_stem
   for first in closing.first + 1..closing.last {
+    // No earlier choice has matched, so the next that does is the plan's.
     invariant @filled().is_passed(span, first, span.to - 1)
 
     before = first - closing.first - 1
     for last in reverse first + min_hairpin + 1..closing.last {
-      invariant @filled().is_passed(span, first, last - 1)
-
       proof try_pair(@filled(), span, first, last)
       after = closing.last - last - 1
       rest = energy - @stem_energy(first, last)

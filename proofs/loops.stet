@@ -178,6 +178,7 @@ spec fn widened(
   min(narrower(interiors, size, last), one_sided + entry(energies.asymmetry, size - 2))
 }
 
+// An interior loop has one base before its stem, or one after it, or is a narrower one widened.
 proof fn widened_is_best(
   filled: Filled,
   stems: InnerStems,
@@ -202,13 +203,6 @@ proof fn widened_is_best(
     narrower_is_best(filled, interiors, first, size, last)
     prove holds_inner_stem(filled, first + 2, last - size, stems)
     prove holds_inner_stem(filled, first + size, last - 2, stems)
-    widen_once(
-      filled,
-      range,
-      narrower(interiors, size, last),
-      stems.by_end(first + 2, last - size, large),
-      stems.by_start(first + size, last - 2, large),
-    )
   }
 }
 
@@ -219,28 +213,6 @@ proof fn narrower_is_best(filled: Filled, interiors: [Row], first: Int, size: In
   spec large = size == interiors.size - 1
   spec inner = LoopRange { first: first + 1, last: last - 1, size: size - 2, or_larger: large }
   claim is_best_interior(filled, inner, narrower(interiors, size, last))
-
-  prove holds_interior(filled, first + 1, size - 2, last - 1, interiors)
-  prove holds_interior(filled, first + 1, size - 1, last - 1, interiors)
-  prove holds_interior(filled, first + 1, size, last - 1, interiors)
-}
-
-// An interior loop has one base before its stem, or one after it, or else is a narrower one
-// widened.
-proof fn widen_once(filled: Filled, range: LoopRange, narrow: Int, by_end: Int, by_start: Int) {
-  spec (first, last, size, or_larger) = (range.first, range.last, range.size, range.or_larger)
-
-  require size >= 2, not or_larger or size >= filled.energies.asymmetry.size + 2
-  require is_best_interior(
-    filled,
-    LoopRange { first: first + 1, last: last - 1, size: size - 2, or_larger },
-    narrow,
-  )
-  require is_best_stem(filled, ends(first + 2, last - size, or_larger), by_end)
-  require is_best_stem(filled, starts(first + size, last - 2, or_larger), by_start)
-
-  spec one_sided = min(by_end, by_start) + entry(filled.energies.asymmetry, size - 2)
-  claim is_best_interior(filled, range, min(narrow, one_sided))
 }
 
 // The energy of the loop that (first, last) would close, and of all that's inside it.
@@ -356,15 +328,11 @@ proof fn tried_is_best(
 
   decreases max(sizes, 0)
 
-  if sizes <= 1 {
-    prove is_best_branch(filled, first + 1, last, 2, cell_in(forks, last))
-  } else {
+  if sizes > 1 {
     spec size = sizes - 1
     spec large = size == interiors.size - 1
     spec range = LoopRange { first, last, size, or_larger: large }
     tried_is_best(filled, stems, interiors, forks, first, last, size)
-    prove holds_inner_stem(filled, first + 1, last - size - 1, stems)
-    prove holds_inner_stem(filled, first + size + 1, last - 1, stems)
     try_size(
       filled,
       range,

@@ -23,6 +23,4 @@ pub proof fn pair_is_in_a_stem(strand: Strand, energies: EnergyTable, fold: Fold
   claim every pair in fold.pairs {
     any stem in fold.stems { stem.has(pair.first, pair.last) }
   }
-
-  prove every at, pair in fold.pairs { firsts(fold.stems)[at] == pair.first }
 }

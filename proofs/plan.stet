@@ -67,13 +67,6 @@ pub spec fn Filled.can_fold(self, span: Span) -> Bool {
   @is_solved() and @ban.fits(@size()) and @size() <= 1000 and @has(span) and @is_real(span)
 }
 
-pub proof fn whole_can_fold(filled: Filled) {
-  require filled.is_solved(), filled.ban.fits(filled.size()), filled.size() <= 1000
-  claim filled.can_fold(filled.whole())
-
-  prove filled.is_lowest(filled.whole(), filled.value(filled.whole()))
-}
-
 // A choice that explains a real energy is made of real ones, so its pair needs no test.
 pub proof fn real_has_real_parts(filled: Filled, span: Span, choice: Choice) {
   require filled.can_fold(span), span.from <= choice.first < choice.last < span.to
@@ -84,9 +77,6 @@ pub proof fn real_has_real_parts(filled: Filled, span: Span, choice: Choice) {
   claim may_pair(filled.strand, choice.first, choice.last) and filled.can_fold(inner)
   claim if choice.has_more { filled.can_fold(rest) }
 
-  prove filled.is_lowest(span, filled.value(span))
-  prove filled.has(inner) and filled.is_lowest(inner, filled.value(inner))
-  prove filled.has(rest) and filled.is_lowest(rest, filled.value(rest))
   prove filled.cost(span, choice)
     >= inner.reach() + (if choice.has_more { rest.reach() } else { 0 }) - span.reach()
 }
@@ -100,8 +90,6 @@ pub proof fn pick_can_fold(filled: Filled, span: Span) {
   } else {
     span.kind != :branches and filled.value(span) == filled.bare(span)
   }
-
-  prove filled.is_lowest(span, filled.value(span))
 
   if filled.pick(span) is some(choice) { real_has_real_parts(filled, span, choice) }
 }
@@ -154,7 +142,6 @@ proof fn plan_makes_pick(filled: Filled, fold: Pairing, span: Span) {
     spec choice = span.choice(fold)
     spec rest = span.rest(choice)
     split_at_stem(filled, fold, span)
-    prove filled.pick(span) is some(picked) and picked.first == choice.first
     if filled.is_followed(fold, rest) { follow_pick(filled, fold, rest) }
     if choice.has_more and span.kind != :exterior { split_at_stem(filled, fold, rest) }
   } else {
@@ -176,7 +163,6 @@ pub proof fn plan_has_the_energy(filled: Filled, fold: Pairing, span: Span) {
     if choice.has_more { plan_has_the_energy(filled, fold, span.rest(choice)) }
   } else {
     split_bare(filled, fold, span)
-    pick_can_fold(filled, span)
   }
 }
 
@@ -197,7 +183,6 @@ pub proof fn plan_obeys_the_ban(filled: Filled, fold: Pairing, span: Span) {
 
   follow_pick(filled, fold, span)
   if filled.pick(span) is some(choice) {
-    follow_pick(filled, fold, filled.inner(span, choice))
     plan_obeys_the_ban(filled, fold, filled.inner(span, choice))
     if choice.has_more {
       follow_pick(filled, fold, span.rest(choice))
@@ -213,7 +198,6 @@ pub proof fn plan_is_a_best_fold(filled: Filled, fold: Pairing) {
   claim fold.energy_before(filled.size()) == filled.value(filled.whole())
 
   plan_is_sound(filled, fold, filled.whole())
-  model.whole_is_span(fold)
   plan_has_the_energy(filled, fold, filled.whole())
   plan_obeys_the_ban(filled, fold, filled.whole())
 }

@@ -108,15 +108,6 @@ proof fn pair_is_lowest(filled: Filled, span: Span, inner_loop: Int) {
   require is_best_loop(filled, first, last, filled.size(), inner_loop)
 
   claim filled.is_floor(span, best) and filled.is_reached(span, best)
-
-  prove every choice: Choice {
-    if is_tried(filled, first, last, filled.size(), choice) {
-      filled.total(span, choice)
-        == 2 * filled.end(first, last) + loop_total(filled, first, last, choice)
-    }
-  }
-
-  prove filled.total(span, stacked) == filled.cost(span, stacked) + inner_stem
 }
 
 proof fn pairs_are_solved(
@@ -151,15 +142,6 @@ proof fn pairs_are_solved(
     }
   } by {
     if filled.allows(span) { pair_is_lowest(filled, span, cell_in(loops, span.to)) }
-  }
-}
-
-// If `first` is left unpaired, the choices are those of the span after it.
-proof fn skip_base(filled: Filled, first: Int, to: Int) {
-  spec span = Span { kind: :branches, from: first, to }
-  claim every choice: Choice {
-    filled.total(span, choice)
-      == filled.total(Span { ..span, from: first + 1 }, choice) + filled.energies.multiloop_base
   }
 }
 
@@ -209,7 +191,6 @@ proof fn fork_is_best(
   claim is_best_branch(filled, first, to, 2, best)
 
   spec span = Span { kind: :branches, from: first, to }
-  skip_base(filled, first, to)
   prove every last in first + 1..to {
     forked(filled.energies, stems, branches, last, to)
       == filled.total(span, Choice { first, last, has_more: true })
@@ -266,7 +247,6 @@ proof fn branch_is_best(
   claim is_best_branch(filled, first, to, 1, best)
 
   spec span = Span { kind: :branches, from: first, to }
-  skip_base(filled, first, to)
   prove every last in first..to {
     lone_branch(filled.energies, stems, last, to)
       == filled.total(span, Choice { first, last, has_more: false })
@@ -299,7 +279,6 @@ proof fn exterior_is_lowest(filled: Filled, stems: Row, exterior: Row, first: In
 
   claim filled.is_lowest(span, best)
 
-  prove every choice: Choice { filled.total(span, choice) == filled.total(next, choice) }
   prove every last in first + 1..filled.size() {
     cell_in(stems, last) + cell_in(exterior, last + 1)
       == filled.total(span, Choice { first, last, has_more: true })

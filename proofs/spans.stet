@@ -39,11 +39,6 @@ pub spec fn Pairing.is_blank(self, from: Int, to: Int) -> Bool {
   every at in from..to { @partner(at) == -1 }
 }
 
-pub proof fn whole_is_span(fold: Pairing) {
-  require fold.is_valid()
-  claim fold.is_span(0, fold.size()) and fold.partners.size == fold.size()
-}
-
 pub proof fn inside_is_span(fold: Pairing, first: Int) {
   require fold.is_valid(), fold.opens(first)
 
@@ -54,24 +49,6 @@ pub proof fn inside_is_span(fold: Pairing, first: Int) {
     may_pair(fold.strand, first + 1, last - 1)
       and fold.partner(last - 1) == first + 1
       and fold.energy_in(first + 1, last) == fold.stem_energy(first + 1) - fold.end(first + 1)
-  }
-}
-
-// A span is empty, or is an unpaired base or a stem, and then another span.
-pub proof fn split_span(fold: Pairing, from: Int, to: Int) {
-  require fold.is_valid(), fold.is_span(from, to)
-
-  spec last = fold.partner(from)
-  spec next = max(last, from) + 1
-  claim 0 <= from <= to <= fold.size()
-  claim if from < to { next <= to and fold.is_span(next, to) }
-  claim if from < to and fold.opens(from) {
-    may_pair(fold.strand, from, last)
-      and fold.energy_in(from, to) == fold.stem_energy(from) + fold.energy_in(next, to)
-  }
-
-  claim if from < to and not fold.opens(from) {
-    fold.energy_in(from, to) == fold.energy_in(next, to)
   }
 }
 
@@ -100,6 +77,5 @@ pub proof fn span_with_a_stem(fold: Pairing, from: Int, to: Int) {
 
   decreases max(to - from, 0)
 
-  split_span(fold, from, to)
   if not fold.opens(from) { span_with_a_stem(fold, from + 1, to) }
 }

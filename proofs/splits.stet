@@ -53,7 +53,6 @@ pub proof fn split_bare(filled: Filled, fold: Pairing, span: Span) {
   claim span.kind != :branches and span.energy(fold) == filled.bare(span)
   claim fold.is_blank(span.from, span.to)
 
-  if span.is_in_pair() { model.inside_is_span(fold, span.from - 1) }
   model.span_with_no_stem(fold, span.from, span.to)
 }
 
@@ -78,9 +77,7 @@ pub proof fn split_at_stem(filled: Filled, fold: Pairing, span: Span) {
       + if choice.has_more { rest.energy(fold) } else { 0 }
 
   if span.is_in_pair() { model.inside_is_span(fold, span.from - 1) }
-  if span.is_in_pair() and fold.is_stacked_in(span.from) {
-    prove span.is_stacked(choice)
-  } else {
+  if not span.is_in_pair() or not fold.is_stacked_in(span.from) {
     model.span_with_a_stem(fold, span.from, span.to)
     if not choice.has_more { model.span_with_no_stem(fold, rest.from, rest.to) }
     prove not span.is_stacked(choice)
@@ -105,8 +102,6 @@ pub proof fn no_fold_is_lower(filled: Filled, fold: Pairing, span: Span) {
   claim filled.value(span) <= span.energy(fold)
   decreases max(span.to - span.from, 0)
 
-  rival_is_allowed(filled, fold, span)
-  prove filled.is_lowest(span, filled.value(span))
   if span.has_stem(fold) {
     spec choice = span.choice(fold)
     split_at_stem(filled, fold, span)

@@ -15,7 +15,6 @@ proof fn tie_is_a_best_choice(filled: Filled, rival: Pairing, span: Span) {
   no_fold_is_lower(filled, rival, filled.inner(span, choice))
   if choice.has_more { no_fold_is_lower(filled, rival, span.rest(choice)) }
   prove filled.is_lowest(span, filled.value(span))
-  prove filled.value(span) <= filled.total(span, choice)
 }
 
 pub spec fn Filled.is_tied_in(self, rival: Pairing, span: Span) -> Bool {
@@ -36,8 +35,6 @@ pub proof fn plan_wins_at(filled: Filled, plan: Pairing, rival: Pairing, span: S
     split_at_stem(filled, rival, span)
     tie_is_a_best_choice(filled, rival, span)
     if filled.pick(span) is some(picked) and at > picked.first {
-      prove rival.partner(picked.first) == picked.last
-      prove choice.first == picked.first and choice.last == picked.last
       if picked.has_more { follow_pick(filled, plan, span.rest(picked)) }
       if at < choice.last {
         plan_wins_at(filled, plan, rival, filled.inner(span, choice), at)
@@ -59,7 +56,6 @@ pub proof fn plan_beats(filled: Filled, plan: Pairing, other: List<Size?>) {
 
   claim lowest < energy or (lowest == energy and not model.wins_tie(other, plan.partners))
 
-  model.whole_is_span(rival)
   no_fold_is_lower(filled, rival, filled.whole())
   prove every at in 0..other.size {
     if lowest == energy and model.agree_before(other, plan.partners, at) {

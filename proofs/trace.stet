@@ -100,10 +100,6 @@ proof fn try_pair(filled: Filled, span: Span, first: Int, last: Int) {
     filled.is_passed(span, first, last - 1)
   }
 
-  if filled.total(span, more) == filled.value(span) {
-    recurrences.real_has_real_parts(filled, span, more)
-  }
-
   if filled.total(span, alone) == filled.value(span) {
     recurrences.real_has_real_parts(filled, span, alone)
   }
@@ -123,12 +119,6 @@ proof fn try_stack(filled: Filled, span: Span) {
 
   claim filled.total(span, stacked)
     == filled.cost(span, stacked) + filled.value(filled.inner(span, stacked))
-
-  spec more = Choice { ..stacked, has_more: true }
-  if filled.is_best(span, more) {
-    recurrences.real_has_real_parts(filled, span, more)
-    recurrences.pick_can_fold(filled, span.rest(more))
-  }
 }
 
 spec fn exterior_from(filled: Filled, from: Int) -> Span {
@@ -144,8 +134,5 @@ proof fn skip_exterior_base(filled: Filled, first: Int) {
   claim goal(filled, first) == -1 and is_planned(filled, next)
 
   prove filled.is_lowest(span, filled.value(span)) and filled.is_lowest(next, filled.value(next))
-  prove every choice: Choice { filled.total(span, choice) == filled.total(next, choice) }
-  prove filled.value(span) == filled.value(next)
-  prove every choice: Choice { filled.is_best(span, choice) == filled.is_best(next, choice) }
   prove filled.pick(span) == filled.pick(next)
 }
