@@ -13,6 +13,8 @@
 2. **No fold that my table and restrictions allow is more stable** than the one that I'm given,
    however large its loops are.
 3. **The stems and loops add up to the reported energy,** which is what my table gives that fold.
+   They're the fold's own stems and loops, whole, and each has its own kind, size and energy.
 4. **A stem is never called firm when a fold that lacks it comes within my margin.**
 5. **A stem is only doubted for a reason:** I'm shown the fold within my margin that lacks it.
 6. **The same question always gets the same answer,** even when folds tie.
+7. **A question within the limits always gets an answer.**

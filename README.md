@@ -96,24 +96,38 @@ A call that breaks one of those is rejected as `InvalidArgument`.
 Those took at most 130 MB. `analyze` uses every core, unless you set `stet::Limits::loop_threads`.
 
 ## What's proved
-These hold for every answer that a call returns, with folds and energies as model.stet defines them.
-- No fold that your table and restrictions allow has a lower energy than the one reported.
-- No fold within your margin lacks any pair of a stem that's called firm.
-- No fold that lacks part of a stem is below its `rival`, and none that lacks all of it is below its
-  `full_rival`. Each reported stem gets the verdict that those two energies call for.
-- In the fold and in each rival, the stems and loops add up to the reported energy, which is what
-  your table gives its pairs.
-- The sequence and the restrictions are read as given, and are refused only as Limits says.
+These hold for every sequence, table, restriction and margin, with folds and energies as model.stet
+defines them.
+- A call ends, and doesn't abort. It answers unless it refuses the sequence or the restrictions, which
+  it does only as Limits says, and for a reason that's true. Otherwise they're read as given.
+- The fold and each rival have only allowed pairs, and none that cross.
+- No fold that your table and restrictions allow has a lower energy than the one reported, and none
+  with the same energy wins by the rule for ties. That leaves just one right answer.
+- In the same way, each `rival` is the best fold that lacks part of its stem, and each `full_rival` is
+  the best that lacks all of it. Each stem gets the verdict that those two energies call for.
+- No fold within your margin lacks any pair of a stem that's called firm. If one lacks a pair of your
+  fold, that pair's stem is reported, and isn't called firm.
+- In the fold and in each rival, `pairs` has just its pairs, in order, and each is in exactly one of
+  the `stems`. A stem goes as far out and as far in as the pairs do.
+- Each stem has the energy of its own stacks and ends. The loop that's listed beside it is the one
+  that it closes, with the right kind, size and energy. Those parts add up to the reported energy,
+  which is what your table gives the fold's pairs.
 
-**Checked on every call:** the traceback isn't proved. Each fold that it gives is checked to have only
-allowed pairs that don't cross, to lack the stem if it's a rival, and to reach the lowest energy in
-the tables. The checks are proved to let no wrong fold through. If one failed, the call would end as
-`Aborted`, with no answer.
+**Where the proofs stop:** they suppose that memory doesn't run out, and that the threads give what a
+plain loop would. They don't say how long a call takes. They're about the Stet code, and not the crate
+that's generated around it. And they can't show that model.stet says what "The model" does above.
 
-**Only tested:** that a call does return an answer, the rule for ties, how pairs are grouped into
-stems and loops, each part's own share of the energy, and the passing of values to and from Rust. On
-random made-up tables, folds, rivals and verdicts match an exhaustive search at up to 16 bases, and
-their energies match the plain recurrences at up to 49. The Rust tests run 1,000 bases.
+**Checked on every call:** that the table and the margin are within Limits, as they come in from Rust.
+Each fold is also checked again before it's returned, though those checks are proved to pass.
+
+**Only tested:** the passing of values to and from Rust, calls from several threads at once, and that
+model.stet is the model above. These tests use random made-up tables, and score folds by definitions
+of their own.
+- Folds, rivals and verdicts match an exhaustive search at up to 16 bases.
+- Folds and rivals match the plain recurrences pair for pair at up to 49 bases, on tables that are
+  drawn to tie inside multiloops too.
+- From Rust, each part of a fold is scored afresh at up to 1,000 bases, and of a rival at up to 286,
+  with lists that may be longer than the sequence.
 
 ## Where things are
 | File | What it has |
@@ -123,6 +137,8 @@ their energies match the plain recurrences at up to 49. The Rust tests run 1,000
 | tables.stet, traceback.stet, search.stet | The search for a best fold |
 | breakdown.stet | A fold's stems and loops |
 | ban.stet, firmness.stet | Rivals and verdicts |
-| model.stet, proofs/ | The definitions that the claims use, and their lemmas |
+| model.stet | What the claims mean by a fold, its energy and a tie |
+| recurrences.stet | The equations that the tables solve, which only the proofs use |
+| proofs/ | The lemmas: for the tables (ranges, loops, rows), from the equations to the best fold (spans, splits, plan, ties), for the traceback (trace) and for the breakdown (parts) |
 | exhaustive.tests, plain.tests | The slow searches that the tests compare with |
 | hosts/rust/, test/hosts.sh | The Rust caller, and the script that runs its tests |
