@@ -1,0 +1,57 @@
+//! Runs the small caller as a researcher would. All energies are made up.
+use std::{ffi::OsStr, process::Command};
+
+fn workbench(args: &[impl AsRef<OsStr>]) -> Command {
+    let mut command = Command::new(env!("CARGO_BIN_EXE_workbench"));
+    command.args(args);
+    command
+}
+
+/// Returns the exit code, the output and the errors.
+fn run(command: &mut Command) -> (Option<i32>, String, String) {
+    let ended = command.output().unwrap();
+    let text = |bytes| String::from_utf8(bytes).unwrap();
+    (ended.status.code(), text(ended.stdout), text(ended.stderr))
+}
+
+fn refusal(why: &str) -> (Option<i32>, String, String) {
+    (Some(1), String::new(), format!("{why}\n"))
+}
+
+const USAGE: &str = "usage: workbench SEQUENCE MARGIN [POSITION_TO_KEEP_UNPAIRED]...";
+
+#[test]
+fn it_prints_what_the_readme_shows() {
+    let readme = include_str!("../../../README.md");
+    let between = |from, to| readme.split_once(from).unwrap().1.split_once(to).unwrap().0;
+    let args: Vec<_> = between("Cargo.toml -- ", "\n").split(' ').collect();
+    let shown = between("```text\n", "```");
+    assert_eq!(run(&mut workbench(&args)), (Some(0), shown.into(), String::new()));
+}
+
+#[test]
+fn each_verdict_is_shown_with_its_rival() {
+    for (margin, verdict, rival) in [
+        ("299", "is firm. The nearest fold without all of it is", ".(((....))).  +300"),
+        ("300", "may lose some pairs, as in", ".(((....))).  +300"),
+        ("310", "may not form at all, as in", "(((.....))).  +310"),
+    ] {
+        let (_, output, _) = run(&mut workbench(&["GGGGAAAACCCC", margin]));
+        assert_eq!(output.split_once("Stem 0-11 ").unwrap().1, format!("{verdict}\n{rival}\n"));
+    }
+}
+
+#[test]
+fn a_refusal_says_what_is_wrong() {
+    let too_long = "A".repeat(1001);
+    for (args, why) in [
+        (&["ACGU"][..], USAGE),
+        (&["ACGU", "1.5"], USAGE),
+        (&["ACGU", "0", "-1"], USAGE),
+        (&["ACNG", "0"], "the character at position 2 (from 0) isn't A, C, G, U or T"),
+        (&["ACGU", "0", "4"], "position 4 (from 0) can't be kept unpaired: it's past the end"),
+        (&[&too_long, "0"], "the sequence has 1001 bases, and the limit is 1000"),
+    ] {
+        assert_eq!(run(&mut workbench(args)), refusal(why));
+    }
+}
