@@ -1,5 +1,6 @@
 //! Runs the small caller as a researcher would. All energies are made up.
-use std::{ffi::OsStr, process::Command};
+use std::os::unix::{ffi::OsStrExt, net::UnixDatagram, net::UnixStream};
+use std::{ffi::OsStr, net::Shutdown, os::fd::OwnedFd, process::Command};
 
 fn workbench(args: &[impl AsRef<OsStr>]) -> Command {
     let mut command = Command::new(env!("CARGO_BIN_EXE_workbench"));
@@ -54,4 +55,31 @@ fn a_refusal_says_what_is_wrong() {
     ] {
         assert_eq!(run(&mut workbench(args)), refusal(why));
     }
+}
+
+#[test]
+fn an_argument_that_is_not_utf8_is_refused() {
+    // This is a no-break space, as it's pasted from a Latin-1 file.
+    let odd = OsStr::from_bytes(b"GG\xa0");
+    let not_a_base = "the character at position 2 (from 0) isn't A, C, G, U or T";
+    assert_eq!(run(&mut workbench(&[odd, "0".as_ref()])), refusal(not_a_base));
+    assert_eq!(run(&mut workbench(&["ACGU".as_ref(), odd])), refusal(USAGE));
+}
+
+#[test]
+fn it_stops_quietly_when_its_reader_has_gone() {
+    let (output, _reader) = UnixStream::pair().unwrap();
+    output.shutdown(Shutdown::Write).unwrap();
+    let ended = run(workbench(&["GGGGAAAACCCC", "0"]).stdout(OwnedFd::from(output)));
+    assert_eq!(ended, (Some(0), String::new(), String::new()));
+}
+
+#[test]
+fn it_fails_when_it_cannot_write() {
+    // Every write to an unconnected socket fails, as it would on a full disk.
+    let unwritable = || UnixDatagram::unbound().unwrap();
+    let why = unwritable().send(b"x").unwrap_err().to_string();
+    let mut command = workbench(&["GGGGAAAACCCC", "0"]);
+    assert_eq!(run(command.stdout(OwnedFd::from(unwritable()))), refusal(&why));
+    assert_eq!(run(command.stderr(OwnedFd::from(unwritable()))).0, Some(1));
 }
