@@ -1,4 +1,5 @@
 //! Folds a sequence with made-up energies, and prints what the library found.
+use std::io::{self, ErrorKind, Write};
 use std::{env, error::Error, process::ExitCode};
 use stet_rnafold::{analyze, Analysis, Firmness, Fold};
 use workbench::{dot_bracket, made_up_table};
@@ -6,16 +7,25 @@ use workbench::{dot_bracket, made_up_table};
 const USAGE: &str = "usage: workbench SEQUENCE MARGIN [POSITION_TO_KEEP_UNPAIRED]...";
 
 fn main() -> ExitCode {
-    match run(&env::args().skip(1).collect::<Vec<_>>()) {
+    // A byte that isn't UTF-8 becomes U+FFFD, which is then refused like any other wrong character.
+    let args: Vec<String> =
+        env::args_os().skip(1).map(|arg| arg.to_string_lossy().into()).collect();
+    match run(&args, &mut io::stdout()) {
         Ok(()) => ExitCode::SUCCESS,
+        Err(error) if is_closed_pipe(&*error) => ExitCode::SUCCESS,
         Err(error) => {
-            eprintln!("{error}");
+            // If this can't be written either, the exit code still tells.
+            let _ = writeln!(io::stderr(), "{error}");
             ExitCode::FAILURE
         }
     }
 }
 
-fn run(args: &[String]) -> Result<(), Box<dyn Error>> {
+fn is_closed_pipe(error: &(dyn Error + 'static)) -> bool {
+    error.downcast_ref::<io::Error>().is_some_and(|error| error.kind() == ErrorKind::BrokenPipe)
+}
+
+fn run(args: &[String], out: &mut impl Write) -> Result<(), Box<dyn Error>> {
     let [sequence, margin, positions @ ..] = args else { return Err(USAGE.into()) };
     let margin = margin.parse().map_err(|_| USAGE)?;
     let keep_unpaired: Result<Vec<usize>, _> = positions.iter().map(|at| at.parse()).collect();
@@ -23,25 +33,27 @@ fn run(args: &[String]) -> Result<(), Box<dyn Error>> {
 
     let analysis = analyze(sequence, &made_up_table(), &keep_unpaired, margin)?;
     let best = &analysis.fold;
-    println!("MADE-UP energies, in 0.01 kcal/mol. Positions count from 0.");
-    println!("{sequence}\n{}  {}", dot_bracket(best), best.energy);
-    print_parts(best);
-    print_judgments(&analysis);
+    writeln!(out, "MADE-UP energies, in 0.01 kcal/mol. Positions count from 0.")?;
+    writeln!(out, "{sequence}\n{}  {}", dot_bracket(best), best.energy)?;
+    print_parts(out, best)?;
+    print_judgments(out, &analysis)?;
     Ok(())
 }
 
-fn print_parts(fold: &Fold) {
+fn print_parts(out: &mut impl Write, fold: &Fold) -> io::Result<()> {
     for (stem, closed) in fold.stems.iter().zip(&fold.loops) {
         let (outer, kind) = (stem.outer, closed.kind.as_ref());
-        println!(
+        writeln!(
+            out,
             "{:>6}  stem {}-{} of length {}",
             stem.energy, outer.first, outer.last, stem.length
-        );
-        println!("{:>6}  {kind} with {} unpaired", closed.energy, closed.unpaired);
+        )?;
+        writeln!(out, "{:>6}  {kind} with {} unpaired", closed.energy, closed.unpaired)?;
     }
+    Ok(())
 }
 
-fn print_judgments(analysis: &Analysis) {
+fn print_judgments(out: &mut impl Write, analysis: &Analysis) -> io::Result<()> {
     for judgment in &analysis.judgments {
         let (verdict, rival) = match judgment.firmness {
             Firmness::Firm => ("is firm. The nearest fold without all of it is", &judgment.rival),
@@ -49,7 +61,8 @@ fn print_judgments(analysis: &Analysis) {
             Firmness::Rivaled => ("may not form at all, as in", &judgment.full_rival),
         };
         let outer = judgment.stem.outer;
-        println!("Stem {}-{} {verdict}", outer.first, outer.last);
-        println!("{}  {:+}", dot_bracket(rival), rival.energy - analysis.fold.energy);
+        writeln!(out, "Stem {}-{} {verdict}", outer.first, outer.last)?;
+        writeln!(out, "{}  {:+}", dot_bracket(rival), rival.energy - analysis.fold.energy)?;
     }
+    Ok(())
 }
