@@ -43,6 +43,24 @@ fn each_verdict_is_shown_with_its_rival() {
 }
 
 #[test]
+fn a_partial_rival_is_not_shown_as_the_most_that_a_stem_could_lose() {
+    let sequence = "CGGGGGUGCCGGGCAUCCUUCGACAGCGUG";
+
+    // Keeping a base unpaired brings out a fold within 100 that has only 3 of the stem's 8 pairs.
+    let (_, restricted, _) = run(&mut workbench(&[sequence, "100", "15"]));
+    assert!(restricted.contains("(((((((((...))).))))))........  -530"));
+
+    // The nearest rival has 7 of them.
+    let (_, output, _) = run(&mut workbench(&[sequence, "100"]));
+    assert!(output.contains(".((((((((...))))))))..........  -590"));
+    assert_eq!(
+        output.split_once("Stem 1-19 ").unwrap().1,
+        "may lose a few of its pairs, or most. The nearest fold that lacks any is\n\
+         ..(((((((...)))))))...........  +0\n"
+    );
+}
+
+#[test]
 fn a_refusal_says_what_is_wrong() {
     let too_long = "A".repeat(1001);
     for (args, why) in [
