@@ -6,6 +6,9 @@
   margin misses even one pair. The other two verdicts tell the readings apart.
 - **Is a fold that's exactly at the margin "within" it?** We say yes, so a tie is never firm, even
   with a margin of 0.
+- **Should a partly rivaled stem say how much of it could be lost?** Today it's shown with its
+  nearest rival, which may lack one end pair while another close fold lacks most of them. Judging
+  each pair would tell, but takes a search for each pair in place of one or two for each stem.
 
 ## Rules that must always hold
 1. **The fold is a real one.** No pairs cross, no base has two partners, only bases that can pair

@@ -19,7 +19,7 @@ GCGCGAAAACGCGCAAGGGGAAAACCCCCAA
    520  hairpin with 4 unpaired
   -900  stem 16-27 of length 4
    520  hairpin with 4 unpaired
-Stem 1-12 is firm. The nearest fold without all of it is
+Stem 1-12 is firm. The nearest fold that lacks any of it is
 ..(((....)))....((((....))))...  +300
 Stem 16-27 may not form at all, as in
 .((((....))))...((((.....))))..  +10
@@ -62,8 +62,11 @@ fn main() -> Result<(), Box<dyn std::error::Error>> {
 | `Rivaled` | one has none of its pairs |
 
 A fold that's exactly at the margin is within it. Each judgment has the best fold that lacks part of
-the stem (`rival`) and the best that lacks all of it (`full_rival`). Look at the first when a stem is
-partly rivaled: it may have lost one end pair, or nearly everything.
+the stem (`rival`) and the best that lacks all of it (`full_rival`).
+
+**`rival` is the nearest such fold, and not the one that loses most.** It may lack just an end pair,
+while another fold within your margin lacks nearly the whole stem. To try a base that you care about,
+call `fold` with it kept unpaired, and compare the energies.
 
 ## The model
 - AU, GC and GU pair, with at least 3 bases between them. Lone pairs are allowed.

@@ -22,7 +22,8 @@ pub type Firmness =
 pub data Judgment {
   stem: Stem,
   firmness: Firmness,
-  // The most stable fold that lacks at least one of the stem's pairs.
+  // The most stable fold that lacks at least one of the stem's pairs. Other folds within the margin
+  // may lack many more of them than this one does.
   rival: Fold,
   // The most stable fold that has none of them.
   full_rival: Fold,

@@ -56,8 +56,13 @@ fn print_parts(out: &mut impl Write, fold: &Fold) -> io::Result<()> {
 fn print_judgments(out: &mut impl Write, analysis: &Analysis) -> io::Result<()> {
     for judgment in &analysis.judgments {
         let (verdict, rival) = match judgment.firmness {
-            Firmness::Firm => ("is firm. The nearest fold without all of it is", &judgment.rival),
-            Firmness::PartlyRivaled => ("may lose some pairs, as in", &judgment.rival),
+            Firmness::Firm => {
+                ("is firm. The nearest fold that lacks any of it is", &judgment.rival)
+            }
+            Firmness::PartlyRivaled => (
+                "may lose a few of its pairs, or most. The nearest fold that lacks any is",
+                &judgment.rival,
+            ),
             Firmness::Rivaled => ("may not form at all, as in", &judgment.full_rival),
         };
         let outer = judgment.stem.outer;

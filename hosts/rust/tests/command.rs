@@ -33,8 +33,12 @@ fn it_prints_what_the_readme_shows() {
 #[test]
 fn each_verdict_is_shown_with_its_rival() {
     for (margin, verdict, rival) in [
-        ("299", "is firm. The nearest fold without all of it is", ".(((....))).  +300"),
-        ("300", "may lose some pairs, as in", ".(((....))).  +300"),
+        ("299", "is firm. The nearest fold that lacks any of it is", ".(((....))).  +300"),
+        (
+            "300",
+            "may lose a few of its pairs, or most. The nearest fold that lacks any is",
+            ".(((....))).  +300",
+        ),
         ("310", "may not form at all, as in", "(((.....))).  +310"),
     ] {
         let (_, output, _) = run(&mut workbench(&["GGGGAAAACCCC", margin]));
