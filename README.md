@@ -87,7 +87,8 @@ call `fold` with it kept unpaired, and compare the energies.
 A sequence has at most 1,000 of the letters ACGU, in either case, and T is read as U. Anything else,
 or a restriction past its end, fails with a `BadStrand`. Positions count from 0. Energies are whole
 numbers within ±100,000 in a unit of your choice, no list may be empty, and the margin is 0 or more.
-A call that breaks one of those is rejected as `InvalidArgument`.
+A call that breaks one of those is rejected as `InvalidArgument`. So is a position over 2^56, such as
+the `usize` that's left when 0 - 1 wraps.
 
 | Measured on four cores | `fold` | `analyze` |
 |-|-:|-:|
@@ -120,8 +121,9 @@ defines them.
 plain loop would. They don't say how long a call takes. They're about the Stet code, and not the crate
 that's generated around it. And they can't show that model.stet says what "The model" does above.
 
-**Checked on every call:** that the table and the margin are within Limits, as they come in from Rust.
-Each fold is also checked again before it's returned, though those checks are proved to pass.
+**Checked on every call:** that the table and the margin are within Limits, and no position is over
+2^56, as they come in from Rust. Each fold is also checked again before it's returned, though those
+checks are proved to pass.
 
 **Only tested:** the passing of values to and from Rust, calls from several threads at once, and that
 model.stet is the model above. These tests use random made-up tables, and score folds by definitions

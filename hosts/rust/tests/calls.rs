@@ -42,6 +42,53 @@ fn a_bad_table_is_rejected() {
     }
 }
 
+/// Every energy in the table.
+fn entries(table: &mut EnergyTable) -> Vec<&mut i64> {
+    let EnergyTable {
+        stack,
+        stem_end,
+        hairpin,
+        bulge,
+        interior,
+        asymmetry,
+        multiloop,
+        multiloop_stem,
+        multiloop_base,
+    } = table;
+    let lists = [hairpin, bulge, interior, asymmetry].into_iter().flatten();
+    let multiloop = [multiloop, multiloop_stem, multiloop_base];
+    stack.iter_mut().flatten().chain(stem_end).chain(lists).chain(multiloop).collect()
+}
+
+// The proof that no sum overflows supposes this of every entry.
+#[test]
+fn each_energy_is_held_to_its_range() {
+    for at in 0..entries(&mut made_up_table()).len() {
+        for energy in [i64::MIN, -100_001, -100_000, 100_000, 100_001, 1 << 32, i64::MAX] {
+            let mut table = made_up_table();
+            *entries(&mut table)[at] = energy;
+            let folded = fold("GGGGAAAACCCC", &table, &[]);
+            let analyzed = analyze("GGGGAAAACCCC", &table, &[], 0);
+            if (-100_000..=100_000).contains(&energy) {
+                assert_eq!(folded.unwrap(), analyzed.unwrap().fold);
+            } else {
+                assert!(is_rejected(folded) && is_rejected(analyzed), "{energy} at entry {at}");
+            }
+        }
+    }
+}
+
+#[test]
+fn a_huge_position_is_refused() {
+    let keeping = |at| fold("GGGGAAAACCCC", &made_up_table(), &[at]);
+    for at in [1 << 32, 1 << 56] {
+        assert_eq!(keeping(at).unwrap_err().failed(), Some(BadStrand::NoSuchPosition(at)));
+    }
+
+    // A Stet `Size` stops there, so the crate refuses these before the library sees them.
+    assert!(is_rejected(keeping((1 << 56) + 1)) && is_rejected(keeping(usize::MAX)));
+}
+
 #[test]
 fn a_stem_is_judged_against_the_margin() {
     let judged = |margin| {
