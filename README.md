@@ -133,6 +133,7 @@ of their own.
   drawn to tie inside multiloops too.
 - From Rust, each part of a fold is scored afresh at up to 1,000 bases, and of a rival at up to 286,
   with lists that may be longer than the sequence.
+- From Rust, a slow search finds no better fold at up to 284 bases, and no better rival at up to 128.
 
 ## Where things are
 | File | What it has |

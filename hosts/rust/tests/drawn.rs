@@ -1,5 +1,5 @@
-//! Draws questions up to the library's limits, and scores each answer afresh. All energies are
-//! made up.
+//! Draws questions up to the library's limits, scores each answer afresh, and looks for a better
+//! one. All energies are made up.
 use stet_rnafold::{analyze, fold, EnergyTable, Firmness, Fold, LoopKind, Stem, MAX_LENGTH};
 
 const LONGEST: usize = MAX_LENGTH as usize;
@@ -72,15 +72,18 @@ fn draw(seed: u64, length: usize) -> Question {
 }
 
 impl Question {
-    fn kind(&self, first: usize, last: usize) -> usize {
-        assert!(last - first > 3);
-        assert!(!self.keep_unpaired.contains(&first) && !self.keep_unpaired.contains(&last));
-        let letters = format!("{}{}", &self.sequence[first..=first], &self.sequence[last..=last]);
-        ["AU", "CG", "GC", "UA", "GU", "UG"].iter().position(|kind| *kind == letters).unwrap()
+    /// The pair's place in the table's order, if the pair is allowed.
+    fn kind(&self, first: usize, last: usize) -> Option<usize> {
+        let is_kept = |at| self.keep_unpaired.contains(&at);
+        if last <= first + 3 || is_kept(first) || is_kept(last) {
+            return None;
+        }
+        let letters = [first, last].map(|at| self.sequence.as_bytes()[at]);
+        [b"AU", b"CG", b"GC", b"UA", b"GU", b"UG"].iter().position(|kind| **kind == letters)
     }
 
     fn stem_energy(&self, stem: &Stem) -> i64 {
-        let kind = |depth| self.kind(stem.outer.first + depth, stem.outer.last - depth);
+        let kind = |depth| self.kind(stem.outer.first + depth, stem.outer.last - depth).unwrap();
         let stacks: i64 = (1..stem.length).map(|at| self.table.stack[kind(at - 1)][kind(at)]).sum();
         self.table.stem_end[kind(0)] + stacks + self.table.stem_end[kind(stem.length - 1)]
     }
@@ -141,6 +144,60 @@ impl Question {
         assert_eq!(fold.partners.iter().flatten().count(), 2 * fold.pairs.len());
         assert_eq!(fold.energy, total);
     }
+
+    /// The lowest energy of a fold with no banned pair. It tries every pair inside every other,
+    /// with none of the library's short cuts for large loops.
+    fn lowest_energy(&self, banned: &[(usize, usize)]) -> i64 {
+        const NO_FOLD: i64 = 1 << 50;
+        let (table, size) = (&self.table, self.sequence.len());
+
+        // By first position: each pair's last, and the energy of a stem that starts with the pair.
+        let mut stems: Vec<Vec<(usize, i64)>> = vec![vec![]; size];
+        // `[from][to]` as part of a multiloop, with at least one stem and with at least two.
+        let mut one = vec![vec![NO_FOLD; size + 1]; size + 1];
+        let mut two = one.clone();
+        let mut exterior = vec![0; size + 1];
+
+        for first in (0..size).rev() {
+            for last in (first..size).filter(|&last| !banned.contains(&(first, last))) {
+                let Some(kind) = self.kind(first, last) else { continue };
+                let multiloop = table.multiloop + table.multiloop_stem + two[first + 1][last];
+                let mut inside = multiloop.min(self.loop_energy(&[last - first - 1]).1);
+                for (inner_first, inner_stems) in (first + 1..last).zip(&stems[first + 1..]) {
+                    for &(inner_last, inner) in inner_stems.iter().take_while(|stem| stem.0 < last)
+                    {
+                        let runs = [inner_first - first - 1, last - inner_last - 1];
+                        let between = if runs == [0, 0] {
+                            // A stack takes the place of the two ends that meet.
+                            let inner_kind = self.kind(inner_first, inner_last).unwrap();
+                            table.stack[kind][inner_kind]
+                                - table.stem_end[kind]
+                                - table.stem_end[inner_kind]
+                        } else {
+                            self.loop_energy(&runs).1
+                        };
+                        inside = inside.min(between + inner);
+                    }
+                }
+                stems[first].push((last, inside + 2 * table.stem_end[kind]));
+            }
+
+            for to in first + 1..=size {
+                let mut lone = one[first + 1][to] + table.multiloop_base;
+                let mut forked = two[first + 1][to] + table.multiloop_base;
+                for &(last, stem) in stems[first].iter().take_while(|stem| stem.0 < to) {
+                    let branch = stem + table.multiloop_stem;
+                    lone = lone.min(branch + (to - last - 1) as i64 * table.multiloop_base);
+                    forked = forked.min(branch + one[last + 1][to]);
+                }
+                (one[first][to], two[first][to]) = (lone.min(forked), forked);
+            }
+
+            let paired = stems[first].iter().map(|&(last, stem)| stem + exterior[last + 1]);
+            exterior[first] = paired.fold(exterior[first + 1], i64::min);
+        }
+        exterior[0]
+    }
 }
 
 fn pairs_kept(stem: &Stem, fold: &Fold) -> usize {
@@ -193,4 +250,34 @@ fn every_stem_of_a_long_sequence_gets_its_rivals() {
     for verdict in [Firmness::Firm, Firmness::PartlyRivaled, Firmness::Rivaled] {
         assert!(verdicts.contains(&verdict), "the draws no longer give {verdict:?}");
     }
+}
+
+#[test]
+fn no_fold_of_a_long_sequence_is_more_stable() {
+    for seed in 200..240 {
+        let question = draw(seed, 50 + 6 * (seed as usize - 200));
+        let best = fold(&question.sequence, &question.table, &question.keep_unpaired).unwrap();
+        assert_eq!(best.energy, question.lowest_energy(&[]), "seed {seed}");
+    }
+}
+
+#[test]
+fn no_rival_in_a_long_sequence_is_overlooked() {
+    let mut long_stems = 0;
+    for seed in 300..420 {
+        let question = draw(seed, 50 + 2 * (seed as usize % 40));
+        let analysis =
+            analyze(&question.sequence, &question.table, &question.keep_unpaired, 0).unwrap();
+        let Some(judgment) = analysis.judgments.iter().max_by_key(|each| each.stem.length) else {
+            continue;
+        };
+
+        let Stem { outer, length, .. } = judgment.stem;
+        let pairs: Vec<_> = (0..length).map(|at| (outer.first + at, outer.last - at)).collect();
+        let lacking_one = pairs.iter().map(|&pair| question.lowest_energy(&[pair])).min();
+        assert_eq!(Some(judgment.rival.energy), lacking_one, "seed {seed}");
+        assert_eq!(judgment.full_rival.energy, question.lowest_energy(&pairs), "seed {seed}");
+        long_stems += usize::from(length >= 3);
+    }
+    assert!(long_stems >= 10, "the draws no longer give long stems");
 }
