@@ -9,6 +9,12 @@
 - **Should a partly rivaled stem say how much of it could be lost?** Today it's shown with its
   nearest rival, which may lack one end pair while another close fold lacks most of them. Judging
   each pair would tell, but takes a search for each pair in place of one or two for each stem.
+- **Should she be warned of a close fold that only adds a stem?** It lacks none of hers, so today
+  every verdict may be `firm`, or there may be no stems to judge. It could still cover bases that she
+  needs free. The alternative is to report the nearest fold that differs at all.
+- **Should a `stack` table be refused if it reads differently from the other strand?** In a measured
+  one, `stack[GC][AU]` equals `stack[UA][CG]`, and so on. Today any table is taken as given. Checking
+  that would catch most whose inner pairs are reversed, but would refuse some made-up ones too.
 
 ## Rules that must always hold
 1. **The fold is a real one.** No pairs cross, no base has two partners, only bases that can pair

@@ -68,11 +68,15 @@ the stem (`rival`) and the best that lacks all of it (`full_rival`).
 while another fold within your margin lacks nearly the whole stem. To try a base that you care about,
 call `fold` with it kept unpaired, and compare the energies.
 
+Only the best fold's own stems are judged. Even if all of them are firm, a fold within your margin
+may have another stem as well.
+
 ## The model
 - AU, GC and GU pair, with at least 3 bases between them. Lone pairs are allowed.
 - A **stem** is an unbroken run of pairs. It costs a `stack` entry for each two that are next to each
   other, and a `stem_end` entry for each end. Pairs are indexed in the order AU, CG, GC, UA, GU, UG.
   In `stack[outer][inner]` both are read 5' base first, though some published tables reverse the inner.
+  The library doesn't check, and may give you a different fold, so reorder such a table first.
 - A **hairpin** or a **bulge** costs by its size, and an **interior loop** by its size and the
   difference between its sides. Those lists are indexed from size 0, and the last entry holds for all
   larger sizes. No loop is too large to be considered.
@@ -97,7 +101,9 @@ the `usize` that's left when 0 - 1 wraps.
 | 1,000 random bases, with lists that go to size 1,000 | 0.5 s | 11 s |
 | The same long lists, and a contrived fold of 249 stems | 0.5 s | 33 s |
 
-Those took at most 130 MB. `analyze` uses every core, unless you set `stet::Limits::loop_threads`.
+Those took at most 130 MB. `analyze` uses every core, and about 20 MB more for each at 1,000 bases,
+unless you set `stet::Limits::loop_threads`. To stop a long call, build with `--cancelable`, and set
+`stet::Limits::time` or `stop_when`.
 
 ## What's proved
 These hold for every sequence, table, restriction and margin, with folds and energies as model.stet
@@ -117,17 +123,18 @@ defines them.
   that it closes, with the right kind, size and energy. Those parts add up to the reported energy,
   which is what your table gives the fold's pairs.
 
-**Where the proofs stop:** they suppose that memory doesn't run out, and that the threads give what a
-plain loop would. They don't say how long a call takes. They're about the Stet code, and not the crate
-that's generated around it. And they can't show that model.stet says what "The model" does above.
+**Where the proofs stop:** they suppose that memory and the caller's stack don't run out, that you
+don't stop the call, and that the threads give what a plain loop would. They don't say how long a call
+takes. They're about the Stet code, and not the crate that's generated around it. And they can't show
+that model.stet says what "The model" does above.
 
 **Checked on every call:** that the table and the margin are within Limits, and no position is over
 2^56, as they come in from Rust. Each fold is also checked again before it's returned, though those
 checks are proved to pass.
 
-**Only tested:** the passing of values to and from Rust, calls from several threads at once, and that
-model.stet is the model above. These tests use random made-up tables, and score folds by definitions
-of their own.
+**Only tested:** the passing of values to and from Rust, calls from several threads at once, the
+small caller, and that model.stet is the model above. The tests below use random made-up tables, and
+score folds by definitions of their own.
 - Folds, rivals and verdicts match an exhaustive search at up to 16 bases.
 - Folds and rivals match the plain recurrences pair for pair at up to 49 bases, on tables that are
   drawn to tie inside multiloops too.
