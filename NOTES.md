@@ -1,20 +1,7 @@
 # Notes
 
 ## Open questions
-- **When does a fold "lack" a stem?** SPEC.md could mean that it misses one of the stem's pairs, or
-  all of them. `firm` takes the cautious reading, and so is true under both: no fold within the
-  margin misses even one pair. The other two verdicts tell the readings apart.
-- **Is a fold that's exactly at the margin "within" it?** We say yes, so a tie is never firm, even
-  with a margin of 0.
-- **Should a partly rivaled stem say how much of it could be lost?** Today it's shown with its
-  nearest rival, which may lack one end pair while another close fold lacks most of them. Judging
-  each pair would tell, but takes a search for each pair in place of one or two for each stem.
-- **Should she be warned of a close fold that only adds a stem?** It lacks none of hers, so today
-  every verdict may be `firm`, or there may be no stems to judge. It could still cover bases that she
-  needs free. The alternative is to report the nearest fold that differs at all.
-- **Should a `stack` table be refused if it reads differently from the other strand?** In a measured
-  one, `stack[GC][AU]` equals `stack[UA][CG]`, and so on. Today any table is taken as given. Checking
-  that would catch most whose inner pairs are reversed, but would refuse some made-up ones too.
+None.
 
 ## Rules that must always hold
 1. **The fold is a real one.** No pairs cross, no base has two partners, only bases that can pair
@@ -23,7 +10,13 @@
    however large its loops are.
 3. **The stems and loops add up to the reported energy,** which is what my table gives that fold.
    They're the fold's own stems and loops, whole, and each has its own kind, size and energy.
-4. **A stem is never called firm when a fold that lacks it comes within my margin.**
+4. **A stem is never called firm when a fold that lacks it comes within my margin.** A fold lacks
+   a stem if it misses even one of its pairs, and one that's exactly at the margin is within it.
 5. **A stem is only doubted for a reason:** I'm shown the fold within my margin that lacks it.
 6. **The same question always gets the same answer,** even when folds tie.
-7. **A question within the limits always gets an answer.**
+7. **A question within the limits always gets an answer,** unless rule 8 refuses its table.
+8. **I never get a fold or a verdict from a table in which a stack differs from its twin,** whatever
+   the sequence is. The twin is the same stack read from the other strand, as `stack[UA][CG]` is of
+   `stack[GC][AU]`. My table is never repaired or reordered.
+9. **A table is refused for that only when it's true:** the two entries that I'm shown are twins,
+   and hold the two different energies that I'm shown.
