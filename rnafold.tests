@@ -1,15 +1,31 @@
 // The energies here are made up.
 
+import arrays
 import random
+import ./energies { Energy }
 import ./exhaustive { Candidate }
 import ./firmness { Firmness }
 import ./plain
-import ./samples { Question, made_up_table, partners_of, random_question, tied_question }
+import ./samples {
+  Question, made_up_table, pair_names, partners_of, random_question, tied_question,
+}
 
 test "a sequence is read and folded" {
   best = fold("ggggtaaacccc", made_up_table(), [])
   expect best.partners == partners_of("((((....))))")
   expect fold("GGGG AAACCCC", made_up_table(), []) fails :not_a_base(4)
+}
+
+test "a stack is looked up by its outer pair and then its inner, each with its 5' base first" {
+  outer = each(0..6)
+  inner = each(0..6)
+  (outside, inside) = (pair_names[outer], pair_names[inner])
+  sequence = "{outside[..1]}{inside[..1]}AAA{inside[1..]}{outside[1..]}"
+
+  // Nothing else costs anything, and each stack pays, so that it forms.
+  stack = arrays.map(made_up_table().stack, row => arrays.map(row, energy => Energy(energy - 100)))
+  energies = EnergyTable { ..made_up_table(), stack, stem_end: [0; 6], hairpin: [0] }
+  expect fold(sequence, energies, [2, 3, 4]).energy == stack[outer][inner]
 }
 
 fn verdicts(sequence: Str, margin: Margin, keep_unpaired: [Size] = []) -> List<Firmness> {
@@ -43,7 +59,7 @@ test "a stem that ties with another isn't firm, until the other is ruled out" {
 test "each verdict is what the folds within the margin say" (seed: u32) {
   var rng = random.new(seed)
   for length in 10..=16 {
-    question = random_question(edit rng, length)
+    question = random_question(edit rng, length).with_equal_twins()
     folds = exhaustive.every_fold(question)
     lowest = exhaustive.best_of(folds).energy
 
@@ -77,7 +93,7 @@ test "on longer sequences, the fold and its rivals are the plain version's" (see
   set_time_limit(120s)
   var rng = random.new(seed)
   length = 25 + rng.below(25)
-  expect_plain_answers(random_question(edit rng, length), edit rng)
+  expect_plain_answers(random_question(edit rng, length).with_equal_twins(), edit rng)
 }
 
 test "ties inside multiloops are settled as the plain version settles them" (seed: u32) {

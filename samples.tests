@@ -5,16 +5,20 @@ import ./energies { BySize, Energy, EnergyTable }
 
 pub data Question { sequence: Text, keep_unpaired: List<Size>, energies: EnergyTable }
 
-// Made-up energies of about the usual sizes, in hundredths of a kcal/mol.
+// The pairs, in the table's order.
+pub const pair_names: List<Text> = ["AU", "CG", "GC", "UA", "GU", "UG"]
+
+// Made-up energies of about the usual sizes, in hundredths of a kcal/mol. Each stack equals its
+// twin and no other, so looking up any other entry gives a wrong energy.
 pub fn made_up_table() -> EnergyTable {
   EnergyTable {
     stack: [
       [-101, -202, -203, -104, -55, -56],
-      [-211, -312, -313, -214, -115, -116],
-      [-221, -322, -323, -224, -125, -126],
-      [-131, -232, -233, -134, -65, -66],
-      [-41, -142, -143, -44, 15, 16],
-      [-51, -152, -153, -54, 25, 26],
+      [-211, -312, -313, -203, -115, -116],
+      [-221, -322, -312, -202, -125, -126],
+      [-131, -221, -211, -101, -65, -66],
+      [-66, -126, -116, -56, 15, 16],
+      [-65, -125, -115, -55, 25, 15],
     ],
     stem_end: [40, 1, 2, 43, 54, 55],
     hairpin: [0, 0, 0, 500, 450, 470, 520],
@@ -25,6 +29,26 @@ pub fn made_up_table() -> EnergyTable {
     multiloop_stem: 20,
     multiloop_base: 7,
   }
+}
+
+// The row and column of an entry's twin, worked out from the pairs' names.
+pub fn twin_of(outer: Int, inner: Int) -> (Int, Int) { (turned(inner), turned(outer)) }
+
+fn turned(pair: Int) -> Int {
+  letters = pair_names[pair].bytes.reversed()
+  pair_names.find_where(name => name.bytes == letters) else panic("a pair forms either way round")
+}
+
+// Copies each stack to its twin, which leaves 21 energies that are unrelated.
+pub fn Question.with_equal_twins(take self) -> Question {
+  for outer in 0..6 {
+    for inner in 0..6 {
+      (row, column) = twin_of(outer, inner)
+      @energies.stack[row][column] = @energies.stack[outer][inner]
+    }
+  }
+
+  self
 }
 
 // Reads a fold that's drawn like "((...))".

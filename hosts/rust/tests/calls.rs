@@ -1,6 +1,9 @@
 //! Calls the built library as a workbench would. All energies are made up.
+use common::twin_of;
 use stet_rnafold::{analyze, fold, stet, BadStrand, EnergyTable, Firmness, LoopKind};
 use workbench::{dot_bracket, made_up_table};
+
+mod common;
 
 fn is_rejected<T>(result: Result<T, stet::Error<BadStrand>>) -> bool {
     matches!(result, Err(stet::Error::Call(e)) if e.kind == stet::ErrorKind::InvalidArgument)
@@ -67,9 +70,17 @@ fn each_energy_is_held_to_its_range() {
         for energy in [i64::MIN, -100_001, -100_000, 100_000, 100_001, 1 << 32, i64::MAX] {
             let mut table = made_up_table();
             *entries(&mut table)[at] = energy;
+
+            // A stack that's out of range is left on its own, so that its twin can't be the reason.
+            let is_in_range = (-100_000..=100_000).contains(&energy);
+            if is_in_range && at < 36 {
+                let (row, column) = twin_of(at / 6, at % 6);
+                table.stack[row][column] = energy;
+            }
+
             let folded = fold("GGGGAAAACCCC", &table, &[]);
             let analyzed = analyze("GGGGAAAACCCC", &table, &[], 0);
-            if (-100_000..=100_000).contains(&energy) {
+            if is_in_range {
                 assert_eq!(folded.unwrap(), analyzed.unwrap().fold);
             } else {
                 assert!(is_rejected(folded) && is_rejected(analyzed), "{energy} at entry {at}");

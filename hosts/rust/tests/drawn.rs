@@ -1,6 +1,9 @@
 //! Draws questions up to the library's limits, scores each answer afresh, and looks for a better
 //! one. All energies are made up.
+use common::twin_of;
 use stet_rnafold::{analyze, fold, EnergyTable, Firmness, Fold, LoopKind, Stem, MAX_LENGTH};
+
+mod common;
 
 const LONGEST: usize = MAX_LENGTH as usize;
 
@@ -41,6 +44,17 @@ struct Question {
     table: EnergyTable,
 }
 
+/// Copies each stack to its twin, which leaves 21 energies that are unrelated.
+fn with_equal_twins(mut stack: [[i64; 6]; 6]) -> [[i64; 6]; 6] {
+    for outer in 0..6 {
+        for inner in 0..6 {
+            let (row, column) = twin_of(outer, inner);
+            stack[row][column] = stack[outer][inner];
+        }
+    }
+    stack
+}
+
 fn draw(seed: u64, length: usize) -> Question {
     let rng = &mut Rng(seed.wrapping_mul(0x9e3779b97f4a7c15));
     let letters = rng.one_of(&["ACGU", "ACGU", "GC", "GU", "AAAAAAGC"]).as_bytes();
@@ -58,7 +72,7 @@ fn draw(seed: u64, length: usize) -> Question {
     let (stacks, ends, range) =
         rng.one_of(&[(range, range, range), ((-top / 2, 0), (0, top / 8), (top / 2, top))]);
     let table = EnergyTable {
-        stack: [(); 6].map(|_| [(); 6].map(|_| rng.energy(stacks))),
+        stack: with_equal_twins([(); 6].map(|_| [(); 6].map(|_| rng.energy(stacks)))),
         stem_end: [(); 6].map(|_| rng.energy(ends)),
         hairpin: rng.by_size(range, length),
         bulge: rng.by_size(range, length),
