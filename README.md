@@ -76,7 +76,7 @@ may have another stem as well.
 - A **stem** is an unbroken run of pairs. It costs a `stack` entry for each two that are next to each
   other, and a `stem_end` entry for each end. Pairs are indexed in the order AU, CG, GC, UA, GU, UG.
   In `stack[outer][inner]` both are read 5' base first, though some published tables reverse the inner.
-  The library doesn't check, and may give you a different fold, so reorder such a table first.
+  Reorder such a table first (see Twin stacks).
 - A **hairpin** or a **bulge** costs by its size, and an **interior loop** by its size and the
   difference between its sides. Those lists are indexed from size 0, and the last entry holds for all
   larger sizes. No loop is too large to be considered.
@@ -87,12 +87,28 @@ may have another stem as well.
 - **Ties:** at the first position from the 5' end where two folds differ, the one that pairs it with
   the farther base wins, and leaving it unpaired loses.
 
+## Twin stacks
+A stack is the same whichever strand it's read from. So each entry of `stack` has a **twin**: swap
+the outer pair with the inner, and turn each pair round. The twin of `stack[GC][AU]` is
+`stack[UA][CG]`, and six entries, such as `stack[GC][CG]`, are their own twins.
+
+`fold` and `analyze` refuse a table in which any entry differs from its twin, even by 1, and whatever
+the sequence is. They fail with `UnequalTwins`, which has the first such entry (by row, then by
+column), its twin and both energies. The inner pairs may have been copied in reverse. The library
+never repairs or reorders a table.
+
+**The check can't catch every miscopied table.** One whose rows and columns are swapped passes it,
+and may give you a different fold. So does one with a mistake in an entry that's its own twin.
+
 ## Limits
 A sequence has at most 1,000 of the letters ACGU, in either case, and T is read as U. Anything else,
 or a restriction past its end, fails with a `BadStrand`. Positions count from 0. Energies are whole
 numbers within ±100,000 in a unit of your choice, no list may be empty, and the margin is 0 or more.
 A call that breaks one of those is rejected as `InvalidArgument`. So is a position over 2^56, such as
-the `usize` that's left when 0 - 1 wraps.
+the `usize` that's left when 0 - 1 wraps. Twins are only compared if none of that is wrong.
+
+In Rust, `BadStrand` and `UnequalTwins` are the two cases of `FoldFailure` and of `AnalyzeFailure`,
+which an error's `failed()` returns.
 
 | Measured on four cores | `fold` | `analyze` |
 |-|-:|-:|
@@ -147,6 +163,7 @@ score folds by definitions of their own.
 |-|-|
 | rnafold.stet | The two exports, and what they promise |
 | strand.stet, energies.stet | The inputs |
+| twins.stet | The check that each stack equals its twin |
 | tables.stet, traceback.stet, search.stet | The search for a best fold |
 | breakdown.stet | A fold's stems and loops |
 | ban.stet, firmness.stet | Rivals and verdicts |

@@ -13,7 +13,8 @@ pub type BySize = List<Energy> where it.size >= 1, "a list of energies by size c
 pub data EnergyTable {
   // `stack[outer][inner]` is for a pair that lies directly inside another. Each index counts
   // through AU, CG, GC, UA, GU, UG, and both pairs are read with their 5' base first. So
-  // 5'-GA…UC-3' is `stack[GC][AU]`.
+  // 5'-GA…UC-3' is `stack[GC][AU]`. From the other strand that's `stack[UA][CG]`, its twin,
+  // and a table is refused unless every entry equals its twin.
   stack: [[Energy; 6]; 6],
   // For each end of a stem, by the pair there, in the same order. A lone pair is both ends.
   stem_end: [Energy; 6],

@@ -8,6 +8,7 @@ import ./firmness { Judgment, Margin, is_fair, judge }
 import ./model
 import ./search
 import ./strand { BadStrand, Strand, is_true_of }
+import ./twins { UnequalTwins }
 
 // The most stable fold, and how firm its stems are.
 pub data Analysis {
@@ -17,17 +18,17 @@ pub data Analysis {
 }
 
 // Finds the same fold as `fold` does, and judges each of its stems against `margin`. That takes
-// one or two more searches for each stem, which run on several threads.
+// one or two more searches for each stem, which run on several threads. It refuses the same inputs.
 export fn analyze(
   sequence: Str,
   energies: EnergyTable,
   keep_unpaired: [Size],
   margin: Margin,
-) -> Analysis fails BadStrand {
+) -> Analysis fails BadStrand | UnequalTwins {
   claim never panics
   claim terminates
   claim succeeds == (Strand.parse(sequence, keep_unpaired) returns _)
-  claim if fails problem { is_true_of(problem, sequence, keep_unpaired) }
+  claim if fails BadStrand(problem) { is_true_of(problem, sequence, keep_unpaired) }
   claim if succeeds and Strand.parse(sequence, keep_unpaired) returns parsed {
     search.is_best(parsed, energies, :nothing, result.fold)
       and result.judgments.map(judgment => judgment.stem) == result.fold.stems
@@ -66,6 +67,7 @@ export fn analyze(
   }
 
   strand = Strand.parse(sequence, keep_unpaired)
+  twins.check(energies)
   best = search.best_fold(strand, energies, :nothing)
   judgments = parallel.map(best.stems, stem => judge(strand, energies, best.energy, stem, margin))
   proof breakdown.pair_is_in_a_stem(strand, energies, best)
@@ -75,12 +77,13 @@ export fn analyze(
 
 // Returns the most stable fold without crossing pairs. `sequence` is written from its 5' end in the
 // letters ACGU, in either case, and T is read as U. `keep_unpaired` has positions, counted from 0.
+// If those are in order, it still refuses a table in which any stack differs from its twin.
 export fn fold(sequence: Str, energies: EnergyTable, keep_unpaired: [Size]) -> Fold
-    fails BadStrand {
+    fails BadStrand | UnequalTwins {
   claim never panics
   claim terminates
   claim succeeds == (Strand.parse(sequence, keep_unpaired) returns _)
-  claim if fails problem { is_true_of(problem, sequence, keep_unpaired) }
+  claim if fails BadStrand(problem) { is_true_of(problem, sequence, keep_unpaired) }
   claim if succeeds and Strand.parse(sequence, keep_unpaired) returns parsed {
     search.is_best(parsed, energies, :nothing, result)
   }
@@ -90,5 +93,7 @@ export fn fold(sequence: Str, energies: EnergyTable, keep_unpaired: [Size]) -> F
     every at in keep_unpaired { model.partner_in(result.partners, at) == -1 }
   }
 
-  search.best_fold(Strand.parse(sequence, keep_unpaired), energies, :nothing)
+  strand = Strand.parse(sequence, keep_unpaired)
+  twins.check(energies)
+  search.best_fold(strand, energies, :nothing)
 }

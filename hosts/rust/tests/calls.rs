@@ -1,11 +1,11 @@
 //! Calls the built library as a workbench would. All energies are made up.
 use common::twin_of;
-use stet_rnafold::{analyze, fold, stet, BadStrand, EnergyTable, Firmness, LoopKind};
+use stet_rnafold::{analyze, fold, stet, BadStrand, EnergyTable, Firmness, FoldFailure, LoopKind};
 use workbench::{dot_bracket, made_up_table};
 
 mod common;
 
-fn is_rejected<T>(result: Result<T, stet::Error<BadStrand>>) -> bool {
+fn is_rejected<T, F>(result: Result<T, stet::Error<F>>) -> bool {
     matches!(result, Err(stet::Error::Call(e)) if e.kind == stet::ErrorKind::InvalidArgument)
 }
 
@@ -29,9 +29,9 @@ fn a_bad_strand_says_what_is_wrong() {
     let why = |sequence: &str, kept: &[usize]| {
         fold(sequence, &made_up_table(), kept).unwrap_err().failed()
     };
-    assert_eq!(why("ACNG", &[]), Some(BadStrand::NotABase(2)));
-    assert_eq!(why("ACGU", &[4]), Some(BadStrand::NoSuchPosition(4)));
-    assert_eq!(why(&"A".repeat(1001), &[]), Some(BadStrand::TooLong(1001)));
+    assert_eq!(why("ACNG", &[]), Some(FoldFailure::BadStrand(BadStrand::NotABase(2))));
+    assert_eq!(why("ACGU", &[4]), Some(FoldFailure::BadStrand(BadStrand::NoSuchPosition(4))));
+    assert_eq!(why(&"A".repeat(1001), &[]), Some(FoldFailure::BadStrand(BadStrand::TooLong(1001))));
 }
 
 #[test]
@@ -43,6 +43,19 @@ fn a_bad_table_is_rejected() {
     ] {
         assert!(is_rejected(fold("GGGGAAAACCCC", &table, &[])));
     }
+}
+
+#[test]
+fn a_bad_argument_is_rejected_before_unequal_twins() {
+    let mut table = EnergyTable { stack: [[-250; 6]; 6], ..made_up_table() };
+    table.stack[2][0] = -100_001;
+    assert!(is_rejected(fold("ACGU", &table, &[])));
+    assert!(is_rejected(analyze("ACGU", &table, &[], 100)));
+
+    table.stack[2][0] = -300;
+    assert!(is_rejected(analyze("ACGU", &table, &[], -1)));
+    assert!(is_rejected(fold("ACGU", &table, &[usize::MAX])));
+    assert!(is_rejected(fold("ACGU", &EnergyTable { bulge: vec![], ..table }, &[])));
 }
 
 /// Every energy in the table.
@@ -71,7 +84,7 @@ fn each_energy_is_held_to_its_range() {
             let mut table = made_up_table();
             *entries(&mut table)[at] = energy;
 
-            // A stack that's out of range is left on its own, so that its twin can't be the reason.
+            // Only a stack that's in range gets an equal twin, so each range is tested alone.
             let is_in_range = (-100_000..=100_000).contains(&energy);
             if is_in_range && at < 36 {
                 let (row, column) = twin_of(at / 6, at % 6);
@@ -93,7 +106,10 @@ fn each_energy_is_held_to_its_range() {
 fn a_huge_position_is_refused() {
     let keeping = |at| fold("GGGGAAAACCCC", &made_up_table(), &[at]);
     for at in [1 << 32, 1 << 56] {
-        assert_eq!(keeping(at).unwrap_err().failed(), Some(BadStrand::NoSuchPosition(at)));
+        assert_eq!(
+            keeping(at).unwrap_err().failed(),
+            Some(FoldFailure::BadStrand(BadStrand::NoSuchPosition(at)))
+        );
     }
 
     // A Stet `Size` stops there, so the crate refuses these before the library sees them.
