@@ -124,8 +124,12 @@ unless you set `stet::Limits::loop_threads`. To stop a long call, build with `--
 ## What's proved
 These hold for every sequence, table, restriction and margin, with folds and energies as model.stet
 defines them.
-- A call ends, and doesn't abort. It answers unless it refuses the sequence or the restrictions, which
-  it does only as Limits says, and for a reason that's true. Otherwise they're read as given.
+- A call ends, and doesn't abort. It answers unless it refuses the sequence, the restrictions or a
+  table's twins. It refuses the first two only as Limits says, and for a reason that's true.
+  Otherwise they're read as given.
+- No fold or verdict comes from a table in which a stack differs from its twin.
+- An `UnequalTwins` has two entries that are twins, with the two different energies that your table
+  has for them, and no earlier entry differs from its twin. It never hides a `BadStrand`.
 - The fold and each rival have only allowed pairs, and none that cross.
 - No fold that your table and restrictions allow has a lower energy than the one reported, and none
   with the same energy wins by the rule for ties. That leaves just one right answer.
@@ -148,9 +152,10 @@ that model.stet says what "The model" does above.
 2^56, as they come in from Rust. Each fold is also checked again before it's returned, though those
 checks are proved to pass.
 
-**Only tested:** the passing of values to and from Rust, calls from several threads at once, the
-small caller, and that model.stet is the model above. The tests below use random made-up tables, and
-score folds by definitions of their own.
+**Only tested:** the passing of values to and from Rust, the wording of a refusal, that an
+`InvalidArgument` comes before `UnequalTwins`, calls from several threads at once, the small caller,
+and that model.stet is the model above. The tests below use random made-up tables, and score folds by
+definitions of their own.
 - Folds, rivals and verdicts match an exhaustive search at up to 16 bases.
 - Folds and rivals match the plain recurrences pair for pair at up to 49 bases, on tables that are
   drawn to tie inside multiloops too.
@@ -167,7 +172,7 @@ score folds by definitions of their own.
 | tables.stet, traceback.stet, search.stet | The search for a best fold |
 | breakdown.stet | A fold's stems and loops |
 | ban.stet, firmness.stet | Rivals and verdicts |
-| model.stet | What the claims mean by a fold, its energy and a tie |
+| model.stet | What the claims mean by a fold, its energy, a tie and a turned pair |
 | recurrences.stet | The equations that the tables solve, which only the proofs use |
 | proofs/ | The lemmas: for the tables (ranges, loops, rows), from the equations to the best fold (spans, splits, plan, ties), for the traceback (trace) and for the breakdown (parts) |
 | exhaustive.tests, plain.tests | The slow searches that the tests compare with |

@@ -32,6 +32,36 @@ pub spec fn kind_index(strand: Strand, first: Int, last: Int) -> Int {
   }
 }
 
+// Where a pair comes in that order once it's turned round.
+pub spec fn turned(kind: Int) -> Int {
+  claim 0 <= result < 6
+
+  match kind {
+    0 => 3
+    1 => 2
+    2 => 1
+    3 => 0
+    4 => 5
+    else => 4
+  }
+}
+
+// A check of that list against the bases, since the rule for twins rests on it.
+pub proof fn turning_swaps_the_bases(strand: Strand, first: Int, last: Int) {
+  require kind_index(strand, first, last) >= 0
+  claim turned(kind_index(strand, first, last)) == kind_index(strand, last, first)
+}
+
+// Whether the stack inside the pair (first, last), if there is one, costs the same from the other
+// strand. That's read from `last - 1`, so the inner pair comes first.
+pub spec fn reads_the_same(strand: Strand, energies: EnergyTable, first: Int, last: Int) -> Bool {
+  (outer, inner) = (kind_index(strand, first, last), kind_index(strand, first + 1, last - 1))
+  (row, column) = (kind_index(strand, last - 1, first + 1), kind_index(strand, last, first))
+  outer == -1
+    or inner == -1
+    or (row >= 0 and column >= 0 and energies.stack[outer][inner] == energies.stack[row][column])
+}
+
 pub spec fn may_pair(strand: Strand, first: Int, last: Int) -> Bool {
   0 <= first
     and first + 3 < last < strand.bases.size

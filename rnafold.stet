@@ -27,8 +27,13 @@ export fn analyze(
 ) -> Analysis fails BadStrand | UnequalTwins {
   claim never panics
   claim terminates
-  claim succeeds == (Strand.parse(sequence, keep_unpaired) returns _)
+  claim succeeds
+    == ((Strand.parse(sequence, keep_unpaired) returns _) and twins.are_equal(energies))
   claim if fails BadStrand(problem) { is_true_of(problem, sequence, keep_unpaired) }
+  claim if fails UnequalTwins(problem) {
+    (Strand.parse(sequence, keep_unpaired) returns _) and twins.is_true_of(problem, energies)
+  }
+
   claim if succeeds and Strand.parse(sequence, keep_unpaired) returns parsed {
     search.is_best(parsed, energies, :nothing, result.fold)
       and result.judgments.map(judgment => judgment.stem) == result.fold.stems
@@ -66,6 +71,15 @@ export fn analyze(
     }
   }
 
+  // The harm: she's answered from a table that gives some stack, in any RNA, two energies.
+  claim if succeeds {
+    every rna: Strand {
+      every first: Int {
+        every last: Int { model.reads_the_same(rna, energies, first, last) }
+      }
+    }
+  }
+
   strand = Strand.parse(sequence, keep_unpaired)
   twins.check(energies)
   best = search.best_fold(strand, energies, :nothing)
@@ -82,8 +96,13 @@ export fn fold(sequence: Str, energies: EnergyTable, keep_unpaired: [Size]) -> F
     fails BadStrand | UnequalTwins {
   claim never panics
   claim terminates
-  claim succeeds == (Strand.parse(sequence, keep_unpaired) returns _)
+  claim succeeds
+    == ((Strand.parse(sequence, keep_unpaired) returns _) and twins.are_equal(energies))
   claim if fails BadStrand(problem) { is_true_of(problem, sequence, keep_unpaired) }
+  claim if fails UnequalTwins(problem) {
+    (Strand.parse(sequence, keep_unpaired) returns _) and twins.is_true_of(problem, energies)
+  }
+
   claim if succeeds and Strand.parse(sequence, keep_unpaired) returns parsed {
     search.is_best(parsed, energies, :nothing, result)
   }
@@ -91,6 +110,15 @@ export fn fold(sequence: Str, energies: EnergyTable, keep_unpaired: [Size]) -> F
   // The harm: a base that she kept unpaired comes back with a partner.
   claim if succeeds {
     every at in keep_unpaired { model.partner_in(result.partners, at) == -1 }
+  }
+
+  // The harm: she's answered from a table that gives some stack, in any RNA, two energies.
+  claim if succeeds {
+    every rna: Strand {
+      every first: Int {
+        every last: Int { model.reads_the_same(rna, energies, first, last) }
+      }
+    }
   }
 
   strand = Strand.parse(sequence, keep_unpaired)

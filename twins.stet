@@ -1,6 +1,7 @@
 // Checks that a table's stacks read the same from both strands, which a miscopied table's may not.
 
 import ./energies { Energy, EnergyTable }
+import ./model
 import ./strand { PairKind }
 
 // The entry `stack[outer][inner]`, and the energy that it holds.
@@ -26,7 +27,34 @@ fn StackEntry.name(self) -> Text {
   "stack[{@outer.name.upper_ascii()}][{@inner.name.upper_ascii()}]"
 }
 
+// Whether a refusal shows two twins with the different energies that the table has for them, and
+// no earlier entry differs from its twin.
+pub spec fn is_true_of(problem: UnequalTwins, energies: EnergyTable) -> Bool {
+  (entry, twin) = (problem.entry, problem.twin)
+  Int(twin.outer) == model.turned(Int(entry.inner))
+    and Int(twin.inner) == model.turned(Int(entry.outer))
+    and entry.energy == energies.stack[Int(entry.outer)][Int(entry.inner)]
+    and twin.energy == energies.stack[Int(twin.outer)][Int(twin.inner)]
+    and entry.energy != twin.energy
+    and are_equal_before(energies, 6 * Int(entry.outer) + Int(entry.inner))
+}
+
+pub spec fn are_equal(energies: EnergyTable) -> Bool { are_equal_before(energies, 36) }
+
+// Whether the first `count` entries, by row and then by column, equal their twins.
+spec fn are_equal_before(energies: EnergyTable, count: Int) -> Bool {
+  every outer in 0..6 {
+    every inner in 0..6 {
+      6 * outer + inner >= count
+        or energies.stack[outer][inner] == energies.stack[model.turned(inner)][model.turned(outer)]
+    }
+  }
+}
+
 pub fn check(energies: EnergyTable) fails UnequalTwins {
+  claim succeeds == are_equal(energies)
+  claim if fails problem { is_true_of(problem, energies) }
+
   for outer in PairKind.all {
     for inner in PairKind.all {
       entry = entry_at(energies, outer, inner)
