@@ -1,8 +1,6 @@
 // The energies here are made up.
 
-import arrays
 import random
-import ./energies { Energy }
 import ./exhaustive { Candidate }
 import ./firmness { Firmness }
 import ./plain
@@ -23,9 +21,12 @@ test "a stack is looked up by its outer pair and then its inner, each with its 5
   sequence = "{outside[..1]}{inside[..1]}AAA{inside[1..]}{outside[1..]}"
 
   // Nothing else costs anything, and each stack pays, so that it forms.
-  stack = arrays.map(made_up_table().stack, row => arrays.map(row, energy => Energy(energy - 100)))
-  energies = EnergyTable { ..made_up_table(), stack, stem_end: [0; 6], hairpin: [0] }
-  expect fold(sequence, energies, [2, 3, 4]).energy == stack[outer][inner]
+  var energies = EnergyTable { ..made_up_table(), stem_end: [0; 6], hairpin: [0] }
+  for edit row in energies.stack {
+    for edit energy in row { energy -= 100 }
+  }
+
+  expect fold(sequence, energies, [2, 3, 4]).energy == energies.stack[outer][inner]
 }
 
 fn verdicts(sequence: Str, margin: Margin, keep_unpaired: [Size] = []) -> List<Firmness> {
