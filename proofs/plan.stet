@@ -91,6 +91,7 @@ pub proof fn pick_can_fold(filled: Filled, span: Span) {
     span.kind != :branches and filled.value(span) == filled.bare(span)
   }
 
+  // The picked choice explains a real energy, so its parts are real too.
   if filled.pick(span) is some(choice) { real_has_real_parts(filled, span, choice) }
 }
 
