@@ -98,7 +98,8 @@ column), its twin and both energies. The inner pairs may have been copied in rev
 never repairs or reorders a table.
 
 **The check can't catch every miscopied table.** One whose rows and columns are swapped passes it,
-and may give you a different fold. So does one with a mistake in an entry that's its own twin.
+and may give you a different fold. So does one with a mistake in an entry that's its own twin. Even
+reversed inner pairs pass, if the right table is the same with its rows and columns swapped.
 
 ## Limits
 A sequence has at most 1,000 of the letters ACGU, in either case, and T is read as U. Anything else,
