@@ -5,7 +5,7 @@ None.
 
 ## Rules that must always hold
 1. **The fold is a real one.** No pairs cross, no base has two partners, only bases that can pair
-   do, and the bases that I kept unpaired stay unpaired. That goes for each rival too.
+   do, and the bases that I kept unpaired stay unpaired. That goes for every fold that I'm shown.
 2. **No fold that my table and restrictions allow is more stable** than the one that I'm given,
    however large its loops are.
 3. **The stems and loops add up to the reported energy,** which is what my table gives that fold.
@@ -14,9 +14,20 @@ None.
    a stem if it misses even one of its pairs, and one that's exactly at the margin is within it.
 5. **A stem is only doubted for a reason:** I'm shown the fold within my margin that lacks it.
 6. **The same question always gets the same answer,** even when folds tie.
-7. **A question within the limits always gets an answer,** unless rule 8 refuses its table.
+7. **A question within the limits always gets an answer,** unless rule 8 refuses its table, or
+   rule 13 its design.
 8. **I never get a fold or a verdict from a table in which a stack differs from its twin,** whatever
    the sequence is. The twin is the same stack read from the other strand, as `stack[UA][CG]` is of
    `stack[GC][AU]`. My table is never repaired or reordered.
 9. **A table is refused for that only when it's true:** the two entries that I'm shown are twins,
    and hold the two different energies that I'm shown.
+10. **Neither my design nor any of its marks is called firm when a fold within my margin breaks it.**
+    Whenever one isn't called firm, I'm shown such a fold. The margin counts from the best fold.
+11. **The match really matches my design, and no fold that matches is more stable,** even if its
+    energy is above 0. My design is called missed only when that match is beyond my margin.
+12. **A design restricts nothing.** The best fold is the one that I'd get without it. The rival, and
+    the fold that breaks each mark, are the most stable that there are, and win their ties by the
+    usual rule. One is left out only if there's no such fold.
+13. **A design is refused only for the first of these that's true,** and after every other refusal:
+    it has a character other than `(`, `)`, `.` and `?`, its length isn't the sequence's, a bracket
+    has no partner, or no fold could have one of its pairs.
