@@ -108,6 +108,11 @@ pub fn Strand.parse(sequence: Str, keep_unpaired: [Size]) -> Strand fails BadStr
 
 pub fn Strand.size(self) -> Size { @bases.size }
 
+// Whether the bases at two positions are of kinds that pair, wherever they are.
+pub fn Strand.are_complementary(self, first: Size, last: Size) -> Bool {
+  pair_kind(@bases[first], @bases[last]) is not none
+}
+
 // Returns the kind of pair that two positions would form, or none if they may not pair.
 pub fn Strand.pairing(self, first: Int, last: Int) -> PairKind? {
   require 0 <= first < @bases.size, 0 <= last < @bases.size

@@ -1,0 +1,110 @@
+// The fold that the researcher intends, read from a text such as "((...))??".
+
+import ./strand { Pair, Strand, min_hairpin }
+
+pub data Design {
+  // For each position, the one that it's meant to pair with.
+  partners: List<Size?>,
+  // False for a `?`, which may do anything.
+  is_marked: List<Bool>,
+} where is_marked.size == partners.size
+
+// One thing that a design asks for.
+pub type Mark =
+  // Matching brackets. A fold breaks this mark if it lacks the pair.
+  | pair(Pair)
+  // A dot at this position. A fold breaks this mark if it pairs the base.
+  | unpaired(Size)
+
+// How many characters a design has, and how many bases its sequence has.
+pub data Lengths { design: Size, sequence: Size }
+
+// Why a design was refused: the first of these that's true. The last three are for the pair that
+// begins earliest, of those that no fold could have.
+pub type BadDesign =
+  // This is the position of the first character that isn't a bracket, a dot or a question mark.
+  | not_a_symbol(Size)
+  // The design isn't as long as the sequence.
+  | wrong_length(Lengths)
+  // This is the lowest position of a bracket that has no partner.
+  | unmatched_bracket(Size)
+  // The pair's bases aren't AU, GC or GU, either way round.
+  | cannot_pair(Pair)
+  // There are fewer than `min_hairpin` bases between them.
+  | too_close(Pair)
+  // One of them is kept unpaired.
+  | kept_unpaired(Pair)
+
+BadDesign is Shown {
+  fn text(self) -> Text {
+    match self {
+      :not_a_symbol(at) => "the design's character at position {at} (from 0) isn't one of ( ) . ?"
+      :wrong_length(lengths) =>
+        "the design has {lengths.design.with_noun("character", "characters")}, "
+          + "but the sequence has {lengths.sequence.with_noun("base", "bases")}"
+      :unmatched_bracket(at) => "the design's bracket at position {at} (from 0) has no partner"
+      :cannot_pair(pair) => no_fold_has(pair, "its bases can't pair")
+      :too_close(pair) => no_fold_has(pair, "its bases need at least {min_hairpin} between them")
+      :kept_unpaired(pair) => no_fold_has(pair, "one of its bases is kept unpaired")
+    }
+  }
+}
+
+fn no_fold_has(pair: Pair, reason: Str) -> Text {
+  "no fold can have the design's pair {pair.first}-{pair.last} (from 0): {reason}"
+}
+
+pub fn Design.parse(text: Str, strand: Strand) -> Design fails BadDesign {
+  if text.bytes.find_where(symbol => symbol is not '(' | ')' | '.' | '?') is some(at) {
+    fail :not_a_symbol(at)
+  }
+
+  if text.size != strand.size() {
+    fail :wrong_length(Lengths { design: text.size, sequence: strand.size() })
+  }
+
+  partners = match_brackets(text.bytes)
+  for first, partner in partners {
+    if partner is some(last) and first < last { check_pair(strand, Pair { first, last }) }
+  }
+
+  Design { partners, is_marked: text.bytes.map(symbol => symbol != '?') }
+}
+
+fn match_brackets(text: [u8]) -> List<Size?> fails BadDesign {
+  var partners = List<Size?>.filled(text.size, none), open = List<Size>()
+  for at, symbol in text {
+    if symbol == '(' { open.push(at) }
+    if symbol == ')' {
+      // If none is open, every earlier bracket has its partner.
+      first = open.pop() else fail :unmatched_bracket(at)
+      partners[first] = at
+      partners[at] = first
+    }
+  }
+
+  if open.first() is some(at) { fail :unmatched_bracket(at) }
+  partners
+}
+
+fn check_pair(strand: Strand, pair: Pair) fails BadDesign {
+  if not strand.are_complementary(pair.first, pair.last) { fail :cannot_pair(pair) }
+  if pair.last - pair.first <= min_hairpin { fail :too_close(pair) }
+  if strand.is_kept_unpaired[pair.first] or strand.is_kept_unpaired[pair.last] {
+    fail :kept_unpaired(pair)
+  }
+}
+
+// Lists the marks in order of their first positions.
+pub fn Design.marks(self) -> List<Mark> {
+  var marks = List<Mark>()
+  for first, partner in @partners {
+    if partner is some(last) {
+      if first < last { marks.push(:pair(Pair { first, last })) }
+    } else if @is_marked[first] {
+      marks.push(:unpaired(first))
+    }
+  }
+
+  marks
+}
