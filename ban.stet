@@ -1,6 +1,7 @@
 // What a rival fold has to do without.
 
 import ./breakdown { Stem }
+import ./design { Mark, breaks }
 import ./model
 
 pub type Ban =
@@ -9,6 +10,8 @@ pub type Ban =
   | whole_stem(Stem)
   // The fold has to lack all of them.
   | each_pair(Stem)
+  // The fold has to break this mark of a design.
+  | keeping(Mark)
 
 // Whether the stem has a pair, and all of its pairs lie in a strand of this size.
 pub spec fn lies_in(stem: Stem, size: Int) -> Bool {
@@ -19,6 +22,8 @@ pub spec fn Ban.fits(self, size: Int) -> Bool {
   match self {
     :nothing => true
     :whole_stem(stem) | :each_pair(stem) => lies_in(stem, size)
+    :keeping(:pair(pair)) => pair.first < pair.last < size
+    :keeping(:unpaired(at)) => at < size
   }
 }
 
@@ -48,6 +53,7 @@ pub spec fn obeys(partners: [Size?], ban: Ban) -> Bool {
     :nothing => true
     :whole_stem(stem) => lacks_some(stem, partners)
     :each_pair(stem) => lacks_all(stem, partners)
+    :keeping(mark) => breaks(partners, mark)
   }
 }
 
@@ -60,6 +66,15 @@ pub fn Ban.permits(self, partners: [Size?]) -> Bool {
     :nothing => true
     :whole_stem(stem) => kept_pairs(stem, partners) < stem.length
     :each_pair(stem) => kept_pairs(stem, partners) == 0
+    :keeping(mark) => mark.is_broken_by(partners)
+  }
+}
+
+// Whether the fold has to give this base a partner.
+pub fn Ban.needs_paired(self, at: Size) -> Bool {
+  match self {
+    :nothing | :whole_stem(_) | :each_pair(_) | :keeping(:pair(_)) => false
+    :keeping(:unpaired(base)) => at == base
   }
 }
 

@@ -1,5 +1,6 @@
 // The fold that the researcher intends, read from a text such as "((...))??".
 
+import ./model { partner_in }
 import ./strand { Pair, Strand, min_hairpin }
 
 pub data Design {
@@ -15,6 +16,20 @@ pub type Mark =
   | pair(Pair)
   // A dot at this position. A fold breaks this mark if it pairs the base.
   | unpaired(Size)
+
+pub spec fn breaks(partners: [Size?], mark: Mark) -> Bool {
+  match mark {
+    :pair(pair) => partner_in(partners, pair.first) != pair.last
+    :unpaired(at) => partner_in(partners, at) != -1
+  }
+}
+
+pub fn Mark.is_broken_by(self, partners: [Size?]) -> Bool {
+  match self {
+    :pair(pair) => partners[pair.first] != pair.last
+    :unpaired(at) => partners[at] is not none
+  }
+}
 
 // How many characters a design has, and how many bases its sequence has.
 pub data Lengths { design: Size, sequence: Size }

@@ -17,6 +17,10 @@ pub fn best_of(folds: [Candidate]) -> Candidate {
   folds.min_by(fold => fold.rank()) else panic("the open chain is always a fold")
 }
 
+pub fn best_if_any(folds: [Candidate]) -> Candidate? {
+  if folds.is_empty() { none } else { best_of(folds) }
+}
+
 // The lowest rank is the best. Of two folds with the same energy, that's the one that's ahead at
 // the first position where they differ. A farther partner is ahead of a nearer one, and any is
 // ahead of none.

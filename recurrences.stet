@@ -83,6 +83,8 @@ pub spec fn Filled.allows(self, span: Span) -> Bool {
     :nothing => true
     :whole_stem(stem) => not (@must_stop_short(span) and span.from == stem.past())
     :each_pair(stem) => not stem.has(span.from - 1, span.to)
+    :keeping(:pair(pair)) => not (pair.first == span.from - 1 and pair.last == span.to)
+    :keeping(:unpaired(_)) => true
   }
 }
 

@@ -22,6 +22,7 @@ pub spec fn beats(strand: Strand, energies: EnergyTable, fold: Fold, other: List
   fold.energy < energy or (fold.energy == energy and not model.wins_tie(other, fold.partners))
 }
 
+// For a ban that the open chain obeys.
 pub fn best_fold(strand: Strand, energies: EnergyTable, ban: Ban) -> Fold {
   proved require ban.fits(strand.size())
   claim never panics
@@ -29,7 +30,16 @@ pub fn best_fold(strand: Strand, energies: EnergyTable, ban: Ban) -> Fold {
   claim -500_000_000 <= result.energy <= 0
   claim is_best(strand, energies, ban, result)
 
+  best_if_any(strand, energies, ban) else panic("the open chain obeys the ban")
+}
+
+// Returns none if no fold obeys the ban.
+pub fn best_if_any(strand: Strand, energies: EnergyTable, ban: Ban) -> Fold? {
+  proved require ban.fits(strand.size())
+
   filled = tables.fill(strand, energies, ban)
+  if not filled.has_fold() { return none }
+
   spec solved = Filled { strand, energies, ban, tables: filled }
 
   partners = traceback.best_partners(strand, energies, ban, filled)

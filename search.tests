@@ -1,8 +1,9 @@
 // The energies here are made up.
 
 import random
-import ./exhaustive
-import ./samples { Question, made_up_table, partners_of, random_question }
+import ./exhaustive { Candidate }
+import ./samples { Question, made_up_table, partners_of, random_question, tied_question }
+import ./strand { Pair }
 
 fn answer(question: Question, ban: Ban = :nothing) -> Fold {
   best_fold(Strand.parse(question.sequence, question.keep_unpaired), question.energies, ban)
@@ -82,5 +83,32 @@ test "under a ban, the fold is the best that the exhaustive search has left" (se
         == exhaustive.best_of(lacking_one).partners
       expect answer(question, :each_pair(stem)).partners == exhaustive.best_of(lacking_all).partners
     }
+  }
+}
+
+fn answer_if_any(question: Question, ban: Ban) -> Candidate? {
+  strand = Strand.parse(question.sequence, question.keep_unpaired)
+  fold = try best_if_any(strand, question.energies, ban)
+  Candidate { partners: fold.partners, energy: fold.energy }
+}
+
+test "a base that has to pair gets the best fold that pairs it, if there is one" (seed: u32) {
+  var rng = random.new(seed)
+  for question in [random_question(edit rng, 1 + rng.below(17)), tied_question(edit rng, 16)] {
+    folds = exhaustive.every_fold(question)
+    for at in 0..question.sequence.size {
+      expect answer_if_any(question, :keeping(:unpaired(at)))
+        == exhaustive.best_if_any(folds.filter(fold => fold.partners[at] is not none))
+    }
+  }
+}
+
+test "a banned pair leaves the best fold that lacks it" (seed: u32) {
+  var rng = random.new(seed)
+  question = random_question(edit rng, 16)
+  folds = exhaustive.every_fold(question)
+  for pair in answer(question).pairs {
+    expect answer_if_any(question, :keeping(:pair(pair)))
+      == exhaustive.best_of(folds.filter(fold => fold.partners[pair.first] != pair.last))
   }
 }

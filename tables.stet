@@ -7,6 +7,7 @@ part proofs/ranges, proofs/loops, proofs/rows
 
 import ./ban { Ban }
 import ./energies { EnergyTable, for_size }
+import ./gaps { Gaps }
 import ./model { entry, may_pair }
 import ./recurrences { Choice, Filled, Span, cell, cell_in, two_sided }
 import ./strand { Strand, min_hairpin }
@@ -40,8 +41,12 @@ pub spec fn Tables.has_size(self, size: Int) -> Bool {
     and @cut_short.size == size + 1
 }
 
+// Whether any fold obeys the ban. If none does, the whole strand's cell is `impossible`, or within
+// reach of it.
+pub fn Tables.has_fold(self) -> Bool { @exterior[0] < impossible - 500_000 * (@exterior.size - 1) }
+
 // The finished rows of `stems`, and the best of them over a range of either end. Large loops all
-// cost the same, so they only need that best.
+// cost the same, so they only need that best. A range stops at a base that has to pair.
 type InnerStems {
   exact: List<Row>,
   // `ending_by[first][last]` allows any earlier end too.
@@ -60,6 +65,7 @@ pub fn fill(strand: Strand, energies: EnergyTable, ban: Ban) -> Tables {
   claim result.has_size(strand.size())
 
   size = strand.size()
+  gaps = Gaps.under(ban, size)
   blank = List.filled(size + 1, impossible)
   var unfilled = List<Row>.filled(size + 1, [])
   unfilled[size] = blank
@@ -89,16 +95,16 @@ pub fn fill(strand: Strand, energies: EnergyTable, ban: Ban) -> Tables {
     }
 
     spec was = Tables { stems: stems.exact, branches, exterior, cut_short }
-    widen_interiors(energies, stems, first, edit interiors)
-    loops = loop_row(energies, stems, interiors, forks, first)
+    widen_interiors(energies, gaps, stems, first, edit interiors)
+    loops = loop_row(energies, gaps, stems, interiors, forks, first)
     var row = stem_row(strand, energies, loops, stems.exact[first + 1], first)
     apply_ban(strand, energies, ban, loops, first, edit row, edit cut_short)
 
-    forks = fork_row(strand, energies, row, branches, forks, first)
-    branches[first] = branch_row(energies, row, branches[first + 1], forks, first)
-    exterior[first] = exterior_cell(row, exterior, first)
+    forks = fork_row(strand, energies, gaps, row, branches, forks, first)
+    branches[first] = branch_row(energies, gaps, row, branches[first + 1], forks, first)
+    exterior[first] = exterior_cell(gaps, row, exterior, first)
     spec pairs = row
-    stems.add_row(first, row)
+    stems.add_row(gaps, first, row)
 
     // The new row solves its equations too: first the pairs' cells, which the others are made from.
     prove are_pair_cells(
@@ -140,7 +146,7 @@ fn large_loop(energies: EnergyTable, strand_size: Size) -> Size {
   max(min(listed, strand_size), 4)
 }
 
-fn InnerStems.add_row(edit self, first: Size, take row: Row) {
+fn InnerStems.add_row(edit self, gaps: Gaps, first: Size, take row: Row) {
   proved require first + 1 < row.size, @are_in_range(first + 1, row.size)
   proved require is_in_range(row, first, row.size)
   claim never panics
@@ -161,12 +167,14 @@ fn InnerStems.add_row(edit self, first: Size, take row: Row) {
   for last in first..row.size {
     invariant is_running_min(row, first, last - 1, best)
 
-    best = min(best, row[last])
+    best = if gaps.must_pair(last) { row[last] } else { min(best, row[last]) }
     ending_by[last] = best
   }
 
   var starting_from = copy row
-  lower(edit starting_from, first, @starting_from[first + 1], 0, 0)
+  if not gaps.must_pair(first) {
+    lower(edit starting_from, first, @starting_from[first + 1], 0, 0)
+  }
 
   @exact[first] = row
   @ending_by[first] = ending_by
@@ -190,13 +198,63 @@ simd fn lower(edit row: [Cell], start: Size, source: [Cell], shift: Size, cost: 
   for at in start..row.size { row[at] = min(row[at], source[at - shift] + cost) }
 }
 
+// The same, for a `source` that has stems, and a row of the loops around them. A cell is left alone
+// if the bases between the stem and the loop's end can't all be unpaired.
+fn lower_across(
+  gaps: Gaps,
+  edit row: [Cell],
+  start: Size,
+  source: [Cell],
+  shift: Size,
+  cost: Cell,
+) {
+  if gaps.allows_any() {
+    lower(edit row, start, source, shift, cost)
+  } else {
+    lower_with_room(gaps.room, edit row, start, source, shift, cost)
+  }
+}
+
+simd fn lower_with_room(
+  room: [i32],
+  edit row: [Cell],
+  start: Size,
+  source: [Cell],
+  shift: Size,
+  cost: Cell,
+) {
+  require shift <= start <= 1000, source.size == row.size, room.size == row.size
+  proved require every energy in source { energy + cost >= -1_050_000_000 }
+
+  between = i32(shift - 1)
+  for at in start..row.size {
+    lowered = min(row[at], source[at - shift] + cost)
+    row[at] = if room[at] >= between { lowered } else { row[at] }
+  }
+}
+
+// Takes out the loops that would leave the base after `first`, or the one before their end,
+// unpaired when it has to pair.
+fn drop_without_sides(gaps: Gaps, first: Size, edit row: [Cell], start: Size) {
+  if gaps.allows_any() { return }
+  for last in start..row.size {
+    if gaps.must_pair(first + 1) or gaps.must_pair(last - 1) { row[last] = impossible }
+  }
+}
+
 // The first position that can close a loop from `first` around these bases and another stem.
 fn earliest_close(first: Size, unpaired: Size) -> Size { first + unpaired + min_hairpin + 3 }
 
 // Moves `interiors` on from the row after `first`. A loop with two or more bases on each side is a
 // loop of that row with one more on each, and has the same asymmetry (Lyngsø, Zuker and Pedersen,
 // 1999). So only those with a single base on one side are new, and no size needs to be left out.
-fn widen_interiors(energies: EnergyTable, stems: InnerStems, first: Size, edit interiors: [Row]) {
+fn widen_interiors(
+  energies: EnergyTable,
+  gaps: Gaps,
+  stems: InnerStems,
+  first: Size,
+  edit interiors: [Row],
+) {
   spec width = stems.exact.size
   proved require first + 1 < width, stems.are_in_range(first + 1, width)
   proved require is_large(energies, width - 1, interiors.size - 1)
@@ -245,14 +303,19 @@ fn widen_interiors(energies: EnergyTable, stems: InnerStems, first: Size, edit i
     by_end = if size == large { stems.ending_by } else { stems.exact }
     by_start = if size == large { stems.starting_from } else { stems.exact }
     interiors[size][start..].copy_from(interiors[size - 2][start - 1..stems.exact.size - 1])
-    lower(edit interiors[size], start, by_end[first + 2], size, asymmetry)
-    lower(edit interiors[size], start, by_start[first + size], 2, asymmetry)
+    lower_across(gaps, edit interiors[size], start, by_end[first + 2], size, asymmetry)
+    if gaps.allows(first + 1, first + size) {
+      lower(edit interiors[size], start, by_start[first + size], 2, asymmetry)
+    }
+
+    drop_without_sides(gaps, first, edit interiors[size], start)
   }
 }
 
 // For each last position, the best loop that it could close with `first`, and all that's inside.
 fn loop_row(
   energies: EnergyTable,
+  gaps: Gaps,
   stems: InnerStems,
   interiors: [Row],
   forks: Row,
@@ -284,7 +347,9 @@ fn loop_row(
 
   var loops = List.filled(forks.size, impossible)
   for last in first + 1..loops.size {
-    loops[last] = i32(for_size(energies.hairpin, last - first - 1))
+    if gaps.allows(first + 1, last) {
+      loops[last] = i32(for_size(energies.hairpin, last - first - 1))
+    }
   }
 
   lower(edit loops, first, forks, 0, i32(energies.multiloop + energies.multiloop_stem))
@@ -302,8 +367,11 @@ fn loop_row(
     bulge = i32(for_size(energies.bulge, size))
     by_end = if size == large { stems.ending_by } else { stems.exact }
     by_start = if size == large { stems.starting_from } else { stems.exact }
-    lower(edit loops, start, by_end[first + 1], size + 1, bulge)
-    lower(edit loops, start, by_start[first + size + 1], 1, bulge)
+    lower_across(gaps, edit loops, start, by_end[first + 1], size + 1, bulge)
+    if gaps.allows(first + 1, first + size + 1) {
+      lower(edit loops, start, by_start[first + size + 1], 1, bulge)
+    }
+
     lower(edit loops, start, interiors[size], 0, i32(for_size(energies.interior, size)))
   }
 
@@ -337,14 +405,16 @@ fn stem_cell(
   inner_stem: Cell,
 ) -> i32 {
   proved require first < last < strand.size()
-  proved require -reach(first + 1, last) - 200_000 <= inner_loop <= 100_000
+  proved require -reach(first + 1, last) - 200_000 <= inner_loop <= impossible
   proved require -reach(first + 1, last - 1) <= inner_stem
   claim never panics
   claim -reach(first, last) <= result <= impossible
   claim result == stem_value(strand, energies, first, last, inner_loop, inner_stem)
 
   kind = strand.pairing(first, last) else return impossible
-  lone = inner_loop + i32(2 * energies.ending(kind))
+
+  // If a base inside has to pair, there may be no loop, and then there's no stem either.
+  lone = min(inner_loop + i32(2 * energies.ending(kind)), impossible)
   inner = strand.pairing(first + 1, last - 1) else return lone
   min(lone, inner_stem + i32(energies.extending(kind, inner)))
 }
@@ -372,7 +442,8 @@ fn apply_ban(
   }
 
   match ban {
-    :nothing => {}
+    :nothing | :keeping(:unpaired(_)) => {}
+    :keeping(:pair(pair)) => if pair.first == first { row[pair.last] = impossible }
     :each_pair(stem) => if stem.partner(first) is some(last) { row[last] = impossible }
     // A fold without the outer pair already lacks the stem, so only that pair's cell changes.
     :whole_stem(stem) => if stem.partner(first) is some(last) {
@@ -392,6 +463,7 @@ fn apply_ban(
 fn fork_row(
   strand: Strand,
   energies: EnergyTable,
+  gaps: Gaps,
   stems: Row,
   branches: [Row],
   next: Row,
@@ -417,7 +489,10 @@ fn fork_row(
   }
 
   var row = List.filled(next.size, impossible)
-  lower(edit row, first + 1, next, 0, i32(energies.multiloop_base))
+  if not gaps.must_pair(first) {
+    lower(edit row, first + 1, next, 0, i32(energies.multiloop_base))
+  }
+
   for last in first + 1..strand.size() {
     invariant row[first] == impossible
     invariant every to in first + 1..width {
@@ -432,7 +507,14 @@ fn fork_row(
 }
 
 // With one stem or more, there's also the case where `first` starts the only one.
-fn branch_row(energies: EnergyTable, stems: Row, next: Row, forks: Row, first: Size) -> Row {
+fn branch_row(
+  energies: EnergyTable,
+  gaps: Gaps,
+  stems: Row,
+  next: Row,
+  forks: Row,
+  first: Size,
+) -> Row {
   spec width = forks.size
   proved require first + 1 < width, is_in_range(stems, first, width)
   proved require is_in_range(next, first + 1, width), is_in_range(forks, first, width)
@@ -452,7 +534,9 @@ fn branch_row(energies: EnergyTable, stems: Row, next: Row, forks: Row, first: S
   }
 
   var row = copy forks
-  lower(edit row, first + 1, next, 0, i32(energies.multiloop_base))
+  if not gaps.must_pair(first) {
+    lower(edit row, first + 1, next, 0, i32(energies.multiloop_base))
+  }
 
   spec skipped = row
   var only_stem = impossible
@@ -467,23 +551,28 @@ fn branch_row(energies: EnergyTable, stems: Row, next: Row, forks: Row, first: S
       }
     }
 
-    only_stem =
-      min(only_stem + i32(energies.multiloop_base), stems[to - 1] + i32(energies.multiloop_stem))
+    ending_here = stems[to - 1] + i32(energies.multiloop_stem)
+    only_stem = if gaps.must_pair(to - 1) {
+      ending_here
+    } else {
+      min(only_stem + i32(energies.multiloop_base), ending_here)
+    }
+
     row[to] = min(row[to], only_stem)
   }
 
   row
 }
 
-fn exterior_cell(stems: Row, exterior: Row, first: Size) -> i32 {
+fn exterior_cell(gaps: Gaps, stems: Row, exterior: Row, first: Size) -> i32 {
   spec width = exterior.size
   proved require first + 1 < width, is_in_range(stems, first, width)
   proved require is_exterior_in_range(exterior, width)
   claim never panics
-  claim -reach(first, width - 1) <= result <= 0
+  claim -reach(first, width - 1) <= result <= impossible
   claim is_exterior_cell(stems, exterior, first, width - 1, result)
 
-  var best = exterior[first + 1]
+  var best = if gaps.must_pair(first) { impossible } else { exterior[first + 1] }
   for last in first + 1..exterior.size - 1 { best = min(best, stems[last] + exterior[last + 1]) }
 
   best

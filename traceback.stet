@@ -1,12 +1,14 @@
 // Reads the pairs of a best fold back out of the filled tables.
 //
 // Every choice is tried from the 5' end, with the farthest partner first and "unpaired" last. That
-// order is what breaks ties.
+// order is what breaks ties. It also means that a search ends before it would step over a base that
+// has to pair, so only the bases after a loop's last stem are tested for that.
 
 part proofs/trace
 
 import ./ban { Ban }
 import ./energies { EnergyTable }
+import ./gaps { Gaps }
 import ./model { Pairing, partner_in }
 import ./recurrences { Choice, Filled, Span }
 import ./strand { Pair, Strand, min_hairpin }
@@ -16,6 +18,7 @@ type Trace {
   strand: read Strand,
   energies: read EnergyTable,
   ban: Ban,
+  gaps: Gaps,
   tables: read Tables,
   partners: List<Size?>,
   // The outer pairs of the stems that have been chosen, but not yet followed inward.
@@ -35,7 +38,16 @@ pub fn best_partners(
   claim result.size == strand.size()
   claim filled.is_followed(Pairing { strand, energies, partners: result }, filled.whole())
 
-  var trace = Trace { strand, energies, ban, tables, partners: List.filled(strand.size(), none) }
+  gaps = Gaps.under(ban, strand.size())
+  var trace = Trace {
+    strand,
+    energies,
+    ban,
+    gaps,
+    tables,
+    partners: List.filled(strand.size(), none),
+  }
+
   trace.choose_exterior()
   while trace.pending.pop() is some(outer) {
     invariant trace.is_on_plan() and identical(trace.filled(), filled)
@@ -167,7 +179,9 @@ fn Trace.choose_loop(edit self, closing: Pair, energy: Int, span: ProofOnly<Span
         return
       }
 
-      if before + after > 0 and rest == @energies.two_sided(before, after) {
+      if before + after > 0
+          and rest == @energies.two_sided(before, after)
+          and @gaps.allows(last + 1, closing.last) {
         @pending.push(Pair { first, last })
         return
       }
@@ -215,7 +229,9 @@ fn Trace.first_branch(self, from: Size, to: Size) -> (Pair, Bool) {
       proof try_pair(@filled(), span, first, last)
       rest = energy - (first - from) * @energies.multiloop_base - @stem_energy(first, last)
       if rest == @tables.branches[last + 1][to] { return (Pair { first, last }, true) }
-      if rest == (to - last - 1) * @energies.multiloop_base { return (Pair { first, last }, false) }
+      if rest == (to - last - 1) * @energies.multiloop_base and @gaps.allows(last + 1, to) {
+        return (Pair { first, last }, false)
+      }
     }
   }
 

@@ -173,6 +173,8 @@ pub spec fn Filled.obeys_at(self, fold: Pairing, first: Int) -> Bool {
     :nothing => true
     :whole_stem(stem) => first != stem.outer.first or not has_pairs_from(stem, fold.partners, first)
     :each_pair(stem) => not stem.has(first, fold.partner(first))
+    :keeping(:pair(pair)) => first != pair.first or fold.partner(first) != pair.last
+    :keeping(:unpaired(at)) => first != at or fold.partner(first) != -1
   }
 }
 

@@ -26,10 +26,10 @@ spec fn InnerStems.are_in_range(self, first: Int, width: Int) -> Bool {
     and are_in_range(@starting_from, first, width)
 }
 
-// A loop may cost two entries more than its bases do, and is never worse than a hairpin.
+// A loop may cost two entries more than its bases do.
 spec fn is_loop_row_in_range(loops: [Cell], first: Int, width: Int) -> Bool {
   loops.size == width and every last in 0..width {
-    -reach(first + 1, last) - 200_000 <= loops[last] and (last <= first or loops[last] <= 100_000)
+    -reach(first + 1, last) - 200_000 <= loops[last] <= impossible
   }
 }
 
@@ -45,5 +45,5 @@ spec fn is_cut_short_in_range(ban: Ban, cut_short: [Cell], width: Int) -> Bool {
 spec fn is_exterior_in_range(exterior: [Cell], width: Int) -> Bool {
   exterior.size == width
     and width <= 1001
-    and every from in 0..width { -reach(from, width - 1) <= exterior[from] <= 0 }
+    and every from in 0..width { -reach(from, width - 1) <= exterior[from] <= impossible }
 }
