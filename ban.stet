@@ -1,7 +1,7 @@
-// What a rival fold has to do without.
+// What a fold has to do without, to be a rival or to match a design.
 
 import ./breakdown { Stem }
-import ./design { Mark, breaks }
+import ./design { Design, Mark, breaks, matches }
 import ./model
 
 pub type Ban =
@@ -12,10 +12,22 @@ pub type Ban =
   | each_pair(Stem)
   // The fold has to break this mark of a design.
   | keeping(Mark)
+  // The fold has to match this design.
+  | breaking(Design)
 
 // Whether the stem has a pair, and all of its pairs lie in a strand of this size.
 pub spec fn lies_in(stem: Stem, size: Int) -> Bool {
   stem.length > 0 and stem.past() <= stem.facing(stem.past() - 1) and stem.outer.last < size
+}
+
+// Whether the ban rules out this pair in any fold.
+pub spec fn Ban.forbids(self, first: Int, last: Int) -> Bool {
+  match self {
+    :nothing | :whole_stem(_) | :keeping(:unpaired(_)) => false
+    :each_pair(stem) => stem.has(first, last)
+    :keeping(:pair(pair)) => first == pair.first and last == pair.last
+    :breaking(design) => not (design.accepts(first, last) and design.accepts(last, first))
+  }
 }
 
 pub spec fn Ban.fits(self, size: Int) -> Bool {
@@ -24,6 +36,7 @@ pub spec fn Ban.fits(self, size: Int) -> Bool {
     :whole_stem(stem) | :each_pair(stem) => lies_in(stem, size)
     :keeping(:pair(pair)) => pair.first < pair.last < size
     :keeping(:unpaired(at)) => at < size
+    :breaking(design) => design.partners.size == size
   }
 }
 
@@ -54,6 +67,7 @@ pub spec fn obeys(partners: [Size?], ban: Ban) -> Bool {
     :whole_stem(stem) => lacks_some(stem, partners)
     :each_pair(stem) => lacks_all(stem, partners)
     :keeping(mark) => breaks(partners, mark)
+    :breaking(design) => matches(partners, design)
   }
 }
 
@@ -67,6 +81,7 @@ pub fn Ban.permits(self, partners: [Size?]) -> Bool {
     :whole_stem(stem) => kept_pairs(stem, partners) < stem.length
     :each_pair(stem) => kept_pairs(stem, partners) == 0
     :keeping(mark) => mark.is_broken_by(partners)
+    :breaking(design) => design.is_matched_by(partners)
   }
 }
 
@@ -75,6 +90,7 @@ pub fn Ban.needs_paired(self, at: Size) -> Bool {
   match self {
     :nothing | :whole_stem(_) | :each_pair(_) | :keeping(:pair(_)) => false
     :keeping(:unpaired(base)) => at == base
+    :breaking(design) => design.is_marked[at] and design.partners[at] is not none
   }
 }
 

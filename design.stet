@@ -123,3 +123,25 @@ pub fn Design.marks(self) -> List<Mark> {
 
   marks
 }
+
+// Whether the base at `at` may have this partner, which is -1 for none.
+pub spec fn Design.accepts(self, at: Int, partner: Int) -> Bool {
+  @is_marked.get(at) != true or partner_in(@partners, at) == partner
+}
+
+pub spec fn matches(partners: [Size?], design: Design) -> Bool {
+  every at in 0..design.partners.size { design.accepts(at, partner_in(partners, at)) }
+}
+
+pub fn Design.is_matched_by(self, partners: [Size?]) -> Bool {
+  for at, is_marked in @is_marked {
+    if is_marked and partners[at] != @partners[at] { return false }
+  }
+
+  true
+}
+
+// Whether a fold that matches may pair the base at `at` with `other`.
+pub fn Design.lets_pair(self, at: Size, other: Size) -> Bool {
+  not @is_marked[at] or @partners[at] == other
+}

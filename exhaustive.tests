@@ -2,7 +2,7 @@
 // from the definitions, and calls nothing of the library's.
 
 import ./energies { Energy }
-import ./samples { Question, made_up_table }
+import ./samples { Question, made_up_table, partners_of }
 
 // For each position, the one that it pairs with.
 pub data Candidate { partners: List<Size?>, energy: Int }
@@ -31,6 +31,13 @@ pub fn Candidate.rank(self) -> (Int, List<Int>) {
 // How many of the `length` pairs from (first, last) inward the fold has.
 pub fn Candidate.pairs_kept(self, first: Int, last: Int, length: Size) -> Int {
   List.filled_by(length, depth => @partners[first + depth] == last - depth).count(kept => kept)
+}
+
+pub fn Candidate.matches(self, design: Str) -> Bool {
+  intended = partners_of(design)
+  List
+    .filled_by(design.size, at => design.bytes[at] == '?' or @partners[at] == intended[at])
+    .all(holds => holds)
 }
 
 // The first base is either unpaired, or pairs with a later one, which splits the rest in two.

@@ -79,13 +79,9 @@ pub spec fn Filled.has(self, span: Span) -> Bool {
 // Whether the strand and the ban allow the pair around the span, if there is one.
 pub spec fn Filled.allows(self, span: Span) -> Bool {
   if not span.is_in_pair() { return true }
-  may_pair(@strand, span.from - 1, span.to) and match @ban {
-    :nothing => true
-    :whole_stem(stem) => not (@must_stop_short(span) and span.from == stem.past())
-    :each_pair(stem) => not stem.has(span.from - 1, span.to)
-    :keeping(:pair(pair)) => not (pair.first == span.from - 1 and pair.last == span.to)
-    :keeping(:unpaired(_)) => true
-  }
+  may_pair(@strand, span.from - 1, span.to)
+    and not @ban.forbids(span.from - 1, span.to)
+    and not (@ban is :whole_stem(stem) and @must_stop_short(span) and span.from == stem.past())
 }
 
 // The exterior's rest is always folded, since that may leave it unpaired too.

@@ -133,3 +133,27 @@ fn random_by_size(edit rng: random.Rng, scale: Int) -> BySize {
 }
 
 fn random_energy(edit rng: random.Rng, scale: Int) -> Energy { rng.below(2 * scale + 1) - scale }
+
+// Draws a fold as a design, with a `?` in place of some of its pairs and dots.
+pub fn random_design(edit rng: random.Rng, partners: [Size?]) -> Text {
+  open_percent = [0, 30, 70, 90][rng.below(4)]
+  is_open = List.filled_by(partners.size, _ => rng.below(100) < open_percent)
+
+  var design = ""
+  for at, partner in partners {
+    other = partner else at
+    design.add(
+      if is_open[min(at, other)] {
+        "?"
+      } else if other > at {
+        "("
+      } else if other < at {
+        ")"
+      } else {
+        "."
+      }
+    )
+  }
+
+  design
+}

@@ -1,9 +1,11 @@
 // The energies here are made up.
 
 import random
+import ./design { Design }
 import ./exhaustive { Candidate }
-import ./samples { Question, made_up_table, partners_of, random_question, tied_question }
-import ./strand { Pair }
+import ./samples {
+  Question, made_up_table, partners_of, random_design, random_question, tied_question,
+}
 
 fn answer(question: Question, ban: Ban = :nothing) -> Fold {
   best_fold(Strand.parse(question.sequence, question.keep_unpaired), question.energies, ban)
@@ -110,5 +112,18 @@ test "a banned pair leaves the best fold that lacks it" (seed: u32) {
   for pair in answer(question).pairs {
     expect answer_if_any(question, :keeping(:pair(pair)))
       == exhaustive.best_of(folds.filter(fold => fold.partners[pair.first] != pair.last))
+  }
+}
+
+test "a design's match is the best of the exhaustive search's folds that match" (seed: u32) {
+  var rng = random.new(seed)
+  for question in [random_question(edit rng, rng.below(18)), tied_question(edit rng, 16)] {
+    strand = Strand.parse(question.sequence, question.keep_unpaired)
+    folds = exhaustive.every_fold(question)
+    for _ in 0..10 {
+      design = random_design(edit rng, folds[rng.below(folds.size)].partners)
+      expect answer_if_any(question, :breaking(Design.parse(design, strand)))
+        == exhaustive.best_of(folds.filter(fold => fold.matches(design)))
+    }
   }
 }

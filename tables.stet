@@ -444,6 +444,11 @@ fn apply_ban(
   match ban {
     :nothing | :keeping(:unpaired(_)) => {}
     :keeping(:pair(pair)) => if pair.first == first { row[pair.last] = impossible }
+    :breaking(design) => for last in first + 1..strand.size() {
+      if not (design.lets_pair(first, last) and design.lets_pair(last, first)) {
+        row[last] = impossible
+      }
+    }
     :each_pair(stem) => if stem.partner(first) is some(last) { row[last] = impossible }
     // A fold without the outer pair already lacks the stem, so only that pair's cell changes.
     :whole_stem(stem) => if stem.partner(first) is some(last) {

@@ -175,6 +175,7 @@ pub spec fn Filled.obeys_at(self, fold: Pairing, first: Int) -> Bool {
     :each_pair(stem) => not stem.has(first, fold.partner(first))
     :keeping(:pair(pair)) => first != pair.first or fold.partner(first) != pair.last
     :keeping(:unpaired(at)) => first != at or fold.partner(first) != -1
+    :breaking(design) => design.accepts(first, fold.partner(first))
   }
 }
 
