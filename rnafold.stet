@@ -1,8 +1,11 @@
-// Finds an RNA sequence's most stable fold, and shows which of its stems have close rivals.
+// Finds an RNA sequence's most stable fold, shows which of its stems have close rivals, and checks
+// the fold that it was designed to have.
 
 import parallel
+import ./appraisal { Appraisal, appraise }
 import ./ban
 import ./breakdown { Fold }
+import ./design { BadDesign, Design }
 import ./energies { EnergyTable }
 import ./firmness { Judgment, Margin, is_fair, judge }
 import ./model
@@ -124,4 +127,20 @@ export fn fold(sequence: Str, energies: EnergyTable, keep_unpaired: [Size]) -> F
   strand = Strand.parse(sequence, keep_unpaired)
   twins.check(energies)
   search.best_fold(strand, energies, :nothing)
+}
+
+// Checks whether the sequence forms the fold that's intended. `design` has a character for each
+// base: matching brackets for a pair, `.` for a base that's unpaired, and `?` for one that may do
+// anything. It restricts nothing. This takes up to one search for each pair and dot, which run on
+// several threads. It refuses what `analyze` does before it looks at the design.
+export fn check_design(
+  sequence: Str,
+  energies: EnergyTable,
+  keep_unpaired: [Size],
+  margin: Margin,
+  design: Str,
+) -> Appraisal fails BadStrand | UnequalTwins | BadDesign {
+  strand = Strand.parse(sequence, keep_unpaired)
+  twins.check(energies)
+  appraise(strand, energies, Design.parse(design, strand), margin)
 }

@@ -120,3 +120,12 @@ fn expect_plain_answers(question: Question, edit rng: random.Rng) {
 fn as_candidate(found: Fold) -> Candidate {
   Candidate { partners: found.partners, energy: found.energy }
 }
+
+test "a design is only refused if the sequence, the restrictions and the table aren't" {
+  var unequal = made_up_table()
+  unequal.stack[0][0] += 1
+  expect check_design("ACGN", unequal, [], 0, "((((") fails :not_a_base(3)
+  expect check_design("ACGU", unequal, [4], 0, "x") fails :no_such_position(4)
+  expect check_design("ACGU", unequal, [], 0, "x") fails UnequalTwins { .. }
+  expect check_design("ACGU", made_up_table(), [], 0, "x") fails :not_a_symbol(0)
+}
