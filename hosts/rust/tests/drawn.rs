@@ -1,7 +1,8 @@
 //! Draws questions up to the library's limits, scores each answer afresh, and looks for a better
 //! one. All energies are made up.
 use common::twin_of;
-use stet_rnafold::{analyze, fold, EnergyTable, Firmness, Fold, LoopKind, Stem, MAX_LENGTH};
+use stet_rnafold::{analyze, check_design, fold, EnergyTable, Firmness, Fold, LoopKind};
+use stet_rnafold::{Mark, Pair, Stem, MAX_LENGTH};
 
 mod common;
 
@@ -159,9 +160,14 @@ impl Question {
         assert_eq!(fold.energy, total);
     }
 
-    /// The lowest energy of a fold with no banned pair. It tries every pair inside every other,
-    /// with none of the library's short cuts for large loops.
+    /// The lowest energy of a fold with no banned pair.
     fn lowest_energy(&self, banned: &[(usize, usize)]) -> i64 {
+        self.lowest_total(|first, last| (!banned.contains(&(first, last))).then_some(0))
+    }
+
+    /// The same, where `extra` adds to each pair's energy, or bans the pair. It tries every pair
+    /// inside every other, with none of the library's short cuts for large loops.
+    fn lowest_total(&self, extra: impl Fn(usize, usize) -> Option<i64>) -> i64 {
         const NO_FOLD: i64 = 1 << 50;
         let (table, size) = (&self.table, self.sequence.len());
 
@@ -173,8 +179,9 @@ impl Question {
         let mut exterior = vec![0; size + 1];
 
         for first in (0..size).rev() {
-            for last in (first..size).filter(|&last| !banned.contains(&(first, last))) {
+            for last in first..size {
                 let Some(kind) = self.kind(first, last) else { continue };
+                let Some(extra) = extra(first, last) else { continue };
                 let multiloop = table.multiloop + table.multiloop_stem + two[first + 1][last];
                 let mut inside = multiloop.min(self.loop_energy(&[last - first - 1]).1);
                 for (inner_first, inner_stems) in (first + 1..last).zip(&stems[first + 1..]) {
@@ -193,7 +200,7 @@ impl Question {
                         inside = inside.min(between + inner);
                     }
                 }
-                stems[first].push((last, inside + 2 * table.stem_end[kind]));
+                stems[first].push((last, inside + 2 * table.stem_end[kind] + extra));
             }
 
             for to in first + 1..=size {
@@ -294,4 +301,78 @@ fn no_rival_in_a_long_sequence_is_overlooked() {
         long_stems += usize::from(length >= 3);
     }
     assert!(long_stems >= 10, "the draws no longer give long stems");
+}
+
+/// Draws a design from the fold that another table gives, with `?` for many of its marks.
+fn draw_design(seed: u64, question: &Question) -> String {
+    let (rng, length) = (&mut Rng(seed), question.sequence.len());
+    let other = fold(&question.sequence, &draw(!seed, length).table, &question.keep_unpaired);
+    let percent = rng.one_of(&[10, 30, 100]);
+    let mut design = vec!['?'; length];
+    for (at, partner) in other.unwrap().partners.into_iter().enumerate() {
+        match partner {
+            _ if rng.below(100) >= percent => {}
+            None => design[at] = '.',
+            Some(last) if last > at => (design[at], design[last]) = ('(', ')'),
+            Some(_) => {}
+        }
+    }
+    design.into_iter().collect()
+}
+
+fn breaks(fold: &Fold, mark: &Mark) -> bool {
+    match mark {
+        Mark::Pair(pair) => !fold.pairs.contains(pair),
+        Mark::Unpaired(at) => fold.partners[*at].is_some(),
+    }
+}
+
+#[test]
+fn no_match_or_breaker_in_a_long_sequence_is_overlooked() {
+    // The slow search forces a pair by a reward that outweighs any fold, which the library doesn't.
+    const REWARD: i64 = 1 << 36;
+    let (mut forced_pairs, mut forced_bases) = (0, 0);
+    for seed in 500..620 {
+        let question = draw(seed, 50 + 2 * (seed as usize % 40));
+        let Question { sequence, keep_unpaired, table } = &question;
+        let design = draw_design(seed, &question);
+        println!("seed {seed}");
+        let found = check_design(sequence, table, keep_unpaired, 0, &design).unwrap();
+
+        question.check(&found.best_match);
+        assert!(!found.marks.iter().any(|each| breaks(&found.best_match, &each.mark)));
+        let is_intended = |first, last| {
+            let pair = Mark::Pair(Pair { first, last });
+            found.marks.iter().any(|each| each.mark == pair)
+        };
+        let lowest = question.lowest_total(|first, last| {
+            match [first, last].map(|at| design.as_bytes()[at]) {
+                [b'?', b'?'] => Some(0),
+                _ => is_intended(first, last).then_some(-REWARD),
+            }
+        });
+        let pairs = design.matches('(').count() as i64;
+        assert_eq!(found.best_match.energy, lowest + pairs * REWARD);
+        forced_pairs += usize::from(pairs > 0 && found.best_match != found.fold);
+
+        // These are the marks that take a search.
+        let kept = found.marks.iter().filter(|each| !breaks(&found.fold, &each.mark));
+        for judgment in kept.step_by(5).take(4) {
+            let lowest = match judgment.mark {
+                Mark::Pair(pair) => Some(question.lowest_energy(&[(pair.first, pair.last)])),
+                Mark::Unpaired(at) => {
+                    let reward = |first, last| if first == at || last == at { -REWARD } else { 0 };
+                    let total = question.lowest_total(|first, last| Some(reward(first, last)));
+                    forced_bases += usize::from(total < -REWARD / 2);
+                    (total < -REWARD / 2).then_some(total + REWARD)
+                }
+            };
+            assert_eq!(judgment.breaker.as_ref().map(|breaker| breaker.energy), lowest);
+            if let Some(breaker) = &judgment.breaker {
+                question.check(breaker);
+                assert!(breaks(breaker, &judgment.mark));
+            }
+        }
+    }
+    assert!(forced_pairs >= 20 && forced_bases >= 50, "the draws no longer force many pairs");
 }

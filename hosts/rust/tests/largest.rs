@@ -1,6 +1,7 @@
 //! Runs the longest sequences that the library takes. All energies are made up.
-use stet_rnafold::{analyze, fold, stet, EnergyTable, Firmness, Fold, MAX_LENGTH};
-use workbench::made_up_table;
+use stet_rnafold::{analyze, check_design, fold, stet, EnergyTable, Firmness, Fold};
+use stet_rnafold::{Verdict, MAX_LENGTH};
+use workbench::{dot_bracket, made_up_table};
 
 const LONGEST: usize = MAX_LENGTH as usize;
 
@@ -87,6 +88,48 @@ fn a_list_that_repeats_its_last_entry_gives_the_same_fold() {
 fn the_answer_is_the_same_on_one_thread_and_for_callers_at_once() {
     let (sequence, table) = (scrambled(200), made_up_table());
     let run = || analyze(&sequence, &table, &[], 100).unwrap();
+    let alone = stet::Limits::new().loop_threads(1).run(run);
+    std::thread::scope(|scope| {
+        for _ in 0..4 {
+            scope.spawn(|| assert_eq!(run(), alone));
+        }
+    });
+}
+
+#[test]
+fn the_longest_design_is_checked() {
+    // The best fold breaks none of its own marks, so each of them takes a search.
+    let (sequence, table) = (scrambled(LONGEST), made_up_table());
+    let best = fold(&sequence, &table, &[]).unwrap();
+    let found = check_design(&sequence, &table, &[], 100, &dot_bracket(&best)).unwrap();
+    assert_eq!((&found.fold, &found.best_match), (&best, &best));
+    assert_eq!(found.marks.len(), LONGEST - best.pairs.len());
+
+    let breakers = found.marks.iter().map(|each| each.breaker.as_ref().unwrap());
+    for (judgment, breaker) in found.marks.iter().zip(breakers.clone()) {
+        assert_eq!(sum_of_parts(breaker), breaker.energy);
+        assert_eq!(judgment.is_firm, breaker.energy > best.energy + 100);
+    }
+    assert_eq!(found.rival.map(|rival| rival.energy), breakers.map(|each| each.energy).min());
+    assert_eq!(found.verdict, Verdict::Contested);
+}
+
+#[test]
+fn the_least_stable_match_fits() {
+    // Every hairpin and multiloop costs the most that it can, and no pair may be left out.
+    let sequence = format!("{}GAAAC{}AA", "GGAAAC".repeat(141), "C".repeat(141)) + "GAAACA";
+    let design = format!("{}(???){}??", "((???)".repeat(141), ")".repeat(141)) + "(???)?";
+    assert_eq!(sequence.len(), LONGEST);
+    let found = check_design(&sequence, &flat_table(100_000), &[], 0, &design).unwrap();
+    assert_eq!((found.verdict, found.fold.energy), (Verdict::Missed, 0));
+    assert_eq!(found.best_match.energy, (143 * 3 + 141 * 6) * 100_000);
+}
+
+#[test]
+fn a_design_gets_the_same_answer_on_one_thread_and_for_callers_at_once() {
+    let (sequence, table) = (scrambled(120), made_up_table());
+    let design = dot_bracket(&fold(&sequence, &table, &[10, 60]).unwrap());
+    let run = || check_design(&sequence, &table, &[], 100, &design).unwrap();
     let alone = stet::Limits::new().loop_threads(1).run(run);
     std::thread::scope(|scope| {
         for _ in 0..4 {
