@@ -71,6 +71,44 @@ call `fold` with it kept unpaired, and compare the energies.
 Only the best fold's own stems are judged. Even if all of them are firm, a fold within your margin
 may have another stem as well.
 
+## Check a design
+`check_design` takes what `analyze` does, and then the fold that you intend. So does the small caller:
+```sh
+cargo run -q --manifest-path hosts/rust/Cargo.toml -- GGGGAAAACCCCAAGCAAAAAUGC 100 --design '((((....))))............'
+```
+```text
+MADE-UP energies, in 0.01 kcal/mol. Positions count from 0.
+The design is contested: some folds within the margin match it, and some don't.
+GGGGAAAACCCCAAGCAAAAAUGC
+((((....))))............  design
+              ^^^    ^^^  not firm
+((((....))))............  best fold   -380
+((((....))))............  match       -380
+((((....))))..(((....)))  rival       -310
+```
+A design has a character for each base. Matching `(` and `)` are a pair that you intend, `.` is a
+base that you intend unpaired, and `?` may do anything. Each pair and each `.` is a **mark**. A fold
+**breaks** a mark if it lacks that pair, or pairs that base, and **matches** if it breaks none. A
+design restricts nothing, and the bases that you keep unpaired stay so in every fold.
+
+| Field of `Appraisal` | What it has |
+|-|-|
+| `verdict` | `Firm` if every fold within your margin matches, `Missed` if none does, or else `Contested` |
+| `fold` | The best fold, which the margin counts from |
+| `best_match` | The best fold that matches, even if its energy is above 0 |
+| `rival` | The best fold that doesn't match, or `None` if every fold does |
+| `marks` | Each `mark` by its first position, the best fold that breaks it (`breaker`, or `None` if no fold can), and `is_firm` if no fold within your margin does |
+
+Each fold is given even if it's beyond the margin. A design is refused with a `BadDesign`, after
+every other refusal, for the first of these that's true:
+
+| Case | What it gives |
+|-|-|
+| `NotASymbol` | The position of the first character that isn't one of those four |
+| `WrongLength` | The design's length and the sequence's |
+| `UnmatchedBracket` | The lowest position of a bracket that has no partner |
+| `CannotPair`, `TooClose`, `KeptUnpaired` | The earliest pair that no fold could have, under the first of those reasons that's true of it |
+
 ## The model
 - AU, GC and GU pair, with at least 3 bases between them. Lone pairs are allowed.
 - A **stem** is an unbroken run of pairs. It costs a `stack` entry for each two that are next to each

@@ -1,10 +1,12 @@
 //! Folds a sequence with made-up energies, and prints what the library found.
 use std::io::{self, ErrorKind, Write};
 use std::{env, error::Error, process::ExitCode};
-use stet_rnafold::{analyze, Analysis, Firmness, Fold};
+use stet_rnafold::{analyze, check_design, Analysis, Appraisal, Firmness, Fold, Mark, Verdict};
 use workbench::{dot_bracket, made_up_table};
 
-const USAGE: &str = "usage: workbench SEQUENCE MARGIN [POSITION_TO_KEEP_UNPAIRED]...";
+const USAGE: &str =
+    "usage: workbench SEQUENCE MARGIN [POSITION_TO_KEEP_UNPAIRED]... [--design DESIGN]";
+const HEADING: &str = "MADE-UP energies, in 0.01 kcal/mol. Positions count from 0.";
 
 fn main() -> ExitCode {
     // A byte that isn't UTF-8 becomes U+FFFD, which is then refused like any other wrong character.
@@ -26,14 +28,23 @@ fn is_closed_pipe(error: &(dyn Error + 'static)) -> bool {
 }
 
 fn run(args: &[String], out: &mut impl Write) -> Result<(), Box<dyn Error>> {
+    let (args, design) = match args {
+        [rest @ .., flag, design] if flag == "--design" => (rest, Some(design)),
+        _ => (args, None),
+    };
     let [sequence, margin, positions @ ..] = args else { return Err(USAGE.into()) };
     let margin = margin.parse().map_err(|_| USAGE)?;
     let keep_unpaired: Result<Vec<usize>, _> = positions.iter().map(|at| at.parse()).collect();
     let keep_unpaired = keep_unpaired.map_err(|_| USAGE)?;
 
+    if let Some(design) = design {
+        let appraisal = check_design(sequence, &made_up_table(), &keep_unpaired, margin, design)?;
+        return Ok(print_appraisal(out, sequence, design, &appraisal)?);
+    }
+
     let analysis = analyze(sequence, &made_up_table(), &keep_unpaired, margin)?;
     let best = &analysis.fold;
-    writeln!(out, "MADE-UP energies, in 0.01 kcal/mol. Positions count from 0.")?;
+    writeln!(out, "{HEADING}")?;
     writeln!(out, "{sequence}\n{}  {}", dot_bracket(best), best.energy)?;
     print_parts(out, best)?;
     print_judgments(out, &analysis)?;
@@ -70,4 +81,37 @@ fn print_judgments(out: &mut impl Write, analysis: &Analysis) -> io::Result<()> 
         writeln!(out, "{}  {:+}", dot_bracket(rival), rival.energy - analysis.fold.energy)?;
     }
     Ok(())
+}
+
+fn print_appraisal(
+    out: &mut impl Write,
+    sequence: &str,
+    design: &str,
+    appraisal: &Appraisal,
+) -> io::Result<()> {
+    let verdict = match appraisal.verdict {
+        Verdict::Firm => "firm: every fold within the margin matches it",
+        Verdict::Contested => "contested: some folds within the margin match it, and some don't",
+        Verdict::Missed => "missed: no fold within the margin matches it",
+    };
+    writeln!(out, "{HEADING}\nThe design is {verdict}.")?;
+    writeln!(out, "{sequence}\n{design}  design")?;
+
+    let mut pointers = vec![' '; design.len()];
+    for judgment in appraisal.marks.iter().filter(|judgment| !judgment.is_firm) {
+        match judgment.mark {
+            Mark::Pair(pair) => (pointers[pair.first], pointers[pair.last]) = ('^', '^'),
+            Mark::Unpaired(at) => pointers[at] = '^',
+        }
+    }
+    let label = if pointers.contains(&'^') { "not firm" } else { "every mark is firm" };
+    writeln!(out, "{}  {label}", String::from_iter(pointers))?;
+
+    let line = |name, fold: &Fold| format!("{}  {name:<9} {:>6}", dot_bracket(fold), fold.energy);
+    writeln!(out, "{}", line("best fold", &appraisal.fold))?;
+    writeln!(out, "{}", line("match", &appraisal.best_match))?;
+    match &appraisal.rival {
+        Some(rival) => writeln!(out, "{}", line("rival", rival)),
+        None => writeln!(out, "There's no rival, since every fold matches."),
+    }
 }

@@ -19,15 +19,20 @@ fn refusal(why: &str) -> (Option<i32>, String, String) {
     (Some(1), String::new(), format!("{why}\n"))
 }
 
-const USAGE: &str = "usage: workbench SEQUENCE MARGIN [POSITION_TO_KEEP_UNPAIRED]...";
+const USAGE: &str =
+    "usage: workbench SEQUENCE MARGIN [POSITION_TO_KEEP_UNPAIRED]... [--design DESIGN]";
 
 #[test]
 fn it_prints_what_the_readme_shows() {
     let readme = include_str!("../../../README.md");
-    let between = |from, to| readme.split_once(from).unwrap().1.split_once(to).unwrap().0;
-    let args: Vec<_> = between("Cargo.toml -- ", "\n").split(' ').collect();
-    let shown = between("```text\n", "```");
-    assert_eq!(run(&mut workbench(&args)), (Some(0), shown.into(), String::new()));
+    let examples: Vec<_> = readme.split("Cargo.toml -- ").skip(1).collect();
+    assert_eq!(examples.len(), 2);
+    for example in examples {
+        let (args, rest) = example.split_once('\n').unwrap();
+        let args: Vec<_> = args.split(' ').map(|arg| arg.trim_matches('\'')).collect();
+        let shown = rest.split_once("```text\n").unwrap().1.split_once("```").unwrap().0;
+        assert_eq!(run(&mut workbench(&args)), (Some(0), shown.into(), String::new()));
+    }
 }
 
 #[test]
@@ -104,4 +109,60 @@ fn it_fails_when_it_cannot_write() {
     let mut command = workbench(&["GGGGAAAACCCC", "0"]);
     assert_eq!(run(command.stdout(OwnedFd::from(unwritable()))), refusal(&why));
     assert_eq!(run(command.stderr(OwnedFd::from(unwritable()))).0, Some(1));
+}
+
+/// What's printed for a design, after the line that says that the energies are made up.
+fn design_lines(args: &[&str]) -> Vec<String> {
+    let (code, output, errors) = run(&mut workbench(args));
+    assert_eq!((code, errors.as_str()), (Some(0), ""));
+    output.lines().skip(1).map(String::from).collect()
+}
+
+#[test]
+fn both_ends_of_a_pair_that_is_not_firm_are_pointed_out() {
+    assert_eq!(
+        design_lines(&["GGGGAAAACCCC", "309", "--design", "?(???????)??"]),
+        [
+            "The design is missed: no fold within the margin matches it.",
+            "GGGGAAAACCCC",
+            "?(???????)??  design",
+            " ^       ^    not firm",
+            "((((....))))  best fold   -380",
+            "(((.....))).  match        -70",
+            "((((....))))  rival       -380",
+        ]
+    );
+}
+
+#[test]
+fn a_design_is_checked_with_the_bases_that_are_kept_unpaired() {
+    let design = "((((....))))............";
+    let lines = design_lines(&["GGGGAAAACCCCAAGCAAAAAUGC", "100", "14", "--design", design]);
+    assert_eq!(lines[0], "The design is firm: every fold within the margin matches it.");
+    assert_eq!(lines[3], format!("{:24}  every mark is firm", ""));
+}
+
+#[test]
+fn a_design_that_every_fold_matches_has_no_rival() {
+    for (sequence, design) in [("GGGGAAAACCCC", "????????????"), ("", "")] {
+        let lines = design_lines(&[sequence, "100", "--design", design]);
+        assert_eq!(lines[6..], ["There's no rival, since every fold matches."]);
+    }
+}
+
+#[test]
+fn a_refusal_of_a_design_says_what_is_wrong() {
+    let no_fold = |rest| format!("no fold can have the design's pair {rest}");
+    for (design, why) in [
+        ("((x", "the design's character at position 2 (from 0) isn't one of ( ) . ?".into()),
+        (".", "the design has 1 character, but the sequence has 7 bases".into()),
+        ("((...).", "the design's bracket at position 0 (from 0) has no partner".into()),
+        ("(...)..", no_fold("0-4 (from 0): its bases can't pair")),
+        ("..(..).", no_fold("2-5 (from 0): its bases need at least 3 between them")),
+        ("(.....)", no_fold("0-6 (from 0): one of its bases is kept unpaired")),
+    ] {
+        assert_eq!(run(&mut workbench(&["GGGAACC", "0", "6", "--design", design])), refusal(&why));
+    }
+    assert_eq!(run(&mut workbench(&["ACGU", "0", "--design"])), refusal(USAGE));
+    assert_eq!(run(&mut workbench(&["ACGU", "--design", "...."])), refusal(USAGE));
 }
