@@ -30,12 +30,25 @@ pub spec fn Ban.forbids(self, first: Int, last: Int) -> Bool {
   }
 }
 
+// Whether the ban rules out every fold that leaves this base unpaired.
+pub spec fn Ban.needs(self, at: Int) -> Bool {
+  match self {
+    :nothing | :whole_stem(_) | :each_pair(_) | :keeping(:pair(_)) => false
+    :keeping(:unpaired(base)) => at == base
+    :breaking(design) => not design.accepts(at, -1)
+  }
+}
+
+// Whether it needs none of the bases in `from..to` to pair.
+pub spec fn Ban.spares(self, from: Int, to: Int) -> Bool {
+  every at in from..to { not @needs(at) }
+}
+
 pub spec fn Ban.fits(self, size: Int) -> Bool {
   match self {
     :nothing => true
     :whole_stem(stem) | :each_pair(stem) => lies_in(stem, size)
-    :keeping(:pair(pair)) => pair.first < pair.last < size
-    :keeping(:unpaired(at)) => at < size
+    :keeping(mark) => mark.lies_in(size)
     :breaking(design) => design.partners.size == size
   }
 }
@@ -87,6 +100,10 @@ pub fn Ban.permits(self, partners: [Size?]) -> Bool {
 
 // Whether the fold has to give this base a partner.
 pub fn Ban.needs_paired(self, at: Size) -> Bool {
+  proved require if self is :breaking(design) { at < design.partners.size }
+  claim never panics
+  claim result == @needs(at)
+
   match self {
     :nothing | :whole_stem(_) | :each_pair(_) | :keeping(:pair(_)) => false
     :keeping(:unpaired(base)) => at == base

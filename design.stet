@@ -24,7 +24,18 @@ pub spec fn breaks(partners: [Size?], mark: Mark) -> Bool {
   }
 }
 
+pub spec fn Mark.lies_in(self, size: Int) -> Bool {
+  match self {
+    :pair(pair) => pair.first < pair.last < size
+    :unpaired(at) => at < size
+  }
+}
+
 pub fn Mark.is_broken_by(self, partners: [Size?]) -> Bool {
+  proved require @lies_in(partners.size)
+  claim never panics
+  claim result == breaks(partners, self)
+
   match self {
     :pair(pair) => partners[pair.first] != pair.last
     :unpaired(at) => partners[at] is not none
@@ -134,6 +145,10 @@ pub spec fn matches(partners: [Size?], design: Design) -> Bool {
 }
 
 pub fn Design.is_matched_by(self, partners: [Size?]) -> Bool {
+  proved require partners.size == @partners.size
+  claim never panics
+  claim result == matches(partners, self)
+
   for at, is_marked in @is_marked {
     if is_marked and partners[at] != @partners[at] { return false }
   }
@@ -143,5 +158,9 @@ pub fn Design.is_matched_by(self, partners: [Size?]) -> Bool {
 
 // Whether a fold that matches may pair the base at `at` with `other`.
 pub fn Design.lets_pair(self, at: Size, other: Size) -> Bool {
+  proved require at < @partners.size
+  claim never panics
+  claim result == @accepts(at, other)
+
   not @is_marked[at] or @partners[at] == other
 }

@@ -3,26 +3,63 @@
 import ./ban { Ban }
 import ./strand { max_length }
 
-pub data Gaps {
+pub type Gaps {
   // `room[to]` is how many bases directly before `to` may all be unpaired.
-  room: List<i32>,
+  pub readonly room: List<i32>,
+  pub readonly ban: ProofOnly<Ban>,
+}
+  claim 0 < @room.size <= max_length + 1 and is_room_under(@ban, @room)
+
+spec fn is_room_under(ban: Ban, room: [i32]) -> Bool {
+  opaque
+  every to in 0..room.size { is_room_before(ban, to, room[to]) }
+}
+
+// Whether the ban spares that many bases before `to`, and no more.
+spec fn is_room_before(ban: Ban, to: Int, room: Int) -> Bool {
+  0 <= room <= to and ban.spares(to - room, to) and (room == to or ban.needs(to - room - 1))
 }
 
 pub fn Gaps.under(ban: Ban, size: Size) -> Gaps {
-  proved require size <= max_length
+  proved require size <= max_length, ban.fits(size)
+  claim never panics
+  claim result.is_for(ban, size)
 
   var room = List.filled(size + 1, i32(0))
   for at in 0..size {
-    if not ban.needs_paired(at) { room[at + 1] = room[at] + 1 }
+    invariant every to in 0..=at { is_room_before(ban, to, room[to]) }
+
+    room[at + 1] = if ban.needs_paired(at) { 0 } else { room[at] + 1 }
   }
 
-  Gaps { room }
+  Gaps { room, ban: proof_only(ban) }
+}
+
+pub spec fn Gaps.is_for(self, ban: Ban, size: Int) -> Bool {
+  identical(@ban, ban) and @room.size == size + 1
 }
 
 // Whether all the bases in `from..to` may be unpaired.
-pub fn Gaps.allows(self, from: Int, to: Size) -> Bool { @room[to] >= to - from }
+pub fn Gaps.allows(self, from: Size, to: Size) -> Bool {
+  proved require to < @room.size
+  claim never panics
+  claim result == @ban.spares(from, to)
 
-pub fn Gaps.must_pair(self, at: Size) -> Bool { @room.get(at + 1) == 0 }
+  @room[to] >= to - from
+}
+
+pub fn Gaps.must_pair(self, at: Size) -> Bool {
+  claim never panics
+  claim result == (at + 1 < @room.size and @ban.needs(at))
+
+  at < @room.size - 1 and @room[at + 1] == 0
+}
 
 // Whether no base has to pair.
 pub fn Gaps.allows_any(self) -> Bool { @allows(0, @room.size - 1) }
+
+pub proof fn room_is_spared(gaps: Gaps, count: Int) {
+  claim every to in max(count, 0)..gaps.room.size {
+    (gaps.room[to] >= count) == gaps.ban.spares(to - count, to)
+  }
+}

@@ -85,11 +85,23 @@ pub spec fn Filled.allows(self, span: Span) -> Bool {
 }
 
 // The exterior's rest is always folded, since that may leave it unpaired too.
-pub spec fn Filled.offers(self, span: Span, choice: Choice) -> Bool {
+pub spec fn Filled.has_room(self, span: Span, choice: Choice) -> Bool {
   span.from <= choice.first
     and choice.last < span.to
     and may_pair(@strand, choice.first, choice.last)
     and (choice.has_more or span.kind != :exterior)
+}
+
+// Whether the ban lets the choice leave the bases before its pair unpaired, and any after it.
+pub spec fn Filled.offers(self, span: Span, choice: Choice) -> Bool {
+  @has_room(span, choice)
+    and @ban.spares(span.from, choice.first)
+    and (choice.has_more or @ban.spares(choice.last + 1, span.to))
+}
+
+// Whether the span may have no stem. A multiloop's branches can't do without one.
+pub spec fn Filled.may_be_bare(self, span: Span) -> Bool {
+  span.kind != :branches and @ban.spares(span.from, span.to)
 }
 
 pub spec fn Span.is_stacked(self, choice: Choice) -> Bool {
@@ -121,7 +133,7 @@ pub spec fn Filled.end(self, first: Int, last: Int) -> Int {
   @energies.stem_end[@kind(first, last)]
 }
 
-// The energy of a span with no stem. A multiloop's branches can't do without one.
+// The energy of a span with no stem.
 pub spec fn Filled.bare(self, span: Span) -> Int {
   if not span.is_in_pair() { return 0 }
   2 * @end(span.from - 1, span.to) + entry(@energies.hairpin, span.to - span.from)
@@ -174,14 +186,14 @@ pub spec fn Filled.is_real(self, span: Span) -> Bool { @value(span) < impossible
 
 // Whether no choice is below this energy.
 pub spec fn Filled.is_floor(self, span: Span, energy: Int) -> Bool {
-  (span.kind == :branches or energy <= @bare(span)) and every choice: Choice {
+  (not @may_be_bare(span) or energy <= @bare(span)) and every choice: Choice {
     if @offers(span, choice) { energy <= @total(span, choice) }
   }
 }
 
 // Whether some choice has this energy.
 pub spec fn Filled.is_reached(self, span: Span, energy: Int) -> Bool {
-  (span.kind != :branches and energy == @bare(span))
+  (@may_be_bare(span) and energy == @bare(span))
     or any choice: Choice { @offers(span, choice) and energy == @total(span, choice) }
 }
 

@@ -16,15 +16,21 @@ pub spec fn is_best(strand: Strand, energies: EnergyTable, ban: Ban, fold: Fold)
   }
 }
 
+// The same if there's a fold, and otherwise whether no fold obeys the ban.
+pub spec fn is_best_if_any(strand: Strand, energies: EnergyTable, ban: Ban, found: Fold?) -> Bool {
+  if found is some(fold) { return is_best(strand, energies, ban, fold) }
+  every other: List<Size?> { not (model.is_fold(strand, other) and obeys(other, ban)) }
+}
+
 // Whether the fold is more stable than the other, or is as stable and doesn't lose the tie.
 pub spec fn beats(strand: Strand, energies: EnergyTable, fold: Fold, other: List<Size?>) -> Bool {
   energy = model.energy_of(strand, energies, other)
   fold.energy < energy or (fold.energy == energy and not model.wins_tie(other, fold.partners))
 }
 
-// For a ban that the open chain obeys.
+// For a ban that needs no base to pair, and so allows the open chain at least.
 pub fn best_fold(strand: Strand, energies: EnergyTable, ban: Ban) -> Fold {
-  proved require ban.fits(strand.size())
+  proved require ban.fits(strand.size()), ban.spares(0, strand.size())
   claim never panics
   claim terminates
   claim -500_000_000 <= result.energy <= 0
@@ -36,11 +42,24 @@ pub fn best_fold(strand: Strand, energies: EnergyTable, ban: Ban) -> Fold {
 // Returns none if no fold obeys the ban.
 pub fn best_if_any(strand: Strand, energies: EnergyTable, ban: Ban) -> Fold? {
   proved require ban.fits(strand.size())
+  claim never panics
+  claim terminates
+  claim is_best_if_any(strand, energies, ban, result)
+  claim if result is some(fold) { fold.energy.abs() <= 1_000_000_000 }
+  claim if ban.spares(0, strand.size()) {
+    result is some(fold) and -500_000_000 <= fold.energy <= 0
+  }
 
   filled = tables.fill(strand, energies, ban)
-  if not filled.has_fold() { return none }
-
   spec solved = Filled { strand, energies, ban, tables: filled }
+  prove solved.is_lowest(solved.whole(), solved.value(solved.whole()))
+  prove every other: List<Size?> {
+    if model.is_fold(strand, other) and obeys(other, ban) { solved.is_real(solved.whole()) }
+  } by {
+    recurrences.rival_makes_it_real(solved, other)
+  }
+
+  if not filled.has_fold() { return none }
 
   partners = traceback.best_partners(strand, energies, ban, filled)
 

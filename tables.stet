@@ -7,7 +7,7 @@ part proofs/ranges, proofs/loops, proofs/rows
 
 import ./ban { Ban }
 import ./energies { EnergyTable, for_size }
-import ./gaps { Gaps }
+import ./gaps { Gaps, room_is_spared }
 import ./model { entry, may_pair }
 import ./recurrences { Choice, Filled, Span, cell, cell_in, two_sided }
 import ./strand { Strand, min_hairpin }
@@ -147,13 +147,16 @@ fn large_loop(energies: EnergyTable, strand_size: Size) -> Size {
 }
 
 fn InnerStems.add_row(edit self, gaps: Gaps, first: Size, take row: Row) {
+  proved require gaps.room.size == row.size, gaps.ban.fits(row.size - 1)
   proved require first + 1 < row.size, @are_in_range(first + 1, row.size)
   proved require is_in_range(row, first, row.size)
   claim never panics
   claim @are_in_range(first, row.size) and @exact == (old @exact).with_item_at(first, row)
 
   claim every filled: Filled {
-    if holds_inner_stems(filled, first + 1, old self) and is_stem_row(filled, first, row) {
+    if identical(filled.ban, gaps.ban)
+        and holds_inner_stems(filled, first + 1, old self)
+        and is_stem_row(filled, first, row) {
       holds_inner_stems(filled, first, self)
     }
   } by {
@@ -165,7 +168,14 @@ fn InnerStems.add_row(edit self, gaps: Gaps, first: Size, take row: Row) {
 
   var ending_by = copy row, best = impossible
   for last in first..row.size {
-    invariant is_running_min(row, first, last - 1, best)
+    invariant is_running_min(gaps.ban, row, first, last - 1, best)
+    invariant every at in 0..row.size {
+      if first <= at < last {
+        is_running_min(gaps.ban, row, first, at, ending_by[at])
+      } else {
+        ending_by[at] == row[at]
+      }
+    }
 
     best = if gaps.must_pair(last) { row[last] } else { min(best, row[last]) }
     ending_by[last] = best
@@ -208,6 +218,19 @@ fn lower_across(
   shift: Size,
   cost: Cell,
 ) {
+  proved require 1 <= shift <= start < row.size, source.size == row.size, gaps.room.size == row.size
+  proved require every energy in source { energy + cost >= -1_050_000_000 }
+  claim never panics
+  claim every at in 0..row.size {
+    row[at]
+      == if at < start or not gaps.ban.spares(at - shift + 1, at) {
+        Int((old row)[at])
+      } else {
+        min(Int((old row)[at]), Int(source[at - shift]) + cost)
+      }
+  }
+
+  proof room_is_spared(gaps, shift - 1)
   if gaps.allows_any() {
     lower(edit row, start, source, shift, cost)
   } else {
@@ -225,6 +248,15 @@ simd fn lower_with_room(
 ) {
   require shift <= start <= 1000, source.size == row.size, room.size == row.size
   proved require every energy in source { energy + cost >= -1_050_000_000 }
+  claim never panics
+  claim every at in 0..row.size {
+    row[at]
+      == if at < start or room[at] < shift - 1 {
+        Int((old row)[at])
+      } else {
+        min(Int((old row)[at]), Int(source[at - shift]) + cost)
+      }
+  }
 
   between = i32(shift - 1)
   for at in start..row.size {
@@ -236,6 +268,13 @@ simd fn lower_with_room(
 // Takes out the loops that would leave the base after `first`, or the one before their end,
 // unpaired when it has to pair.
 fn drop_without_sides(gaps: Gaps, first: Size, edit row: [Cell], start: Size) {
+  proved require first + 2 < start < row.size, gaps.room.size == row.size
+  claim never panics
+  claim every last in 0..row.size {
+    row[last]
+      == if last < start or has_sides(gaps.ban, first, last) { (old row)[last] } else { impossible }
+  }
+
   if gaps.allows_any() { return }
   for last in start..row.size {
     if gaps.must_pair(first + 1) or gaps.must_pair(last - 1) { row[last] = impossible }
@@ -256,6 +295,7 @@ fn widen_interiors(
   edit interiors: [Row],
 ) {
   spec width = stems.exact.size
+  proved require gaps.room.size == width
   proved require first + 1 < width, stems.are_in_range(first + 1, width)
   proved require is_large(energies, width - 1, interiors.size - 1)
   proved require every row in interiors { is_in_range(row, first + 2, width) }
@@ -265,7 +305,7 @@ fn widen_interiors(
   proved require is_blank_without_room(interiors, first + 1)
   claim is_blank_without_room(interiors, first)
   claim every filled: Filled {
-    if is_for(filled, energies, width)
+    if is_for(filled, energies, gaps, width)
         and holds_inner_stems(filled, first + 1, stems)
         and holds_interiors(filled, first + 1, old interiors) {
       holds_interiors(filled, first, interiors)
@@ -290,7 +330,8 @@ fn widen_interiors(
     invariant every left in 0..size { interiors[left] == merged[left] }
     invariant every done in size..interiors.size {
       every last in 0..width {
-        interiors[done][last] == widened(energies, stems, old interiors, first, done, last)
+        interiors[done][last]
+          == widened(energies, gaps.ban, stems, old interiors, first, done, last)
       }
     }
 
@@ -322,6 +363,7 @@ fn loop_row(
   first: Size,
 ) -> Row {
   spec width = forks.size
+  proved require gaps.room.size == width
   proved require first + 1 < width, stems.are_in_range(first + 1, width)
   proved require is_large(energies, width - 1, interiors.size - 1)
   proved require every row in interiors { is_in_range(row, first + 1, width) }
@@ -330,7 +372,7 @@ fn loop_row(
   claim is_loop_row_in_range(result, first, width)
 
   claim every filled: Filled {
-    if is_for(filled, energies, width)
+    if is_for(filled, energies, gaps, width)
         and holds_inner_stems(filled, first + 1, stems)
         and holds_interiors(filled, first, interiors)
         and holds_branches(filled, first + 1, 2, forks) {
@@ -357,8 +399,16 @@ fn loop_row(
   large = interiors.size - 1
   for size in 1..interiors.size {
     invariant every last in first + 1..width {
-      loops[last]
-        == tried(energies, stems, interiors, forks, first, last, min(size, last - first - 5))
+      loops[last] == tried(
+        energies,
+        gaps.ban,
+        stems,
+        interiors,
+        forks,
+        first,
+        last,
+        min(size, last - first - 5),
+      )
     }
 
     start = earliest_close(first, size)
@@ -475,12 +525,13 @@ fn fork_row(
   first: Size,
 ) -> Row {
   spec width = strand.size() + 1
+  proved require gaps.room.size == width
   proved require first + 1 < width, is_in_range(stems, first, width)
   proved require is_in_range(next, first + 1, width), are_in_range(branches, first + 1, width)
   claim never panics
   claim is_in_range(result, first, width)
   claim every filled: Filled {
-    if is_for(filled, energies, width)
+    if is_for(filled, energies, gaps, width)
         and identical(filled.strand, strand)
         and is_stem_row(filled, first, stems)
         and holds_branches(filled, first + 1, 2, next)
@@ -501,7 +552,7 @@ fn fork_row(
   for last in first + 1..strand.size() {
     invariant row[first] == impossible
     invariant every to in first + 1..width {
-      is_fork_cell(strand, energies, stems, branches, next, first, to, last, row[to])
+      is_fork_cell(strand, energies, gaps.ban, stems, branches, next, first, to, last, row[to])
     }
 
     if strand.pairing(first, last) is none { continue }
@@ -521,12 +572,13 @@ fn branch_row(
   first: Size,
 ) -> Row {
   spec width = forks.size
+  proved require gaps.room.size == width
   proved require first + 1 < width, is_in_range(stems, first, width)
   proved require is_in_range(next, first + 1, width), is_in_range(forks, first, width)
   claim never panics
   claim is_in_range(result, first, width)
   claim every filled: Filled {
-    if is_for(filled, energies, width)
+    if is_for(filled, energies, gaps, width)
         and is_stem_row(filled, first, stems)
         and holds_branches(filled, first + 1, 1, next)
         and holds_branches(filled, first, 2, forks) {
@@ -547,10 +599,18 @@ fn branch_row(
   var only_stem = impossible
   for to in first + 1..row.size {
     invariant -reach(first, to - 1) <= only_stem <= impossible + 100_000
-    invariant is_lone_cell(energies, stems, first, to - 1, impossible + 100_001, only_stem)
+    invariant is_lone_cell(
+      energies,
+      gaps.ban,
+      stems,
+      first,
+      to - 1,
+      impossible + 100_001,
+      only_stem,
+    )
     invariant every at in first..width {
       if first < at < to {
-        is_branch_cell(energies, stems, next, forks, first, at, row[at])
+        is_branch_cell(energies, gaps.ban, stems, next, forks, first, at, row[at])
       } else {
         row[at] == skipped[at]
       }
@@ -571,11 +631,12 @@ fn branch_row(
 
 fn exterior_cell(gaps: Gaps, stems: Row, exterior: Row, first: Size) -> i32 {
   spec width = exterior.size
+  proved require gaps.room.size == width
   proved require first + 1 < width, is_in_range(stems, first, width)
   proved require is_exterior_in_range(exterior, width)
   claim never panics
   claim -reach(first, width - 1) <= result <= impossible
-  claim is_exterior_cell(stems, exterior, first, width - 1, result)
+  claim is_exterior_cell(gaps.ban, stems, exterior, first, width - 1, result)
 
   var best = if gaps.must_pair(first) { impossible } else { exterior[first + 1] }
   for last in first + 1..exterior.size - 1 { best = min(best, stems[last] + exterior[last + 1]) }

@@ -5,8 +5,10 @@
 
 part of tables
 
-spec fn is_for(filled: Filled, energies: EnergyTable, width: Int) -> Bool {
-  identical(filled.energies, energies) and filled.size() + 1 == width
+spec fn is_for(filled: Filled, energies: EnergyTable, gaps: Gaps, width: Int) -> Bool {
+  identical(filled.energies, energies)
+    and identical(filled.ban, gaps.ban)
+    and filled.size() + 1 == width
 }
 
 // Whether this is the finished row of `stems`, in which only pairs have an energy.
@@ -26,6 +28,8 @@ spec fn PairRange.has(self, filled: Filled, choice: Choice) -> Bool {
     and not choice.has_more
     and (choice.first == @first or (@or_later_first and choice.first > @first))
     and (choice.last == @last or (@or_earlier_last and choice.last < @last))
+    and filled.ban.spares(@first, choice.first)
+    and filled.ban.spares(choice.last + 1, @last + 1)
 }
 
 spec fn is_best_stem(filled: Filled, range: PairRange, energy: Int) -> Bool {
@@ -58,10 +62,13 @@ spec fn holds_inner_stem(filled: Filled, first: Int, last: Int, stems: InnerStem
     and is_best_stem(filled, starts(first, last, true), cell(stems.starting_from, first, last))
 }
 
-// Whether the cell is the lowest of the row's up to it.
-spec fn is_running_min(row: Row, first: Int, last: Int, best: Int) -> Bool {
-  (every at in first..=last { best <= cell_in(row, at) })
-    and (best == impossible or any at in first..=last { best == cell_in(row, at) })
+// Whether the cell is the lowest of the row's up to it, since the last base that has to pair.
+spec fn is_running_min(ban: Ban, row: Row, first: Int, last: Int, best: Int) -> Bool {
+  (every at in first..=last {
+    if ban.spares(at + 1, last + 1) { best <= cell_in(row, at) }
+  })
+    and (best == impossible
+      or any at in first..=last { ban.spares(at + 1, last + 1) and best == cell_in(row, at) })
 }
 
 proof fn new_stem_is_held(
@@ -73,10 +80,17 @@ proof fn new_stem_is_held(
   later: Int,
 ) {
   require is_stem_row(filled, first, row), 0 <= last < row.size
-  require is_running_min(row, first, last, ending)
+  require is_running_min(filled.ban, row, first, last, ending)
   require is_best_stem(filled, starts(first + 1, last, true), later)
 
-  spec starting = if last < first { impossible } else { min(Int(row[last]), later) }
+  spec starting = if last < first {
+    impossible
+  } else if filled.ban.needs(first) {
+    Int(row[last])
+  } else {
+    min(Int(row[last]), later)
+  }
+
   claim is_best_stem(filled, ends(first, last, false), row[last])
   claim is_best_stem(filled, ends(first, last, true), ending)
   claim is_best_stem(filled, starts(first, last, true), starting)
@@ -107,6 +121,8 @@ spec fn LoopRange.has(self, filled: Filled, choice: Choice, least_side: Int) -> 
     and not choice.has_more
     and min(@before(choice), @after(choice)) >= least_side
     and (size == @size or (@or_larger and size > @size))
+    and filled.ban.spares(@first + 1, choice.first)
+    and filled.ban.spares(choice.last + 1, @last)
 }
 
 spec fn LoopRange.lopsided(self, filled: Filled, choice: Choice) -> Int {
@@ -162,20 +178,33 @@ spec fn narrower(interiors: [Row], size: Int, last: Int) -> Int {
   min(same, min(cell(interiors, size - 1, last - 1), cell(interiors, size, last - 1)))
 }
 
+// Whether the ban lets the pair close a loop that has an unpaired base next to it on each side.
+spec fn has_sides(ban: Ban, first: Int, last: Int) -> Bool {
+  not ban.needs(first + 1) and not ban.needs(last - 1)
+}
+
+// Lowers a cell to a loop that leaves `from..to` unpaired, if the ban allows that.
+spec fn lowered(ban: Ban, from: Int, to: Int, best: Int, energy: Int) -> Int {
+  if ban.spares(from, to) { min(best, energy) } else { best }
+}
+
 // What a cell of `interiors` becomes.
 spec fn widened(
   energies: EnergyTable,
+  ban: Ban,
   stems: InnerStems,
   interiors: [Row],
   first: Int,
   size: Int,
   last: Int,
 ) -> Int {
-  if size < 2 or last < first + size + 6 { return impossible }
+  if size < 2 or last < first + size + 6 or not has_sides(ban, first, last) { return impossible }
   large = size == interiors.size - 1
-  one_sided =
-    min(stems.by_end(first + 2, last - size, large), stems.by_start(first + size, last - 2, large))
-  min(narrower(interiors, size, last), one_sided + entry(energies.asymmetry, size - 2))
+  asymmetry = entry(energies.asymmetry, size - 2)
+  one_before = stems.by_end(first + 2, last - size, large) + asymmetry
+  one_after = stems.by_start(first + size, last - 2, large) + asymmetry
+  best = lowered(ban, last - size + 1, last, narrower(interiors, size, last), one_before)
+  lowered(ban, first + 1, first + size, best, one_after)
 }
 
 // An interior loop has one base before its stem, or one after it, or is a narrower one widened.
@@ -196,7 +225,7 @@ proof fn widened_is_best(
   claim is_best_interior(
     filled,
     range,
-    widened(filled.energies, stems, interiors, first, size, last),
+    widened(filled.energies, filled.ban, stems, interiors, first, size, last),
   )
 
   if size >= 2 and last >= first + size + 6 {
@@ -232,21 +261,26 @@ spec fn is_tried(filled: Filled, first: Int, last: Int, sizes: Int, choice: Choi
     and choice.last < last
     and may_pair(filled.strand, choice.first, choice.last)
     and (choice.has_more or 0 < (choice.first - first - 1) + (last - choice.last - 1) < sizes)
+    and filled.ban.spares(first + 1, choice.first)
+    and (choice.has_more or filled.ban.spares(choice.last + 1, last))
 }
 
 spec fn is_best_loop(filled: Filled, first: Int, last: Int, sizes: Int, energy: Int) -> Bool {
   opaque
   hairpin = entry(filled.energies.hairpin, last - first - 1)
-  energy <= hairpin
+  may_be_hairpin = filled.ban.spares(first + 1, last)
+  (not may_be_hairpin or energy <= hairpin)
     and (every choice: Choice {
       if is_tried(filled, first, last, sizes, choice) {
         energy <= loop_total(filled, first, last, choice)
       }
     })
-    and (energy == hairpin or any choice: Choice {
-      is_tried(filled, first, last, sizes, choice)
-        and energy == loop_total(filled, first, last, choice)
-    })
+    and ((may_be_hairpin and energy == hairpin)
+      or energy >= impossible - reach(first + 1, last) - 200_000
+      or any choice: Choice {
+        is_tried(filled, first, last, sizes, choice)
+          and energy == loop_total(filled, first, last, choice)
+      })
 }
 
 spec fn holds_loops(filled: Filled, first: Int, loops: Row) -> Bool {
@@ -281,6 +315,7 @@ spec fn holds_branches(filled: Filled, from: Int, stems: Int, row: Row) -> Bool 
 // What a loop's cell is once the sizes under `sizes` have been tried.
 spec fn tried(
   energies: EnergyTable,
+  ban: Ban,
   stems: InnerStems,
   interiors: [Row],
   forks: Row,
@@ -292,20 +327,42 @@ spec fn tried(
 
   if sizes <= 1 {
     multiloop = cell_in(forks, last) + energies.multiloop + energies.multiloop_stem
-    return min(entry(energies.hairpin, last - first - 1), multiloop)
+    return min(
+      lowered(ban, first + 1, last, impossible, entry(energies.hairpin, last - first - 1)),
+      multiloop,
+    )
   }
 
   size = sizes - 1
   large = size == interiors.size - 1
-  bulged = min(
+  with_size(
+    energies,
+    ban,
+    LoopRange { first, last, size, or_larger: large },
+    tried(energies, ban, stems, interiors, forks, first, last, size),
     stems.by_end(first + 1, last - size - 1, large),
     stems.by_start(first + size + 1, last - 1, large),
+    cell(interiors, size, last),
   )
-  best = min(
-    bulged + entry(energies.bulge, size),
-    cell(interiors, size, last) + entry(energies.interior, size),
+}
+
+// The best of the smaller loops, this size's bulge on each side, and its interior loops.
+spec fn with_size(
+  energies: EnergyTable,
+  ban: Ban,
+  range: LoopRange,
+  smaller: Int,
+  by_end: Int,
+  by_start: Int,
+  interior: Int,
+) -> Int {
+  (first, last, size) = (range.first, range.last, range.size)
+  bulge = entry(energies.bulge, size)
+  best = lowered(ban, last - size, last, smaller, by_end + bulge)
+  min(
+    lowered(ban, first + 1, first + size + 1, best, by_start + bulge),
+    interior + entry(energies.interior, size),
   )
-  min(tried(energies, stems, interiors, forks, first, last, size), best)
 }
 
 proof fn tried_is_best(
@@ -322,7 +379,7 @@ proof fn tried_is_best(
   require holds_inner_stems(filled, first + 1, stems), holds_interiors(filled, first, interiors)
   require holds_branches(filled, first + 1, 2, forks)
 
-  spec best = tried(filled.energies, stems, interiors, forks, first, last, sizes)
+  spec best = tried(filled.energies, filled.ban, stems, interiors, forks, first, last, sizes)
   spec is_done = sizes == interiors.size or sizes == last - first - 5
   claim is_best_loop(filled, first, last, if is_done { filled.size() } else { sizes }, best)
 
@@ -336,7 +393,7 @@ proof fn tried_is_best(
     try_size(
       filled,
       range,
-      tried(filled.energies, stems, interiors, forks, first, last, size),
+      tried(filled.energies, filled.ban, stems, interiors, forks, first, last, size),
       stems.by_end(first + 1, last - size - 1, large),
       stems.by_start(first + size + 1, last - 1, large),
       cell(interiors, size, last),
@@ -363,8 +420,7 @@ proof fn try_size(
   require is_best_stem(filled, ends(first + 1, last - size - 1, or_larger), by_end)
   require is_best_stem(filled, starts(first + size + 1, last - 1, or_larger), by_start)
 
-  spec bulge = min(by_end, by_start) + entry(energies.bulge, size)
-  spec best = min(smaller, min(bulge, interior + entry(energies.interior, size)))
+  spec best = with_size(energies, filled.ban, range, smaller, by_end, by_start, interior)
   spec is_done = or_larger or size == last - first - 6
   claim is_best_loop(filled, first, last, if is_done { filled.size() } else { size + 1 }, best)
 }

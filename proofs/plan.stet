@@ -88,7 +88,7 @@ pub proof fn pick_can_fold(filled: Filled, span: Span) {
     filled.can_fold(filled.inner(span, choice))
       and if choice.has_more { filled.can_fold(span.rest(choice)) }
   } else {
-    span.kind != :branches and filled.value(span) == filled.bare(span)
+    filled.may_be_bare(span) and filled.value(span) == filled.bare(span)
   }
 
   // The picked choice explains a real energy, so its parts are real too.
@@ -115,7 +115,7 @@ proof fn follow_pick(filled: Filled, fold: Pairing, span: Span) {
         fold.is_blank(choice.last + 1, span.to)
       }
   } else {
-    span.kind != :branches and fold.is_blank(span.from, span.to)
+    filled.may_be_bare(span) and fold.is_blank(span.from, span.to)
   }
 
   pick_can_fold(filled, span)
@@ -167,15 +167,15 @@ pub proof fn plan_has_the_energy(filled: Filled, fold: Pairing, span: Span) {
   }
 }
 
-// Whether the fold's pair at `first` is no reason to ban it.
-pub spec fn Filled.obeys_at(self, fold: Pairing, first: Int) -> Bool {
-  match @ban {
-    :nothing => true
-    :whole_stem(stem) => first != stem.outer.first or not has_pairs_from(stem, fold.partners, first)
-    :each_pair(stem) => not stem.has(first, fold.partner(first))
-    :keeping(:pair(pair)) => first != pair.first or fold.partner(first) != pair.last
-    :keeping(:unpaired(at)) => first != at or fold.partner(first) != -1
-    :breaking(design) => design.accepts(first, fold.partner(first))
+// Whether the partner that the fold gives to `at`, or the lack of one, is no reason to ban it.
+pub spec fn Filled.obeys_at(self, fold: Pairing, at: Int) -> Bool {
+  other = fold.partner(at)
+  if @ban is :whole_stem(stem) {
+    at != stem.outer.first or not has_pairs_from(stem, fold.partners, at)
+  } else if other == -1 {
+    not @ban.needs(at)
+  } else {
+    not @ban.forbids(min(at, other), max(at, other))
   }
 }
 

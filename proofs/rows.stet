@@ -50,11 +50,9 @@ spec fn stem_value(
   (kind, inner) =
     (model.kind_index(strand, first, last), model.kind_index(strand, first + 1, last - 1))
   end = energies.stem_end[kind]
-  if not may_pair(strand, first + 1, last - 1) { return inner_loop + 2 * end }
-  min(
-    inner_loop + 2 * end,
-    inner_stem + energies.stack[kind][inner] + end - energies.stem_end[inner],
-  )
+  lone = min(inner_loop + 2 * end, Int(impossible))
+  if not may_pair(strand, first + 1, last - 1) { return lone }
+  min(lone, inner_stem + energies.stack[kind][inner] + end - energies.stem_end[inner])
 }
 
 // Whether `row` and `cut_short` have the cells for the pairs that begin at `first`.
@@ -72,7 +70,7 @@ spec fn are_pair_cells(
   row.size == strand.bases.size + 1
     and (every last in 0..row.size {
       row[last] == match ban {
-        :each_pair(stem) if stem.has(first, last) => Int(impossible)
+        _ if ban.forbids(first, last) => Int(impossible)
         :whole_stem(stem) if stem.outer.first == first and stem.outer.last == last =>
           cell_in(cut_short, first)
         else =>
@@ -107,7 +105,8 @@ proof fn pair_is_lowest(filled: Filled, span: Span, inner_loop: Int) {
   require span.is_in_pair(), may_pair(filled.strand, first, last)
   require is_best_loop(filled, first, last, filled.size(), inner_loop)
 
-  claim filled.is_floor(span, best) and filled.is_reached(span, best)
+  claim filled.is_floor(span, best)
+  claim if best < impossible - span.reach() { filled.is_reached(span, best) }
 }
 
 proof fn pairs_are_solved(
@@ -145,6 +144,11 @@ proof fn pairs_are_solved(
   }
 }
 
+// Lowers a cell to a fold that leaves `first` unpaired, if the ban allows that.
+spec fn skipping(ban: Ban, first: Int, best: Int, energy: Int) -> Int {
+  if ban.needs(first) { best } else { min(best, energy) }
+}
+
 // A stem from `first` to `last`, and then more up to `to`.
 spec fn forked(energies: EnergyTable, stems: Row, branches: [Row], last: Int, to: Int) -> Int {
   cell_in(stems, last) + energies.multiloop_stem + cell(branches, last + 1, to)
@@ -154,6 +158,7 @@ spec fn forked(energies: EnergyTable, stems: Row, branches: [Row], last: Int, to
 spec fn is_fork_cell(
   strand: Strand,
   energies: EnergyTable,
+  ban: Ban,
   stems: Row,
   branches: [Row],
   next: Row,
@@ -162,7 +167,7 @@ spec fn is_fork_cell(
   tried: Int,
   best: Int,
 ) -> Bool {
-  skipped = min(cell_in(next, to) + energies.multiloop_base, Int(impossible))
+  skipped = skipping(ban, first, impossible, cell_in(next, to) + energies.multiloop_base)
   best <= skipped
     and (every last in first + 1..min(tried, to) {
       if may_pair(strand, first, last) { best <= forked(energies, stems, branches, last, to) }
@@ -187,7 +192,9 @@ proof fn fork_is_best(
   }
 
   require is_best_branch(filled, first + 1, to, 2, cell_in(next, to))
-  require is_fork_cell(filled.strand, filled.energies, stems, branches, next, first, to, to, best)
+  require is_fork_cell(
+    filled.strand, filled.energies, filled.ban, stems, branches, next, first, to, to, best,
+  )
   claim is_best_branch(filled, first, to, 2, best)
 
   spec span = Span { kind: :branches, from: first, to }
@@ -205,6 +212,7 @@ spec fn lone_branch(energies: EnergyTable, stems: Row, last: Int, to: Int) -> In
 // Whether this is the best of those, or else is `other` or too high to be real.
 spec fn is_lone_cell(
   energies: EnergyTable,
+  ban: Ban,
   stems: Row,
   first: Int,
   to: Int,
@@ -212,14 +220,19 @@ spec fn is_lone_cell(
   best: Int,
 ) -> Bool {
   best <= other
-    and (every last in first..to { best <= lone_branch(energies, stems, last, to) })
+    and (every last in first..to {
+      if ban.spares(last + 1, to) { best <= lone_branch(energies, stems, last, to) }
+    })
     and (best == other or best >= impossible - reach(first, to) or any last in first..to {
-      cell_in(stems, last) != impossible and best == lone_branch(energies, stems, last, to)
+      cell_in(stems, last) != impossible
+        and ban.spares(last + 1, to)
+        and best == lone_branch(energies, stems, last, to)
     })
 }
 
 spec fn is_branch_cell(
   energies: EnergyTable,
+  ban: Ban,
   stems: Row,
   next: Row,
   forks: Row,
@@ -227,8 +240,8 @@ spec fn is_branch_cell(
   to: Int,
   best: Int,
 ) -> Bool {
-  other = min(cell_in(forks, to), cell_in(next, to) + energies.multiloop_base)
-  is_lone_cell(energies, stems, first, to, other, best)
+  other = skipping(ban, first, cell_in(forks, to), cell_in(next, to) + energies.multiloop_base)
+  is_lone_cell(energies, ban, stems, first, to, other, best)
 }
 
 proof fn branch_is_best(
@@ -243,7 +256,7 @@ proof fn branch_is_best(
   require 0 <= first < to <= filled.size(), is_stem_row(filled, first, stems)
   require is_best_branch(filled, first + 1, to, 1, cell_in(next, to))
   require is_best_branch(filled, first, to, 2, cell_in(forks, to))
-  require is_branch_cell(filled.energies, stems, next, forks, first, to, best)
+  require is_branch_cell(filled.energies, filled.ban, stems, next, forks, first, to, best)
   claim is_best_branch(filled, first, to, 1, best)
 
   spec span = Span { kind: :branches, from: first, to }
@@ -254,15 +267,25 @@ proof fn branch_is_best(
 }
 
 // Whether this is the exterior's cell, once the stems that end before `tried` have been tried.
-spec fn is_exterior_cell(stems: Row, exterior: Row, first: Int, tried: Int, best: Int) -> Bool {
-  best <= cell_in(exterior, first + 1)
+spec fn is_exterior_cell(
+  ban: Ban,
+  stems: Row,
+  exterior: Row,
+  first: Int,
+  tried: Int,
+  best: Int,
+) -> Bool {
+  skipped = skipping(ban, first, impossible, cell_in(exterior, first + 1))
+  best <= skipped
     and (every last in first + 1..tried {
       best <= cell_in(stems, last) + cell_in(exterior, last + 1)
     })
-    and (best == cell_in(exterior, first + 1) or any last in first + 1..tried {
-      cell_in(stems, last) != impossible
-        and best == cell_in(stems, last) + cell_in(exterior, last + 1)
-    })
+    and (best == skipped
+      or best >= impossible - reach(first, exterior.size - 1)
+      or any last in first + 1..tried {
+        cell_in(stems, last) != impossible
+          and best == cell_in(stems, last) + cell_in(exterior, last + 1)
+      })
 }
 
 proof fn exterior_is_lowest(filled: Filled, stems: Row, exterior: Row, first: Int, best: Int) {
@@ -275,7 +298,8 @@ proof fn exterior_is_lowest(filled: Filled, stems: Row, exterior: Row, first: In
   }
 
   require filled.is_lowest(next, filled.value(next)), -span.reach() <= best
-  require is_exterior_cell(stems, exterior, first, filled.size(), best)
+  require exterior.size == filled.size() + 1
+  require is_exterior_cell(filled.ban, stems, exterior, first, filled.size(), best)
 
   claim filled.is_lowest(span, best)
 

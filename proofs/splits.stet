@@ -62,7 +62,7 @@ pub proof fn split_at_stem(filled: Filled, fold: Pairing, span: Span) {
   spec choice = span.choice(fold)
   spec inner = filled.inner(span, choice)
   spec rest = span.rest(choice)
-  claim filled.offers(span, choice) and fold.is_blank(span.from, choice.first)
+  claim filled.has_room(span, choice) and fold.is_blank(span.from, choice.first)
   claim fold.partner(choice.last) == choice.first
   claim if filled.allows(span) { filled.is_span_of(fold, inner) }
   claim if choice.has_more {
@@ -95,6 +95,21 @@ pub spec fn Filled.is_rival_in(self, fold: Pairing, span: Span) -> Bool {
 pub proof fn rival_is_allowed(filled: Filled, fold: Pairing, span: Span) {
   require filled.is_rival_in(fold, span)
   claim filled.allows(span) and filled.stops_short(fold, span)
+  claim if span.has_stem(fold) {
+    filled.offers(span, span.choice(fold))
+  } else {
+    filled.may_be_bare(span)
+  }
+
+  prove every at in 0..filled.size() {
+    if filled.ban.needs(at) { fold.partner(at) != -1 }
+  }
+
+  if span.has_stem(fold) {
+    split_at_stem(filled, fold, span)
+  } else {
+    split_bare(filled, fold, span)
+  }
 }
 
 pub proof fn no_fold_is_lower(filled: Filled, fold: Pairing, span: Span) {
@@ -102,6 +117,7 @@ pub proof fn no_fold_is_lower(filled: Filled, fold: Pairing, span: Span) {
   claim filled.value(span) <= span.energy(fold)
   decreases max(span.to - span.from, 0)
 
+  rival_is_allowed(filled, fold, span)
   if span.has_stem(fold) {
     spec choice = span.choice(fold)
     split_at_stem(filled, fold, span)
@@ -111,4 +127,37 @@ pub proof fn no_fold_is_lower(filled: Filled, fold: Pairing, span: Span) {
   } else {
     split_bare(filled, fold, span)
   }
+}
+
+// No fold is high enough to be taken for an impossible one.
+pub proof fn no_fold_is_out_of_reach(filled: Filled, fold: Pairing, span: Span) {
+  require filled.is_rival_in(fold, span)
+  claim span.energy(fold) <= 400_000 * (span.to - span.row())
+  decreases max(span.to - span.from, 0)
+
+  rival_is_allowed(filled, fold, span)
+  if span.has_stem(fold) {
+    spec choice = span.choice(fold)
+    spec unpaired = choice.first
+      - span.from
+      + if choice.has_more { 0 } else { span.to - choice.last - 1 }
+    split_at_stem(filled, fold, span)
+    no_fold_is_out_of_reach(filled, fold, filled.inner(span, choice))
+    if choice.has_more { no_fold_is_out_of_reach(filled, fold, span.rest(choice)) }
+    prove filled.cost(span, choice) <= 400_000 * (unpaired + 1 + span.from - span.row())
+  } else {
+    split_bare(filled, fold, span)
+  }
+}
+
+pub proof fn rival_makes_it_real(filled: Filled, other: List<Size?>) {
+  spec rival = Pairing { strand: filled.strand, energies: filled.energies, partners: other }
+
+  require filled.is_solved(), filled.ban.fits(filled.size()), filled.size() <= 1000
+  require model.is_fold(filled.strand, other), obeys(other, filled.ban)
+
+  claim filled.is_real(filled.whole())
+
+  no_fold_is_lower(filled, rival, filled.whole())
+  no_fold_is_out_of_reach(filled, rival, filled.whole())
 }

@@ -32,7 +32,9 @@ spec fn enclosed_by(pair: Pair) -> Span {
 }
 
 spec fn Trace.is_ready(self) -> Bool {
-  @filled().can_fold(@filled().whole()) and @tables.has_size(@strand.bases.size)
+  @filled().can_fold(@filled().whole())
+    and @tables.has_size(@strand.bases.size)
+    and @gaps.is_for(@ban, @strand.bases.size)
 }
 
 // Whether all that's been written or is pending is in the plan.
@@ -94,12 +96,17 @@ proof fn try_pair(filled: Filled, span: Span, first: Int, last: Int) {
 
   claim if filled.total(span, more) == filled.value(span) {
     filled.pick(span) == more
-  } else if span.kind != :exterior and filled.total(span, alone) == filled.value(span) {
+  } else if span.kind != :exterior
+      and filled.total(span, alone) == filled.value(span)
+      and filled.ban.spares(last + 1, span.to) {
     filled.pick(span) == alone
   } else {
     filled.is_passed(span, first, last - 1)
   }
 
+  // The pick is still to come, so the bases that have been passed are ones that it leaves unpaired.
+  recurrences.pick_can_fold(filled, span)
+  prove filled.ban.spares(span.from, first)
   if filled.total(span, alone) == filled.value(span) {
     recurrences.real_has_real_parts(filled, span, alone)
   }
@@ -134,5 +141,15 @@ proof fn skip_exterior_base(filled: Filled, first: Int) {
   claim goal(filled, first) == -1 and is_planned(filled, next)
 
   prove filled.is_lowest(span, filled.value(span)) and filled.is_lowest(next, filled.value(next))
+  prove not filled.ban.needs(first)
+  prove filled.may_be_bare(span) == filled.may_be_bare(next)
+  prove every choice: Choice {
+    if choice.first != first {
+      filled.offers(span, choice) == filled.offers(next, choice)
+        and filled.total(span, choice) == filled.total(next, choice)
+    }
+  }
+
+  prove filled.value(span) == filled.value(next)
   prove filled.pick(span) == filled.pick(next)
 }
