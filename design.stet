@@ -1,6 +1,9 @@
 // The fold that the researcher intends, read from a text such as "((...))??".
 
+part proofs/brackets
+
 import ./model { partner_in }
+import ./notation { are_partners, depth, is_open, is_symbol, is_unmatched }
 import ./strand { Pair, Strand, min_hairpin }
 
 pub data Design {
@@ -80,7 +83,68 @@ fn no_fold_has(pair: Pair, reason: Str) -> Text {
   "no fold can have the design's pair {pair.first}-{pair.last} (from 0): {reason}"
 }
 
+// Whether a refusal points at the first thing that's really wrong.
+pub spec fn is_true_of(problem: BadDesign, text: [u8], strand: Strand) -> Bool {
+  has_only_symbols = every character in text { is_symbol(character) }
+  match problem {
+    :not_a_symbol(at) => text.find_where(character => not is_symbol(character)) == at
+    :wrong_length(lengths) => has_only_symbols
+      and lengths.design == text.size
+      and lengths.sequence == strand.bases.size
+      and lengths.design != lengths.sequence
+    :unmatched_bracket(at) => has_only_symbols
+      and text.size == strand.bases.size
+      and is_unmatched(text, at)
+      and notation.is_matched_before(text, at)
+    :cannot_pair(pair) | :too_close(pair) | :kept_unpaired(pair) => notation.is_well_formed(
+      text, strand,
+    )
+      and notation.is_pair(text, pair.first, pair.last)
+      and notation.may_pair_before(text, strand, pair.first)
+      and is_first_reason(problem, strand, pair)
+  }
+}
+
+spec fn is_first_reason(problem: BadDesign, strand: Strand, pair: Pair) -> Bool {
+  if model.kind_index(strand, pair.first, pair.last) == -1 { return problem == :cannot_pair(pair) }
+  if pair.last - pair.first - 1 < 3 { return problem == :too_close(pair) }
+  problem == :kept_unpaired(pair)
+    and (strand.is_kept_unpaired[pair.first] or strand.is_kept_unpaired[pair.last])
+}
+
+// Whether the design has the text's pairs, and marks all but its question marks.
+pub spec fn is_read_from(design: Design, text: [u8]) -> Bool {
+  has_pairs_of(design.partners, text)
+    and every at in 0..text.size { design.is_marked[at] == (text[at] != '?') }
+}
+
+spec fn has_pairs_of(partners: [Size?], text: [u8]) -> Bool {
+  partners.size == text.size and every at in 0..text.size {
+    partner_in(partners, at) < text.size
+      and (partner_in(partners, at) != -1) == (text[at] is '(' | ')')
+      and every other in 0..text.size {
+        (partner_in(partners, at) == other) == are_partners(text, at, other)
+      }
+  }
+}
+
+// Whether the design's own pairs are a fold of the strand, and all of them are marks.
+pub spec fn Design.is_possible(self, strand: Strand) -> Bool {
+  model.is_fold(strand, @partners)
+    and every at in 0..@partners.size { @is_marked[at] or partner_in(@partners, at) == -1 }
+}
+
 pub fn Design.parse(text: Str, strand: Strand) -> Design fails BadDesign {
+  claim never panics
+  claim succeeds
+    == (notation.is_well_formed(text.bytes, strand)
+      and notation.may_pair_before(text.bytes, strand, text.size))
+  claim if succeeds {
+    is_read_from(result, text.bytes) and result.is_possible(strand)
+  }
+
+  claim if fails problem { is_true_of(problem, text.bytes, strand) }
+
   if text.bytes.find_where(symbol => symbol is not '(' | ')' | '.' | '?') is some(at) {
     fail :not_a_symbol(at)
   }
@@ -91,15 +155,31 @@ pub fn Design.parse(text: Str, strand: Strand) -> Design fails BadDesign {
 
   partners = match_brackets(text.bytes)
   for first, partner in partners {
+    invariant notation.may_pair_before(text.bytes, strand, first)
+
     if partner is some(last) and first < last { check_pair(strand, Pair { first, last }) }
   }
 
+  proof pairs_are_a_fold(text.bytes, strand, partners)
   Design { partners, is_marked: text.bytes.map(symbol => symbol != '?') }
 }
 
 fn match_brackets(text: [u8]) -> List<Size?> fails BadDesign {
+  claim never panics
+  claim if succeeds {
+    has_pairs_of(result, text) and notation.is_matched_before(text, text.size)
+  }
+
+  claim if fails problem {
+    problem is :unmatched_bracket(at)
+      and is_unmatched(text, at)
+      and notation.is_matched_before(text, at)
+  }
+
   var partners = List<Size?>.filled(text.size, none), open = List<Size>()
   for at, symbol in text {
+    invariant are_open(text, at, open) and are_paired_before(text, at, open, partners)
+
     if symbol == '(' { open.push(at) }
     if symbol == ')' {
       // If none is open, every earlier bracket has its partner.
@@ -110,10 +190,23 @@ fn match_brackets(text: [u8]) -> List<Size?> fails BadDesign {
   }
 
   if open.first() is some(at) { fail :unmatched_bracket(at) }
+  prove every at in 0..text.size {
+    every other in 0..text.size {
+      if are_partners(text, at, other) { partner_in(partners, at) == other }
+    }
+  } by {
+    partner_is_unique(text, at, other, partner_in(partners, at))
+  }
+
   partners
 }
 
 fn check_pair(strand: Strand, pair: Pair) fails BadDesign {
+  proved require pair.first < pair.last < strand.size()
+  claim never panics
+  claim succeeds == model.may_pair(strand, pair.first, pair.last)
+  claim if fails problem { is_first_reason(problem, strand, pair) }
+
   if not strand.are_complementary(pair.first, pair.last) { fail :cannot_pair(pair) }
   if pair.last - pair.first <= min_hairpin { fail :too_close(pair) }
   if strand.is_kept_unpaired[pair.first] or strand.is_kept_unpaired[pair.last] {

@@ -110,6 +110,9 @@ pub fn Strand.size(self) -> Size { @bases.size }
 
 // Whether the bases at two positions are of kinds that pair, wherever they are.
 pub fn Strand.are_complementary(self, first: Size, last: Size) -> Bool {
+  require first < @bases.size, last < @bases.size
+  claim result == (model.kind_index(self, first, last) >= 0)
+
   pair_kind(@bases[first], @bases[last]) is not none
 }
 
