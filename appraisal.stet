@@ -1,12 +1,15 @@
 // Judges a design, by searching for the best fold that matches it and the best that breaks each
 // mark.
 
+part proofs/rival
+
 import parallel
-import ./breakdown { Fold }
-import ./design { Design, Mark }
+import ./breakdown { Fold, is_described }
+import ./design { Design, Mark, breaks, matches, matching_breaks_no_mark }
 import ./energies { EnergyTable }
 import ./firmness { Margin }
-import ./search
+import ./model { is_fold, wins_tie }
+import ./search { beats }
 import ./strand { Strand }
 
 pub type Verdict =
@@ -40,17 +43,80 @@ pub data Appraisal {
   marks: List<MarkJudgment>,
 }
 
+// Whether each fold is the best of its kind, and each verdict follows from them.
+pub spec fn is_fair(
+  strand: Strand,
+  energies: EnergyTable,
+  design: Design,
+  margin: Margin,
+  found: Appraisal,
+) -> Bool {
+  limit = found.fold.energy + margin
+  search.is_best(strand, energies, :nothing, found.fold)
+    and search.is_best(strand, energies, :breaking(design), found.best_match)
+    and is_rival(strand, energies, design, found.rival)
+    and design.is_listed_by(found.marks.map(judgment => judgment.mark))
+    and (every judgment in found.marks {
+      has_best_breaker(strand, energies, judgment)
+        and judgment.is_firm == not is_within(judgment.breaker, limit)
+    })
+    and (found.verdict == :firm) == (not is_within(found.rival, limit))
+    and (found.verdict == :missed) == (found.best_match.energy > limit)
+}
+
+// Whether this is the best fold that doesn't match, or is none and every fold matches.
+pub spec fn is_rival(strand: Strand, energies: EnergyTable, design: Design, rival: Fold?) -> Bool {
+  (if rival is some(fold) {
+    is_described(strand, energies, fold) and not matches(fold.partners, design)
+  })
+    and every other: List<Size?> {
+      if is_fold(strand, other) and not matches(other, design) {
+        rival is some(fold) and beats(strand, energies, fold, other)
+      }
+    }
+}
+
+pub spec fn has_best_breaker(
+  strand: Strand,
+  energies: EnergyTable,
+  judgment: MarkJudgment,
+) -> Bool {
+  search.is_best_if_any(strand, energies, :keeping(judgment.mark), judgment.breaker)
+}
+
+pub spec fn is_within(found: Fold?, limit: Int) -> Bool {
+  found is some(fold) and fold.energy <= limit
+}
+
 pub fn appraise(
   strand: Strand,
   energies: EnergyTable,
   design: Design,
   margin: Margin,
 ) -> Appraisal {
+  proved require design.is_possible(strand)
+  claim never panics
+  claim terminates
+  claim is_fair(strand, energies, design, margin, result)
+
   best = search.best_fold(strand, energies, :nothing)
+  prove matches(design.partners, design)
   best_match = search.best_if_any(strand, energies, :breaking(design))
     else panic("the design's own pairs are a fold that matches")
-  marks = parallel.map(design.marks(), mark => judge_mark(strand, energies, best, mark, margin))
-  rival = best_breaker(marks)
+  listed = design.marks()
+  prove every mark in listed { mark.lies_in(strand.size()) }
+  marks = parallel.map(listed, mark => judge_mark(strand, energies, best, mark, margin))
+  prove every at, mark in listed { marks[at].mark == mark }
+  prove marks.map(judgment => judgment.mark) == listed
+  prove every judgment in marks {
+    has_best_breaker(strand, energies, judgment) and is_bounded(judgment.breaker)
+  }
+
+  rival = best_breaker(marks, proof_only(strand.size()))
+  proof best_breaker_is_the_rival(strand, energies, design, marks, rival)
+
+  // The best fold is within the margin, and is either the match or the rival.
+  prove best_match.energy == best.energy or is_within(rival, best.energy)
   verdict: Verdict = if not is_close(rival, best, margin) {
     :firm
   } else if is_close(best_match, best, margin) {
@@ -69,6 +135,15 @@ fn judge_mark(
   mark: Mark,
   margin: Margin,
 ) -> MarkJudgment {
+  proved require mark.lies_in(strand.size()),
+    search.is_best(strand, energies, :nothing, best),
+    is_bounded(best)
+  claim never panics
+  claim result.mark == mark
+    and has_best_breaker(strand, energies, result)
+    and is_bounded(result.breaker)
+  claim result.is_firm == not is_within(result.breaker, best.energy + margin)
+
   // If the best fold breaks the mark, a search would only find it again.
   breaker: Fold? = if mark.is_broken_by(best.partners) {
     copy best
@@ -80,11 +155,28 @@ fn judge_mark(
 }
 
 // A fold that doesn't match breaks some mark, so the best of them is the best of the marks' own.
-fn best_breaker(marks: [MarkJudgment]) -> Fold? {
+fn best_breaker(marks: [MarkJudgment], size: ProofOnly<Size>) -> Fold? {
+  proved require every judgment in marks {
+    if judgment.breaker is some(fold) { fold.partners.size == size }
+  }
+
+  claim never panics
+  claim leads(result, marks, marks.size)
+
   var rival: Fold? = none
-  for judgment in marks {
+  for at, judgment in marks {
+    invariant leads(rival, marks, at)
+
     breaker = judgment.breaker else continue
     if rival is some(leader) and not is_ahead(breaker, leader) { continue }
+    prove every earlier in 0..at {
+      if marks[earlier].breaker is some(other) { not outranks(other, breaker) }
+    } by {
+      if rival is some(leader) and marks[earlier].breaker is some(other) {
+        outranking_is_transitive(other, breaker, leader)
+      }
+    }
+
     rival = breaker
   }
 
@@ -93,8 +185,14 @@ fn best_breaker(marks: [MarkJudgment]) -> Fold? {
 
 // Whether a fold is more stable than the other, or is as stable and wins the tie.
 fn is_ahead(fold: Fold, other: Fold) -> Bool {
+  proved require fold.partners.size == other.partners.size
+  claim never panics
+  claim result == outranks(fold, other)
+
   if fold.energy != other.energy { return fold.energy < other.energy }
   for at, partner in fold.partners {
+    invariant model.agree_before(fold.partners, other.partners, at)
+
     if partner != other.partners[at] { return (partner else -1) > (other.partners[at] else -1) }
   }
 
@@ -103,5 +201,9 @@ fn is_ahead(fold: Fold, other: Fold) -> Bool {
 
 // Whether there's a fold, and it's within the margin.
 fn is_close(fold: Fold?, best: Fold, margin: Margin) -> Bool {
+  proved require is_bounded(fold), is_bounded(best)
+  claim never panics
+  claim result == is_within(fold, best.energy + margin)
+
   fold is some(found) and found.energy - best.energy <= margin
 }

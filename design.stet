@@ -1,6 +1,6 @@
 // The fold that the researcher intends, read from a text such as "((...))??".
 
-part proofs/brackets
+part proofs/brackets, proofs/marks
 
 import ./model { partner_in }
 import ./notation { are_partners, depth, is_open, is_symbol, is_unmatched }
@@ -214,10 +214,41 @@ fn check_pair(strand: Strand, pair: Pair) fails BadDesign {
   }
 }
 
-// Lists the marks in order of their first positions.
+pub spec fn Design.has(self, mark: Mark) -> Bool {
+  match mark {
+    :pair(pair) => pair.first < pair.last and partner_in(@partners, pair.first) == pair.last
+    :unpaired(at) => @is_marked.get(at) == true and partner_in(@partners, at) == -1
+  }
+}
+
+pub spec fn Mark.first(self) -> Int {
+  match self {
+    :pair(pair) => pair.first
+    :unpaired(at) => at
+  }
+}
+
+// Whether these are just the design's marks, in order of their first positions.
+pub spec fn Design.is_listed_by(self, marks: [Mark]) -> Bool {
+  @is_listed_before(marks, @partners.size)
+}
+
+spec fn Design.is_listed_before(self, marks: [Mark], to: Int) -> Bool {
+  (every mark in marks { @has(mark) and mark.first() < to })
+    and (every mark: Mark {
+      if @has(mark) and mark.first() < to { marks.has(mark) }
+    })
+    and every at in 1..marks.size { marks[at - 1].first() < marks[at].first() }
+}
+
 pub fn Design.marks(self) -> List<Mark> {
+  claim never panics
+  claim @is_listed_by(result)
+
   var marks = List<Mark>()
   for first, partner in @partners {
+    invariant @is_listed_before(marks, first) and marks.size <= first
+
     if partner is some(last) {
       if first < last { marks.push(:pair(Pair { first, last })) }
     } else if @is_marked[first] {

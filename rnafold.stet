@@ -5,10 +5,11 @@ import parallel
 import ./appraisal { Appraisal, appraise }
 import ./ban
 import ./breakdown { Fold }
-import ./design { BadDesign, Design }
+import ./design as designs { BadDesign, Design }
 import ./energies { EnergyTable }
 import ./firmness { Judgment, Margin, is_fair, judge }
 import ./model
+import ./notation
 import ./search
 import ./strand { BadStrand, Strand, is_true_of }
 import ./twins { UnequalTwins }
@@ -140,7 +141,73 @@ export fn check_design(
   margin: Margin,
   design: Str,
 ) -> Appraisal fails BadStrand | UnequalTwins | BadDesign {
+  claim never panics
+  claim terminates
+  claim succeeds
+    == (Strand.parse(sequence, keep_unpaired) returns parsed
+      and twins.are_equal(energies)
+      and (Design.parse(design, parsed) returns _))
+  claim if fails BadStrand(problem) { is_true_of(problem, sequence, keep_unpaired) }
+  claim if fails UnequalTwins(problem) {
+    (Strand.parse(sequence, keep_unpaired) returns _) and twins.is_true_of(problem, energies)
+  }
+
+  claim if fails BadDesign(problem) {
+    Strand.parse(sequence, keep_unpaired) returns parsed
+      and twins.are_equal(energies)
+      and designs.is_true_of(problem, design.bytes, parsed)
+  }
+
+  claim if succeeds
+      and Strand.parse(sequence, keep_unpaired) returns parsed
+      and Design.parse(design, parsed) returns intended {
+    appraisal.is_fair(parsed, energies, intended, margin, result)
+  }
+
+  // The harm: she trusts her design, and a fold within her margin isn't what she wrote. Or she
+  // gives it up, and one is.
+  claim if succeeds and Strand.parse(sequence, keep_unpaired) returns parsed {
+    every other: List<Size?> {
+      if model.is_fold(parsed, other)
+          and model.energy_of(parsed, energies, other) <= result.fold.energy + margin {
+        result.verdict != if notation.is_followed(design.bytes, other) { :missed } else { :firm }
+      }
+    }
+  }
+
+  // The same harm, for one mark that she trusts.
+  claim if succeeds and Strand.parse(sequence, keep_unpaired) returns parsed {
+    every judgment in result.marks {
+      every other: List<Size?> {
+        if judgment.is_firm
+            and model.is_fold(parsed, other)
+            and model.energy_of(parsed, energies, other) <= result.fold.energy + margin {
+          not designs.breaks(other, judgment.mark)
+        }
+      }
+    }
+  }
+
+  // The harm: the match isn't what she wrote, or she's warned by a rival that is.
+  claim if succeeds {
+    notation.is_followed(design.bytes, result.best_match.partners)
+      and if result.verdict != :firm {
+        result.rival is some(rival)
+          and rival.energy <= result.fold.energy + margin
+          and not notation.is_followed(design.bytes, rival.partners)
+      }
+  }
+
   strand = Strand.parse(sequence, keep_unpaired)
   twins.check(energies)
-  appraise(strand, energies, Design.parse(design, strand), margin)
+  intended = Design.parse(design, strand)
+  prove every other: List<Size?> {
+    if model.is_fold(strand, other) {
+      designs.matches(other, intended) == notation.is_followed(design.bytes, other)
+    }
+  } by {
+    designs.matching_follows_the_text(strand, intended, design.bytes, other)
+  }
+
+  appraise(strand, energies, intended, margin)
 }

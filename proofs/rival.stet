@@ -1,0 +1,78 @@
+// Shows that the best of the marks' breakers is the best fold that doesn't match.
+
+part of appraisal
+
+// The difference between two such energies can't overflow.
+spec fn is_bounded(found: Fold?) -> Bool {
+  if found is some(fold) { fold.energy.abs() <= 1_000_000_000 }
+}
+
+spec fn outranks(fold: Fold, other: Fold) -> Bool {
+  fold.energy < other.energy
+    or (fold.energy == other.energy and wins_tie(fold.partners, other.partners))
+}
+
+// Whether this is one of the first `count` breakers, and none of them outranks it.
+spec fn leads(rival: Fold?, marks: [MarkJudgment], count: Int) -> Bool {
+  (rival is none or any at in 0..min(count, marks.size) { marks[at].breaker == rival })
+    and every at in 0..min(count, marks.size) {
+      if marks[at].breaker is some(other) { rival is some(fold) and not outranks(other, fold) }
+    }
+}
+
+proof fn outranking_is_transitive(first: Fold, second: Fold, third: Fold) {
+  claim if outranks(first, second)
+      and outranks(second, third)
+      and first.partners.size == second.partners.size {
+    outranks(first, third)
+  }
+}
+
+// Of two folds that differ, one wins the tie. So what wins over one fold wins over any that
+// doesn't.
+proof fn tie_is_won_over_one(winner: [Size?], loser: [Size?], other: [Size?]) {
+  require winner.size == loser.size, other.size == loser.size, wins_tie(winner, loser)
+  claim wins_tie(winner, other) or wins_tie(other, loser)
+
+  if not wins_tie(other, loser) and not wins_tie(loser, other) {
+    prove every to in 0..=other.size { model.agree_before(other, loser, to) }
+  }
+}
+
+proof fn best_breaker_is_the_rival(
+  strand: Strand,
+  energies: EnergyTable,
+  design: Design,
+  marks: [MarkJudgment],
+  rival: Fold?,
+) {
+  spec listed = marks.map(judgment => judgment.mark)
+
+  require design.is_possible(strand), design.is_listed_by(listed), leads(rival, marks, marks.size)
+  require every judgment in marks { has_best_breaker(strand, energies, judgment) }
+
+  claim is_rival(strand, energies, design, rival)
+
+  prove every at, judgment in marks { listed[at] == judgment.mark }
+  if rival is some(fold) {
+    prove is_described(strand, energies, fold)
+    matching_breaks_no_mark(strand, design, listed, fold.partners)
+    prove not matches(fold.partners, design)
+  }
+
+  prove every other: List<Size?> {
+    if is_fold(strand, other) and not matches(other, design) {
+      rival is some(fold) and beats(strand, energies, fold, other)
+    }
+  } by {
+    matching_breaks_no_mark(strand, design, listed, other)
+    if marks.first_where(judgment => breaks(other, judgment.mark)) is some(judgment) {
+      if judgment.breaker is some(breaker) and rival is some(fold) {
+        prove beats(strand, energies, breaker, other) and not outranks(breaker, fold)
+        if wins_tie(other, fold.partners) {
+          tie_is_won_over_one(other, fold.partners, breaker.partners)
+        }
+      }
+    }
+  }
+}
