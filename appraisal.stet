@@ -100,9 +100,12 @@ pub fn appraise(
   claim is_fair(strand, energies, design, margin, result)
 
   best = search.best_fold(strand, energies, :nothing)
+
+  // The design's own pairs are the fold that shows that there's a match.
   prove matches(design.partners, design)
   best_match = search.best_if_any(strand, energies, :breaking(design))
-    else panic("the design's own pairs are a fold that matches")
+    else panic("a design that was accepted has a match")
+
   listed = design.marks()
   prove every mark in listed { mark.lies_in(strand.size()) }
   marks = parallel.map(listed, mark => judge_mark(strand, energies, best, mark, margin))
@@ -169,14 +172,6 @@ fn best_breaker(marks: [MarkJudgment], size: ProofOnly<Size>) -> Fold? {
 
     breaker = judgment.breaker else continue
     if rival is some(leader) and not is_ahead(breaker, leader) { continue }
-    prove every earlier in 0..at {
-      if marks[earlier].breaker is some(other) { not outranks(other, breaker) }
-    } by {
-      if rival is some(leader) and marks[earlier].breaker is some(other) {
-        outranking_is_transitive(other, breaker, leader)
-      }
-    }
-
     rival = breaker
   }
 
@@ -191,8 +186,6 @@ fn is_ahead(fold: Fold, other: Fold) -> Bool {
 
   if fold.energy != other.energy { return fold.energy < other.energy }
   for at, partner in fold.partners {
-    invariant model.agree_before(fold.partners, other.partners, at)
-
     if partner != other.partners[at] { return (partner else -1) > (other.partners[at] else -1) }
   }
 

@@ -190,14 +190,6 @@ fn match_brackets(text: [u8]) -> List<Size?> fails BadDesign {
   }
 
   if open.first() is some(at) { fail :unmatched_bracket(at) }
-  prove every at in 0..text.size {
-    every other in 0..text.size {
-      if are_partners(text, at, other) { partner_in(partners, at) == other }
-    }
-  } by {
-    partner_is_unique(text, at, other, partner_in(partners, at))
-  }
-
   partners
 }
 
@@ -247,7 +239,8 @@ pub fn Design.marks(self) -> List<Mark> {
 
   var marks = List<Mark>()
   for first, partner in @partners {
-    invariant @is_listed_before(marks, first) and marks.size <= first
+    // The marks so far are just those that begin earlier.
+    invariant @is_listed_before(marks, first)
 
     if partner is some(last) {
       if first < last { marks.push(:pair(Pair { first, last })) }

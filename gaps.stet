@@ -57,9 +57,3 @@ pub fn Gaps.must_pair(self, at: Size) -> Bool {
 
 // Whether no base has to pair.
 pub fn Gaps.allows_any(self) -> Bool { @allows(0, @room.size - 1) }
-
-pub proof fn room_is_spared(gaps: Gaps, count: Int) {
-  claim every to in max(count, 0)..gaps.room.size {
-    (gaps.room[to] >= count) == gaps.ban.spares(to - count, to)
-  }
-}

@@ -7,7 +7,7 @@ part proofs/ranges, proofs/loops, proofs/rows
 
 import ./ban { Ban }
 import ./energies { EnergyTable, for_size }
-import ./gaps { Gaps, room_is_spared }
+import ./gaps { Gaps }
 import ./model { entry, may_pair }
 import ./recurrences { Choice, Filled, Span, cell, cell_in, two_sided }
 import ./strand { Strand, min_hairpin }
@@ -230,7 +230,6 @@ fn lower_across(
       }
   }
 
-  proof room_is_spared(gaps, shift - 1)
   if gaps.allows_any() {
     lower(edit row, start, source, shift, cost)
   } else {

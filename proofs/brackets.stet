@@ -21,11 +21,6 @@ spec fn are_paired_before(text: [u8], to: Int, open: [Size], partners: [Size?]) 
   }
 }
 
-proof fn partner_is_unique(text: [u8], at: Int, one: Int, other: Int) {
-  require are_partners(text, at, one), are_partners(text, at, other)
-  claim one == other
-}
-
 proof fn brackets_do_not_cross(text: [u8], first: Int, last: Int, inside: Int, other: Int) {
   require notation.is_pair(text, first, last),
     first < inside < last,

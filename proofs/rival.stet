@@ -20,23 +20,11 @@ spec fn leads(rival: Fold?, marks: [MarkJudgment], count: Int) -> Bool {
     }
 }
 
-proof fn outranking_is_transitive(first: Fold, second: Fold, third: Fold) {
-  claim if outranks(first, second)
-      and outranks(second, third)
-      and first.partners.size == second.partners.size {
-    outranks(first, third)
-  }
-}
-
 // Of two folds that differ, one wins the tie. So what wins over one fold wins over any that
 // doesn't.
 proof fn tie_is_won_over_one(winner: [Size?], loser: [Size?], other: [Size?]) {
   require winner.size == loser.size, other.size == loser.size, wins_tie(winner, loser)
   claim wins_tie(winner, other) or wins_tie(other, loser)
-
-  if not wins_tie(other, loser) and not wins_tie(loser, other) {
-    prove every to in 0..=other.size { model.agree_before(other, loser, to) }
-  }
 }
 
 proof fn best_breaker_is_the_rival(
@@ -55,9 +43,7 @@ proof fn best_breaker_is_the_rival(
 
   prove every at, judgment in marks { listed[at] == judgment.mark }
   if rival is some(fold) {
-    prove is_described(strand, energies, fold)
     matching_breaks_no_mark(strand, design, listed, fold.partners)
-    prove not matches(fold.partners, design)
   }
 
   prove every other: List<Size?> {

@@ -101,10 +101,6 @@ pub proof fn rival_is_allowed(filled: Filled, fold: Pairing, span: Span) {
     filled.may_be_bare(span)
   }
 
-  prove every at in 0..filled.size() {
-    if filled.ban.needs(at) { fold.partner(at) != -1 }
-  }
-
   if span.has_stem(fold) {
     split_at_stem(filled, fold, span)
   } else {
@@ -135,7 +131,6 @@ pub proof fn no_fold_is_out_of_reach(filled: Filled, fold: Pairing, span: Span) 
   claim span.energy(fold) <= 400_000 * (span.to - span.row())
   decreases max(span.to - span.from, 0)
 
-  rival_is_allowed(filled, fold, span)
   if span.has_stem(fold) {
     spec choice = span.choice(fold)
     spec unpaired = choice.first

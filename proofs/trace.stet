@@ -141,15 +141,6 @@ proof fn skip_exterior_base(filled: Filled, first: Int) {
   claim goal(filled, first) == -1 and is_planned(filled, next)
 
   prove filled.is_lowest(span, filled.value(span)) and filled.is_lowest(next, filled.value(next))
-  prove not filled.ban.needs(first)
-  prove filled.may_be_bare(span) == filled.may_be_bare(next)
-  prove every choice: Choice {
-    if choice.first != first {
-      filled.offers(span, choice) == filled.offers(next, choice)
-        and filled.total(span, choice) == filled.total(next, choice)
-    }
-  }
-
   prove filled.value(span) == filled.value(next)
   prove filled.pick(span) == filled.pick(next)
 }
