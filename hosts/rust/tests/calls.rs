@@ -1,6 +1,7 @@
 //! Calls the built library as a workbench would. All energies are made up.
 use common::twin_of;
-use stet_rnafold::{analyze, fold, stet, BadStrand, EnergyTable, Firmness, FoldFailure, LoopKind};
+use stet_rnafold::{analyze, check_design, fold, stet};
+use stet_rnafold::{BadStrand, EnergyTable, Firmness, FoldFailure, LoopKind};
 use workbench::{dot_bracket, made_up_table};
 
 mod common;
@@ -132,4 +133,5 @@ fn a_stem_is_judged_against_the_margin() {
 #[test]
 fn a_negative_margin_is_rejected() {
     assert!(is_rejected(analyze("GGGGAAAACCCC", &made_up_table(), &[], -1)));
+    assert!(is_rejected(check_design("ACGU", &made_up_table(), &[], -1, "x")));
 }
