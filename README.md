@@ -2,8 +2,8 @@
 
 A library for Rust that finds an RNA sequence's most stable fold without crossing pairs. You give it
 the sequence, your table of energies and any bases to keep unpaired. It returns the pairs, the energy
-of each stem and loop, and how firm each stem is. It has no energies of its own, and **every energy
-in this repository is made up.**
+of each stem and loop, and how firm each stem is. It can also check the fold that you designed. It has
+no energies of its own, and **every energy in this repository is made up.**
 
 ## Try it
 ```sh
@@ -65,8 +65,8 @@ A fold that's exactly at the margin is within it. Each judgment has the best fol
 the stem (`rival`) and the best that lacks all of it (`full_rival`).
 
 **`rival` is the nearest such fold, and not the one that loses most.** It may lack just an end pair,
-while another fold within your margin lacks nearly the whole stem. To try a base that you care about,
-call `fold` with it kept unpaired, and compare the energies.
+while another fold within your margin lacks nearly the whole stem. To see which of its pairs hold,
+check it as a design.
 
 Only the best fold's own stems are judged. Even if all of them are firm, a fold within your margin
 may have another stem as well.
@@ -130,7 +130,7 @@ A stack is the same whichever strand it's read from. So each entry of `stack` ha
 the outer pair with the inner, and turn each pair round. The twin of `stack[GC][AU]` is
 `stack[UA][CG]`, and six entries, such as `stack[GC][CG]`, are their own twins.
 
-`fold` and `analyze` refuse a table in which any entry differs from its twin, even by 1, and whatever
+All three calls refuse a table in which any entry differs from its twin, even by 1, and whatever
 the sequence is. They fail with `UnequalTwins`, which has the first such entry (by row, then by
 column), its twin and both energies. The inner pairs may have been copied in reverse. The library
 never repairs or reorders a table.
@@ -147,7 +147,7 @@ A call that breaks one of those is rejected as `InvalidArgument`. So is a positi
 the `usize` that's left when 0 - 1 wraps. Twins are only compared if none of that is wrong.
 
 In Rust, `BadStrand` and `UnequalTwins` are the two cases of `FoldFailure` and of `AnalyzeFailure`,
-which an error's `failed()` returns.
+which an error's `failed()` returns. `CheckDesignFailure` has those and `BadDesign`.
 
 | Measured on four cores | `fold` | `analyze` |
 |-|-:|-:|
@@ -156,16 +156,26 @@ which an error's `failed()` returns.
 | 1,000 random bases, with lists that go to size 1,000 | 0.5 s | 11 s |
 | The same long lists, and a contrived fold of 249 stems | 0.5 s | 33 s |
 
-Those took at most 130 MB. `analyze` uses every core, and about 20 MB more for each at 1,000 bases,
-unless you set `stet::Limits::loop_threads`. To stop a long call, build with `--cancelable`, and set
-`stet::Limits::time` or `stop_when`.
+`check_design` takes a search for each mark that the best fold keeps, so a `?` saves time. These
+designs are the best fold itself, with no `?`:
+
+| Measured on four cores | Marks | `check_design` |
+|-|-:|-:|
+| 300 random bases, with the small caller's table | 217 | 0.3 s |
+| 1,000 random bases, with that table | 731 | 13 s |
+| 1,000 bases of GUGU…, all of them dots | 1,000 | 20 s |
+| 1,000 random bases, with lists that go to size 1,000 | 731 | 80 s |
+
+Those took at most 150 MB. `analyze` and `check_design` use every core, and about 20 MB more for each
+at 1,000 bases, unless you set `stet::Limits::loop_threads`. To stop a long call, build with
+`--cancelable`, and set `stet::Limits::time` or `stop_when`.
 
 ## What's proved
-These hold for every sequence, table, restriction and margin, with folds and energies as model.stet
-defines them.
-- A call ends, and doesn't abort. It answers unless it refuses the sequence, the restrictions or a
-  table's twins. It refuses the first two only as Limits says, and for a reason that's true.
-  Otherwise they're read as given.
+These hold for every sequence, table, restriction, margin and design, with folds and energies as
+model.stet defines them, and a design's brackets as notation.stet does.
+- A call ends, and doesn't abort. It answers unless it refuses the sequence, the restrictions, a
+  table's twins or a design. It refuses the first two only as Limits says, and for a reason that's
+  true. Otherwise they're read as given.
 - No fold or verdict comes from a table in which a stack differs from its twin.
 - An `UnequalTwins` has two entries that are twins, with the two different energies that your table
   has for them, and no earlier entry differs from its twin. It never hides a `BadStrand`.
@@ -182,10 +192,22 @@ defines them.
   that it closes, with the right kind, size and energy. Those parts add up to the reported energy,
   which is what your table gives the fold's pairs.
 
+For a design:
+- It's refused just when Check a design says, with the first reason that's true and the right
+  position, lengths or pair. A `BadDesign` never hides a `BadStrand` or an `UnequalTwins`.
+- Its marks are just the pairs and dots that you wrote, in order.
+- The best fold is the best of all, the match is the best that matches, the rival is the best that
+  doesn't, and each breaker is the best that breaks its mark, ties included. A rival or a breaker is
+  `None` only if there's no such fold.
+- Each of them is a real fold that keeps your restrictions, with its parts as above.
+- The design, and each mark, is called firm just when no fold within your margin breaks it. If it
+  isn't, the rival or the breaker is such a fold.
+- It's called missed just when the match is beyond your margin.
+
 **Where the proofs stop:** they suppose that memory and the caller's stack don't run out, that you
 don't stop the call, and that the threads give what a plain loop would. They don't say how long a call
 takes. They're about the Stet code, and not the crate that's generated around it. And they can't show
-that model.stet says what "The model" does above.
+that model.stet and notation.stet say what this page does.
 
 **Checked on every call:** that the table and the margin are within Limits, and no position is over
 2^56, as they come in from Rust. Each fold is also checked again before it's returned, though those
@@ -201,18 +223,22 @@ definitions of their own.
 - From Rust, each part of a fold is scored afresh at up to 1,000 bases, and of a rival at up to 286,
   with lists that may be longer than the sequence.
 - From Rust, a slow search finds no better fold at up to 284 bases, and no better rival at up to 128.
+- A design's whole answer matches the exhaustive search at up to 16 bases. From Rust, the slow search
+  finds no better match, and no better breaker for a few of its marks, at up to 128.
 
 ## Where things are
 | File | What it has |
 |-|-|
-| rnafold.stet | The two exports, and what they promise |
-| strand.stet, energies.stet | The inputs |
+| rnafold.stet | The three exports, and what they promise |
+| strand.stet, energies.stet, design.stet | The inputs |
 | twins.stet | The check that each stack equals its twin |
 | tables.stet, traceback.stet, search.stet | The search for a best fold |
 | breakdown.stet | A fold's stems and loops |
-| ban.stet, firmness.stet | Rivals and verdicts |
+| ban.stet, gaps.stet | What a search has to do without, and which bases it may then leave unpaired |
+| firmness.stet, appraisal.stet | Rivals and verdicts, for a stem and for a design |
 | model.stet | What the claims mean by a fold, its energy, a tie and a turned pair |
+| notation.stet | What they mean by a design's text |
 | recurrences.stet | The equations that the tables solve, which only the proofs use |
-| proofs/ | The lemmas: for the tables (ranges, loops, rows), from the equations to the best fold (spans, splits, plan, ties), for the traceback (trace) and for the breakdown (parts) |
+| proofs/ | The lemmas: for the tables (ranges, loops, rows), from the equations to the best fold (spans, splits, plan, ties), for the traceback (trace), for the breakdown (parts) and for a design (brackets, marks, rival) |
 | exhaustive.tests, plain.tests | The slow searches that the tests compare with |
 | hosts/rust/, test/hosts.sh | The Rust caller, and the script that runs its tests |
