@@ -1,7 +1,13 @@
 # Notes
 
 ## Open questions
-None.
+**When what the rival leaves of a stem isn't firm, should a shorter core be looked for?** The ticket
+for cores takes away just the pairs that the rival lacks, and calls the rest firm. But another fold
+within the margin may lack some of the rest. With the small caller's table, GGCACAAAAGUGCC at a margin
+of 300 would get the core 0-13 of length 4, though `.((((....)))).` is at +300. That breaks rule 4, so
+**such a stem gets no core.** It's common: 648 of 1,672 partly rivaled stems, in random hairpins of 4
+to 10 pairs at a margin of 200. Each of those had a shorter run that's firm. Finding it would change
+the ticket's definition, and could take a search for each pair.
 
 ## Rules that must always hold
 1. **The fold is a real one.** No pairs cross, no base has two partners, only bases that can pair
@@ -12,6 +18,7 @@ None.
    They're the fold's own stems and loops, whole, and each has its own kind, size and energy.
 4. **A stem is never called firm when a fold that lacks it comes within my margin.** A fold lacks
    a stem if it misses even one of its pairs, and one that's exactly at the margin is within it.
+   A core is a shorter stem that's called firm, so this goes for cores too.
 5. **A stem is only doubted for a reason:** I'm shown the fold within my margin that lacks it.
 6. **The same question always gets the same answer,** even when folds tie.
 7. **A question within the limits always gets an answer,** unless rule 8 refuses its table, or
@@ -31,3 +38,7 @@ None.
 13. **A design is refused only for the first of these that's true,** and after every other refusal:
     it has a character other than `(`, `)`, `.` and `?`, its length isn't the sequence's, a bracket
     has no partner, or no fold could have one of its pairs.
+14. **A core is an unbroken run of its own stem's pairs, is shorter than that stem, and is whole in
+    the rival that I'm shown.** It's the longest such run, and the outermost of equally long ones.
+    A partly rivaled stem has one unless rule 4 forbids it, and no other stem does.
+15. **A core changes no fold, energy, rival, verdict or refusal.**
