@@ -1,22 +1,22 @@
 // What a fold has to do without, to be a rival or to match a design.
 
-import ./breakdown { Stem }
 import ./design { Design, Mark, breaks, matches }
 import ./model
+import ./run { Run }
 
 pub type Ban =
   | nothing
-  // The fold has to lack at least one of this stem's pairs.
-  | whole_stem(Stem)
+  // The fold has to lack at least one of this stem's pairs. It may be part of a longer stem.
+  | whole_stem(Run)
   // The fold has to lack all of them.
-  | each_pair(Stem)
+  | each_pair(Run)
   // The fold has to break this mark of a design.
   | keeping(Mark)
   // The fold has to match this design.
   | breaking(Design)
 
 // Whether the stem has a pair, and all of its pairs lie in a strand of this size.
-pub spec fn lies_in(stem: Stem, size: Int) -> Bool {
+pub spec fn lies_in(stem: Run, size: Int) -> Bool {
   stem.length > 0 and stem.past() <= stem.facing(stem.past() - 1) and stem.outer.last < size
 }
 
@@ -54,21 +54,21 @@ pub spec fn Ban.fits(self, size: Int) -> Bool {
 }
 
 // Whether the fold has the stem's pair that begins at `first`.
-pub spec fn has_pair(stem: Stem, partners: [Size?], first: Int) -> Bool {
+pub spec fn has_pair(stem: Run, partners: [Size?], first: Int) -> Bool {
   last = stem.facing(first)
   last >= 0 and model.partner_in(partners, first) == last
 }
 
 // Whether it has that pair and all of the stem's that are inside it.
-pub spec fn has_pairs_from(stem: Stem, partners: [Size?], from: Int) -> Bool {
+pub spec fn has_pairs_from(stem: Run, partners: [Size?], from: Int) -> Bool {
   every first in from..stem.outer.first + stem.length { has_pair(stem, partners, first) }
 }
 
-pub spec fn lacks_some(stem: Stem, partners: [Size?]) -> Bool {
+pub spec fn lacks_some(stem: Run, partners: [Size?]) -> Bool {
   not has_pairs_from(stem, partners, stem.outer.first)
 }
 
-pub spec fn lacks_all(stem: Stem, partners: [Size?]) -> Bool {
+pub spec fn lacks_all(stem: Run, partners: [Size?]) -> Bool {
   every first in stem.outer.first..stem.outer.first + stem.length {
     not has_pair(stem, partners, first)
   }
@@ -111,7 +111,7 @@ pub fn Ban.needs_paired(self, at: Size) -> Bool {
   }
 }
 
-fn kept_pairs(stem: Stem, partners: [Size?]) -> Size {
+fn kept_pairs(stem: Run, partners: [Size?]) -> Size {
   proved require lies_in(stem, partners.size)
   claim never panics
   claim (result < stem.length) == lacks_some(stem, partners)

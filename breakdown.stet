@@ -4,6 +4,7 @@ part proofs/parts
 
 import ./energies { EnergyTable, for_size }
 import ./model { Pairing }
+import ./run { Run }
 import ./strand { Pair, PairKind, Strand }
 
 // A run of pairs, each directly inside the one before. A bulge ends a stem.
@@ -97,14 +98,10 @@ spec fn firsts(stems: [Stem]) -> [Int] {
 }
 
 // The position just after the stem's 5' side.
-pub spec fn Stem.past(self) -> Int { @outer.first + @length }
+pub spec fn Stem.past(self) -> Int { @run().past() }
 
 // The position on its 3' side that faces `first`.
-pub spec fn Stem.facing(self, first: Int) -> Int { @outer.last - (first - @outer.first) }
-
-pub spec fn Stem.has(self, first: Int, last: Int) -> Bool {
-  @outer.first <= first < @past() and last == @facing(first)
-}
+pub spec fn Stem.facing(self, first: Int) -> Int { @run().facing(first) }
 
 // Whether the fold has each of the stem's pairs, and none directly around them.
 pub spec fn is_run(fold: Pairing, stem: Stem) -> Bool {
@@ -207,16 +204,7 @@ pub fn describe(strand: Strand, energies: EnergyTable, partners: List<Size?>) ->
   Fold { partners, pairs, stems, loops, energy }
 }
 
-// Returns the pair that lies `depth` pairs inside the outermost.
-pub fn Stem.pair(self, depth: Size) -> Pair {
-  Pair { first: @outer.first + depth, last: @outer.last - depth }
-}
-
-// Returns the other end of the stem's pair that begins at `first`, if it has one.
-pub fn Stem.partner(self, first: Int) -> Size? {
-  depth = first - @outer.first
-  if 0 <= depth < @length { @pair(depth).last } else { none }
-}
+pub fn Stem.run(self) -> Run { Run { outer: @outer, length: @length } }
 
 fn kind_of(strand: Strand, first: Int, last: Int) -> PairKind {
   strand.pairing(first, last) else panic("the fold's pairs have been checked")

@@ -76,12 +76,12 @@ test "every fold's parts add up to what the definitions give it" (seed: u32) {
     fold = describe(strand, question.energies, candidate.partners) else panic("it's a fold")
     expect fold.energy == candidate.energy
     expect fold.stems.sum(stem => stem.energy) + fold.loops.sum(part => part.energy) == fold.energy
-    expect fold.stems.flat_map(stem => List.filled_by(stem.length, depth => stem.pair(depth)))
+    expect fold.stems.flat_map(stem => List.filled_by(stem.length, depth => stem.run().pair(depth)))
       == fold.pairs
 
     // Each stem goes as far in as it can, and closes the loop that's listed beside it.
     closing = fold.loops.map(part => part.closing)
-    expect closing == fold.stems.map(stem => stem.pair(stem.length - 1))
+    expect closing == fold.stems.map(stem => stem.run().pair(stem.length - 1))
     expect closing.all(inner => fold.partners[inner.first + 1] != inner.last - 1)
   }
 }

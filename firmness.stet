@@ -31,8 +31,8 @@ pub data Judgment {
 
 // Whether the rivals are the best that there are, and the verdict follows from them.
 pub spec fn is_fair(strand: Strand, energies: EnergyTable, limit: Int, judgment: Judgment) -> Bool {
-  search.is_best(strand, energies, :whole_stem(judgment.stem), judgment.rival)
-    and search.is_best(strand, energies, :each_pair(judgment.stem), judgment.full_rival)
+  search.is_best(strand, energies, :whole_stem(judgment.stem.run()), judgment.rival)
+    and search.is_best(strand, energies, :each_pair(judgment.stem.run()), judgment.full_rival)
     and (judgment.firmness == :firm) == (judgment.rival.energy > limit)
     and (judgment.firmness == :rivaled) == (judgment.full_rival.energy <= limit)
 }
@@ -45,15 +45,15 @@ pub fn judge(
   margin: Margin,
 ) -> Judgment {
   require stem.length > 0
-  proved require lies_in(stem, strand.size())
+  proved require lies_in(stem.run(), strand.size())
   proved require -500_000_000 <= best_energy <= 0
   claim never panics
   claim result.stem == stem and is_fair(strand, energies, best_energy + margin, result)
 
-  rival = search.best_fold(strand, energies, :whole_stem(stem))
+  rival = search.best_fold(strand, energies, :whole_stem(stem.run()))
 
   // If the first rival has none of the pairs, a second search would only find it again.
-  each_pair = Ban.each_pair(stem)
+  each_pair = Ban.each_pair(stem.run())
   full_rival = if each_pair.permits(rival.partners) {
     copy rival
   } else {

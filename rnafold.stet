@@ -53,7 +53,8 @@ export fn analyze(
         if judgment.firmness == :firm
             and model.is_fold(parsed, other)
             and model.energy_of(parsed, energies, other) <= result.fold.energy + margin {
-          not ban.lacks_some(judgment.stem, other) and not ban.lacks_all(judgment.stem, other)
+          not ban.lacks_some(judgment.stem.run(), other)
+            and not ban.lacks_all(judgment.stem.run(), other)
         }
       }
     }

@@ -21,6 +21,6 @@ spec fn are_parts_before(fold: Pairing, first: Int, stems: [Stem], loops: [Loop]
 pub proof fn pair_is_in_a_stem(strand: Strand, energies: EnergyTable, fold: Fold) {
   require is_described(strand, energies, fold)
   claim every pair in fold.pairs {
-    any stem in fold.stems { stem.has(pair.first, pair.last) }
+    any stem in fold.stems { stem.run().has(pair.first, pair.last) }
   }
 }
