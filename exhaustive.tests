@@ -33,6 +33,20 @@ pub fn Candidate.pairs_kept(self, first: Int, last: Int, length: Size) -> Int {
   List.filled_by(length, depth => @partners[first + depth] == last - depth).count(kept => kept)
 }
 
+// Every unbroken run of those pairs that the fold has, as (first, last, length).
+pub fn Candidate.runs_kept(self, first: Int, last: Int, length: Size) -> List<(Int, Int, Size)> {
+  var runs = List<(Int, Int, Size)>()
+  for depth in 0..length {
+    for pairs in 1..=length - depth {
+      if @pairs_kept(first + depth, last - depth, pairs) == pairs {
+        runs.push((first + depth, last - depth, pairs))
+      }
+    }
+  }
+
+  runs
+}
+
 pub fn Candidate.matches(self, design: Str) -> Bool {
   intended = partners_of(design)
   List

@@ -3,6 +3,7 @@
 import ./ban { Ban, lies_in }
 import ./breakdown { Fold, Stem }
 import ./energies { EnergyTable }
+import ./run { Run }
 import ./search
 import ./strand { Strand }
 
@@ -27,6 +28,9 @@ pub data Judgment {
   rival: Fold,
   // The most stable fold that has none of them.
   full_rival: Fold,
+  // For a partly rivaled stem, the longest run of its pairs that `rival` has, or the outermost of
+  // equally long ones. It's only given if every fold within the margin has all of it.
+  core: Run?,
 }
 
 // Whether the rivals are the best that there are, and the verdict follows from them.
@@ -61,7 +65,13 @@ pub fn judge(
   }
 
   firmness = verdict(rival.energy - best_energy, full_rival.energy - best_energy, margin)
-  Judgment { stem, firmness, rival, full_rival }
+  core = if firmness == :partly_rivaled {
+    firm_core(strand, energies, best_energy, stem.run(), rival, margin)
+  } else {
+    none
+  }
+
+  Judgment { stem, firmness, rival, full_rival, core }
 }
 
 fn verdict(rival_gap: Int, full_rival_gap: Int, margin: Margin) -> Firmness {
@@ -72,4 +82,36 @@ fn verdict(rival_gap: Int, full_rival_gap: Int, margin: Margin) -> Firmness {
   } else {
     :rivaled
   }
+}
+
+// Returns what the rival leaves of the stem, if that's firm.
+fn firm_core(
+  strand: Strand,
+  energies: EnergyTable,
+  best_energy: Int,
+  stem: Run,
+  rival: Fold,
+  margin: Margin,
+) -> Run? {
+  remnant = longest_kept(stem, rival.partners)
+
+  // The rival is only the nearest fold that lacks part of the stem. Another within the margin may
+  // lack other pairs, as when both ends fray, so what's left takes a search of its own.
+  nearest = search.best_fold(strand, energies, :whole_stem(remnant))
+  if nearest.energy - best_energy > margin { remnant } else { none }
+}
+
+// Returns the longest run of the stem's pairs that the fold has, and the outermost if they tie.
+fn longest_kept(stem: Run, partners: [Size?]) -> Run {
+  var longest = Run { outer: stem.outer, length: 0 }, start = 0
+  for depth in 0..stem.length {
+    pair = stem.pair(depth)
+    if partners[pair.first] != pair.last {
+      start = depth + 1
+    } else if depth + 1 - start > longest.length {
+      longest = Run { outer: stem.pair(start), length: depth + 1 - start }
+    }
+  }
+
+  longest
 }

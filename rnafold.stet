@@ -21,8 +21,8 @@ pub data Analysis {
   judgments: List<Judgment>,
 }
 
-// Finds the same fold as `fold` does, and judges each of its stems against `margin`. That takes
-// one or two more searches for each stem, which run on several threads. It refuses the same inputs.
+// Finds the same fold as `fold` does, and judges each of its stems against `margin`. That takes up
+// to three more searches for each stem, which run on several threads. It refuses the same inputs.
 export fn analyze(
   sequence: Str,
   energies: EnergyTable,

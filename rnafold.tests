@@ -4,9 +4,11 @@ import random
 import ./exhaustive { Candidate }
 import ./firmness { Firmness }
 import ./plain
+import ./run { Run }
 import ./samples {
   Question, made_up_table, pair_names, partners_of, random_question, tied_question,
 }
+import ./strand { Pair }
 
 test "a sequence is read and folded" {
   best = fold("ggggtaaacccc", made_up_table(), [])
@@ -88,6 +90,43 @@ test "each verdict is what the folds within the margin say" (seed: u32) {
       }
     }
   }
+}
+
+test "a core is the rival's longest run, if every fold within the margin has it" (seed: u32) {
+  var rng = random.new(seed)
+  for length in 12..=16 {
+    // Stems only grow long enough to fray where stacks pay.
+    var question = random_question(edit rng, length).with_equal_twins()
+    for edit row in question.energies.stack {
+      for edit energy in row { energy = -energy.abs() }
+    }
+
+    folds = exhaustive.every_fold(question)
+    lowest = exhaustive.best_of(folds).energy
+    for gap in folds.map(candidate => candidate.energy - lowest).sorted().first_items(5) {
+      for margin in [max(gap - 1, 0), gap] {
+        close = folds.filter(candidate => candidate.energy <= lowest + margin)
+        analysis = analyze(question.sequence, question.energies, question.keep_unpaired, margin)
+        for judgment in analysis.judgments {
+          expect judgment.core == core_among(close, judgment.stem.outer, judgment.stem.length)
+        }
+      }
+    }
+  }
+}
+
+// A stem's core, worked out from all the folds within the margin.
+fn core_among(close: [Candidate], outer: Pair, pairs: Size) -> Run? {
+  if close.any(other => other.pairs_kept(outer.first, outer.last, pairs) == 0) { return none }
+
+  lacking_one = close.filter(other => other.pairs_kept(outer.first, outer.last, pairs) < pairs)
+  rival = try exhaustive.best_if_any(lacking_one)
+  runs = rival.runs_kept(outer.first, outer.last, pairs)
+  (first, last, length) = runs.min_by(((start, _, size)) => (-size, start))
+    else panic("every close fold has one of the pairs")
+  if close.any(other => other.pairs_kept(first, last, length) < length) { return none }
+
+  Run { outer: Pair { first, last }, length }
 }
 
 test "on longer sequences, the fold and its rivals are the plain version's" (seed: u32) {
