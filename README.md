@@ -68,6 +68,19 @@ the stem (`rival`) and the best that lacks all of it (`full_rival`).
 while another fold within your margin lacks nearly the whole stem. To see which of its pairs hold,
 check it as a design.
 
+A partly rivaled stem may also have a **firm core** (`core`), the shorter stem that you can build on.
+Take away the pairs that `rival` lacks. The core is the longest unbroken run that's left, or the
+outermost of equally long ones, and one pair is enough. It's a `Run`, which has its `outer` pair and
+its `length`. It has no energy, and isn't among the fold's `stems`. Firm and rivaled stems have none.
+The small caller prints it under the rival, as for GGCACAAAAGUGCC at a margin of 270:
+```text
+((((......))))  +270
+Its core 0-13 of length 4 is firm.
+```
+**A core is only given if every fold within your margin has all of it.** At a margin of 300 that stem
+has none, since `.((((....)))).` is then within it too. A shorter run may still be firm, which checking
+the stem as a design will show.
+
 Only the best fold's own stems are judged. Even if all of them are firm, a fold within your margin
 may have another stem as well.
 
@@ -233,9 +246,9 @@ definitions of their own.
 | strand.stet, energies.stet, design.stet | The inputs |
 | twins.stet | The check that each stack equals its twin |
 | tables.stet, traceback.stet, search.stet | The search for a best fold |
-| breakdown.stet | A fold's stems and loops |
+| breakdown.stet, run.stet | A fold's stems and loops, and a bare run of pairs |
 | ban.stet, gaps.stet | What a search has to do without, and which bases it may then leave unpaired |
-| firmness.stet, appraisal.stet | Rivals and verdicts, for a stem and for a design |
+| firmness.stet, appraisal.stet | Rivals and verdicts, for a stem and for a design, and a stem's core |
 | model.stet | What the claims mean by a fold, its energy, a tie and a turned pair |
 | notation.stet | What they mean by a design's text |
 | recurrences.stet | The equations that the tables solve, which only the proofs use |

@@ -1,7 +1,8 @@
 //! Folds a sequence with made-up energies, and prints what the library found.
 use std::io::{self, ErrorKind, Write};
 use std::{env, error::Error, process::ExitCode};
-use stet_rnafold::{analyze, check_design, Analysis, Appraisal, Firmness, Fold, Mark, Verdict};
+use stet_rnafold::{analyze, check_design};
+use stet_rnafold::{Analysis, Appraisal, Firmness, Fold, Mark, Run, Verdict};
 use workbench::{dot_bracket, made_up_table};
 
 const USAGE: &str =
@@ -79,6 +80,9 @@ fn print_judgments(out: &mut impl Write, analysis: &Analysis) -> io::Result<()> 
         let outer = judgment.stem.outer;
         writeln!(out, "Stem {}-{} {verdict}", outer.first, outer.last)?;
         writeln!(out, "{}  {:+}", dot_bracket(rival), rival.energy - analysis.fold.energy)?;
+        if let Some(Run { outer, length }) = judgment.core {
+            writeln!(out, "Its core {}-{} of length {length} is firm.", outer.first, outer.last)?;
+        }
     }
     Ok(())
 }

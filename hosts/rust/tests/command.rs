@@ -42,13 +42,20 @@ fn each_verdict_is_shown_with_its_rival() {
         (
             "300",
             "may lose a few of its pairs, or most. The nearest fold that lacks any is",
-            ".(((....))).  +300",
+            ".(((....))).  +300\nIts core 1-10 of length 3 is firm.",
         ),
         ("310", "may not form at all, as in", "(((.....))).  +310"),
     ] {
         let (_, output, _) = run(&mut workbench(&["GGGGAAAACCCC", margin]));
         assert_eq!(output.split_once("Stem 0-11 ").unwrap().1, format!("{verdict}\n{rival}\n"));
     }
+}
+
+#[test]
+fn a_core_is_shown_only_while_it_is_firm() {
+    let output = |margin| run(&mut workbench(&["GGCACAAAAGUGCC", margin])).1;
+    assert!(output("270").ends_with("((((......))))  +270\nIts core 0-13 of length 4 is firm.\n"));
+    assert!(output("300").ends_with("((((......))))  +270\n"));
 }
 
 #[test]
