@@ -2,7 +2,7 @@
 //! one. All energies are made up.
 use common::twin_of;
 use stet_rnafold::{analyze, check_design, fold, EnergyTable, Firmness, Fold, LoopKind};
-use stet_rnafold::{Mark, Pair, Stem, MAX_LENGTH};
+use stet_rnafold::{Mark, Pair, Run, Stem, MAX_LENGTH};
 
 mod common;
 
@@ -301,6 +301,44 @@ fn no_rival_in_a_long_sequence_is_overlooked() {
         long_stems += usize::from(length >= 3);
     }
     assert!(long_stems >= 10, "the draws no longer give long stems");
+}
+
+#[test]
+fn a_core_in_a_long_sequence_is_given_just_when_it_is_firm() {
+    let (mut given, mut withheld) = (0, 0);
+    for seed in 700..940 {
+        // Stems seldom fray under a drawn table, so half of the questions get the small caller's.
+        let mut question = draw(seed, 50 + 2 * (seed as usize % 40));
+        if seed % 2 == 1 {
+            question.table = workbench::made_up_table();
+        }
+        let Question { sequence, keep_unpaired, table } = &question;
+        let longest_stem = |margin| {
+            let judgments = analyze(sequence, table, keep_unpaired, margin).unwrap().judgments;
+            judgments.into_iter().max_by_key(|each| each.stem.length)
+        };
+        let Some(judgment) = longest_stem(0) else { continue };
+        if judgment.rival.energy == judgment.full_rival.energy {
+            continue;
+        }
+
+        let Stem { outer, length, .. } = judgment.stem;
+        let pairs: Vec<_> = (0..length).map(|at| (outer.first + at, outer.last - at)).collect();
+        let runs = pairs.split(|&(first, last)| judgment.rival.partners[first] != Some(last));
+        let left = runs.min_by_key(|run| length - run.len()).unwrap();
+        let core = Run { outer: Pair { first: left[0].0, last: left[0].1 }, length: left.len() };
+        let nearest = left.iter().map(|&pair| question.lowest_energy(&[pair])).min().unwrap();
+
+        // These are the first and last margins at which the stem is partly rivaled.
+        let best = question.lowest_energy(&[]);
+        for limit in [judgment.rival.energy, judgment.full_rival.energy - 1] {
+            let expected = (nearest > limit).then_some(core);
+            assert_eq!(longest_stem(limit - best).unwrap().core, expected, "seed {seed}");
+            given += usize::from(expected.is_some());
+            withheld += usize::from(expected.is_none());
+        }
+    }
+    assert!(given >= 10 && withheld >= 10, "the draws no longer give stems that fray");
 }
 
 /// Draws a design from the fold that another table gives, with `?` for many of its marks.

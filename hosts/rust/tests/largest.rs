@@ -1,6 +1,6 @@
 //! Runs the longest sequences that the library takes. All energies are made up.
 use stet_rnafold::{analyze, check_design, fold, stet, EnergyTable, Firmness, Fold};
-use stet_rnafold::{Verdict, MAX_LENGTH};
+use stet_rnafold::{Run, Verdict, MAX_LENGTH};
 use workbench::{dot_bracket, made_up_table};
 
 const LONGEST: usize = MAX_LENGTH as usize;
@@ -39,7 +39,8 @@ fn the_longest_sequence_is_analyzed() {
     assert!(best.stems.len() > 20);
     assert_eq!(sum_of_parts(best), best.energy);
 
-    // Each rival is a fold too, so it must not disprove another stem's verdict.
+    // Each rival is a fold too, so it must not disprove another stem's verdict or core.
+    assert!(analysis.judgments.iter().any(|each| each.core.is_some()));
     let rivals = analysis.judgments.iter().flat_map(|each| [&each.rival, &each.full_rival]);
     for rival in rivals {
         assert_eq!(sum_of_parts(rival), rival.energy);
@@ -52,6 +53,11 @@ fn the_longest_sequence_is_analyzed() {
             assert!(
                 has_stem || rival.energy > best.energy + 100 || judgment.firmness != Firmness::Firm
             );
+            if let Some(Run { outer, length }) = judgment.core {
+                let has_core =
+                    (0..length).all(|at| rival.partners[outer.first + at] == Some(outer.last - at));
+                assert!(has_core || rival.energy > best.energy + 100);
+            }
         }
     }
 }
@@ -72,6 +78,10 @@ fn the_longest_stem_is_judged() {
     assert_eq!(analysis.fold.energy, 497 * -300 + 520);
     assert_eq!(analysis.judgments[0].firmness, Firmness::Firm);
     assert_eq!(analysis.judgments[0].full_rival.energy, 496 * -300 + 530);
+
+    let frayed = analyze(&sequence, &made_up_table(), &[], 300).unwrap();
+    let core = frayed.judgments[0].core.unwrap();
+    assert_eq!((core.outer.first, core.outer.last, core.length), (1, 998, 497));
 }
 
 #[test]
