@@ -1,8 +1,9 @@
 // Judges how firm a stem is, by searching for the best folds without it.
 
-import ./ban { Ban, lies_in }
+import ./ban { Ban, has_pair, lacks_all, lacks_some, lies_in }
 import ./breakdown { Fold, Stem }
 import ./energies { EnergyTable }
+import ./model
 import ./run { Run }
 import ./search
 import ./strand { Strand }
@@ -33,12 +34,61 @@ pub data Judgment {
   core: Run?,
 }
 
-// Whether the rivals are the best that there are, and the verdict follows from them.
+// Whether the rivals are the best that there are, and the verdict and the core follow from them.
 pub spec fn is_fair(strand: Strand, energies: EnergyTable, limit: Int, judgment: Judgment) -> Bool {
   search.is_best(strand, energies, :whole_stem(judgment.stem.run()), judgment.rival)
     and search.is_best(strand, energies, :each_pair(judgment.stem.run()), judgment.full_rival)
     and (judgment.firmness == :firm) == (judgment.rival.energy > limit)
     and (judgment.firmness == :rivaled) == (judgment.full_rival.energy <= limit)
+    and if judgment.firmness == :partly_rivaled {
+      is_core(strand, energies, limit, judgment.stem.run(), judgment.rival, judgment.core)
+    } else {
+      judgment.core is none
+    }
+}
+
+// Whether this is what the rival leaves of the stem, and is firm, or is none and that isn't firm.
+spec fn is_core(
+  strand: Strand,
+  energies: EnergyTable,
+  limit: Int,
+  stem: Run,
+  rival: Fold,
+  found: Run?,
+) -> Bool {
+  if found is some(core) {
+    return is_longest_kept(core, stem, rival.partners) and is_firm(strand, energies, limit, core)
+  }
+
+  any remnant: Run {
+    is_longest_kept(remnant, stem, rival.partners) and not is_firm(strand, energies, limit, remnant)
+  }
+}
+
+// Whether every fold with an energy up to `limit` has the whole run.
+spec fn is_firm(strand: Strand, energies: EnergyTable, limit: Int, part: Run) -> Bool {
+  every other: List<Size?> {
+    if model.is_fold(strand, other) and model.energy_of(strand, energies, other) <= limit {
+      not lacks_some(part, other)
+    }
+  }
+}
+
+// Whether the fold has this part of the stem, and any other that it has is shorter, or is as long
+// and lies farther in.
+spec fn is_longest_kept(part: Run, stem: Run, partners: [Size?]) -> Bool {
+  is_kept(part, stem, partners) and every other: Run {
+    if is_kept(other, stem, partners) { is_preferred(part, other) }
+  }
+}
+
+spec fn is_kept(part: Run, stem: Run, partners: [Size?]) -> Bool {
+  part.is_part_of(stem) and not lacks_some(part, partners)
+}
+
+spec fn is_preferred(part: Run, other: Run) -> Bool {
+  part.length > other.length
+    or (part.length == other.length and part.outer.first <= other.outer.first)
 }
 
 pub fn judge(
@@ -93,6 +143,12 @@ fn firm_core(
   rival: Fold,
   margin: Margin,
 ) -> Run? {
+  proved require lies_in(stem, strand.size()), rival.partners.size == strand.size()
+  proved require not lacks_all(stem, rival.partners)
+  proved require -500_000_000 <= best_energy <= 0
+  claim never panics
+  claim is_core(strand, energies, best_energy + margin, stem, rival, result)
+
   remnant = longest_kept(stem, rival.partners)
 
   // The rival is only the nearest fold that lacks part of the stem. Another within the margin may
@@ -103,8 +159,35 @@ fn firm_core(
 
 // Returns the longest run of the stem's pairs that the fold has, and the outermost if they tie.
 fn longest_kept(stem: Run, partners: [Size?]) -> Run {
+  proved require lies_in(stem, partners.size), not lacks_all(stem, partners)
+  claim never panics
+  claim is_longest_kept(result, stem, partners)
+
   var longest = Run { outer: stem.outer, length: 0 }, start = 0
   for depth in 0..stem.length {
+    // The fold has the pairs from `start` to here, and lacks the one before them.
+    invariant 0 <= start <= depth
+    invariant every first in stem.outer.first + start..stem.outer.first + depth {
+      has_pair(stem, partners, first)
+    }
+
+    invariant start == 0 or not has_pair(stem, partners, stem.outer.first + start - 1)
+
+    // No run that has ended by here is preferred to `longest`.
+    invariant if longest.length > 0 {
+      is_kept(longest, stem, partners) and longest.outer.first <= stem.outer.first + start
+    } else {
+      every first in stem.outer.first..stem.outer.first + depth {
+        not has_pair(stem, partners, first)
+      }
+    }
+
+    invariant every other: Run {
+      if is_kept(other, stem, partners) and other.past() <= stem.outer.first + depth {
+        is_preferred(longest, other)
+      }
+    }
+
     pair = stem.pair(depth)
     if partners[pair.first] != pair.last {
       start = depth + 1

@@ -46,6 +46,17 @@ export fn analyze(
       }
   }
 
+  // A core is a shorter run of its own stem's pairs, and is whole in the rival that she's shown.
+  claim if succeeds {
+    every judgment in result.judgments {
+      if judgment.core is some(core) {
+        core.is_part_of(judgment.stem.run())
+          and core.length < judgment.stem.length
+          and not ban.lacks_some(core, judgment.rival.partners)
+      }
+    }
+  }
+
   // The harm: she trusts a stem, and a fold within her margin lacks it.
   claim if succeeds and Strand.parse(sequence, keep_unpaired) returns parsed {
     every judgment in result.judgments {
@@ -55,6 +66,19 @@ export fn analyze(
             and model.energy_of(parsed, energies, other) <= result.fold.energy + margin {
           not ban.lacks_some(judgment.stem.run(), other)
             and not ban.lacks_all(judgment.stem.run(), other)
+        }
+      }
+    }
+  }
+
+  // The same harm, for a core that she builds on.
+  claim if succeeds and Strand.parse(sequence, keep_unpaired) returns parsed {
+    every judgment in result.judgments {
+      every other: List<Size?> {
+        if judgment.core is some(core)
+            and model.is_fold(parsed, other)
+            and model.energy_of(parsed, energies, other) <= result.fold.energy + margin {
+          not ban.lacks_some(core, other)
         }
       }
     }

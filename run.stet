@@ -20,6 +20,11 @@ pub spec fn Run.has(self, first: Int, last: Int) -> Bool {
   @outer.first <= first < @past() and last == @facing(first)
 }
 
+// Whether the run has a pair, and each of its pairs is one of the other's.
+pub spec fn Run.is_part_of(self, whole: Run) -> Bool {
+  @length > 0 and whole.has(@outer.first, @outer.last) and @past() <= whole.past()
+}
+
 // Returns the pair that lies `depth` pairs inside the outermost.
 pub fn Run.pair(self, depth: Size) -> Pair {
   Pair { first: @outer.first + depth, last: @outer.last - depth }
