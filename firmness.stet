@@ -173,7 +173,7 @@ fn longest_kept(stem: Run, partners: [Size?]) -> Run {
 
     invariant start == 0 or not has_pair(stem, partners, stem.outer.first + start - 1)
 
-    // No run that has ended by here is preferred to `longest`.
+    // `longest` is empty only until the fold has one of the pairs.
     invariant if longest.length > 0 {
       is_kept(longest, stem, partners) and longest.outer.first <= stem.outer.first + start
     } else {
@@ -182,6 +182,7 @@ fn longest_kept(stem: Run, partners: [Size?]) -> Run {
       }
     }
 
+    // No run that has ended by here is preferred to `longest`.
     invariant every other: Run {
       if is_kept(other, stem, partners) and other.past() <= stem.outer.first + depth {
         is_preferred(longest, other)
