@@ -204,7 +204,12 @@ pub fn describe(strand: Strand, energies: EnergyTable, partners: List<Size?>) ->
   Fold { partners, pairs, stems, loops, energy }
 }
 
-pub fn Stem.run(self) -> Run { Run { outer: @outer, length: @length } }
+pub fn Stem.run(self) -> Run {
+  // The claims about a stem go through this too, so they couldn't see a slip here.
+  claim result.outer == @outer and result.length == @length
+
+  Run { outer: @outer, length: @length }
+}
 
 fn kind_of(strand: Strand, first: Int, last: Int) -> PairKind {
   strand.pairing(first, last) else panic("the fold's pairs have been checked")
