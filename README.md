@@ -168,6 +168,7 @@ which an error's `failed()` returns. `CheckDesignFailure` has those and `BadDesi
 | 1,000 random bases, with the same lists | 80 ms | 2 s |
 | 1,000 random bases, with lists that go to size 1,000 | 0.5 s | 11 s |
 | The same long lists, and a contrived fold of 249 stems | 0.5 s | 33 s |
+| The same long lists, and 142 stems that each take a search for a core | 0.5 s | 39 s |
 
 `check_design` takes a search for each mark that the best fold keeps, so a `?` saves time. These
 designs are the best fold itself, with no `?`:
@@ -199,6 +200,10 @@ model.stet defines them, and a design's brackets as notation.stet does.
   the best that lacks all of it. Each stem gets the verdict that those two energies call for.
 - No fold within your margin lacks any pair of a stem that's called firm. If one lacks a pair of your
   fold, that pair's stem is reported, and isn't called firm.
+- No fold within your margin lacks any pair of a core. A core is an unbroken run of its own stem's
+  pairs, is shorter than that stem, and is whole in its `rival`.
+- It's the longest such run, and the outermost of equally long ones. Only a partly rivaled stem has
+  one, and it goes without only if a fold within your margin lacks part of that run.
 - In the fold and in each rival, `pairs` has just its pairs, in order, and each is in exactly one of
   the `stems`. A stem goes as far out and as far in as the pairs do.
 - Each stem has the energy of its own stacks and ends. The loop that's listed beside it is the one
@@ -230,12 +235,13 @@ checks are proved to pass.
 `InvalidArgument` comes before `UnequalTwins`, calls from several threads at once, the small caller,
 and that model.stet is the model above. The tests below use random made-up tables, and score folds by
 definitions of their own.
-- Folds, rivals and verdicts match an exhaustive search at up to 16 bases.
+- Folds, rivals, verdicts and cores match an exhaustive search at up to 16 bases.
 - Folds and rivals match the plain recurrences pair for pair at up to 49 bases, on tables that are
   drawn to tie inside multiloops too.
 - From Rust, each part of a fold is scored afresh at up to 1,000 bases, and of a rival at up to 286,
   with lists that may be longer than the sequence.
 - From Rust, a slow search finds no better fold at up to 284 bases, and no better rival at up to 128.
+  It agrees on cores at up to 128 too.
 - A design's whole answer matches the exhaustive search at up to 16 bases. From Rust, the slow search
   finds no better match, and no better breaker for a few of its marks, at up to 128.
 
