@@ -185,25 +185,28 @@ at 1,000 bases, unless you set `stet::Limits::loop_threads`. To stop a long call
 `--cancelable`, and set `stet::Limits::time` or `stop_when`.
 
 ## What's proved
-These hold for every sequence, table, restriction, margin and design, with folds and energies as
-model.stet defines them, and a design's brackets as notation.stet does.
+These hold for every call that isn't rejected as `InvalidArgument` (see Limits). Folds and energies
+are as model.stet defines them, and a design's brackets as notation.stet does.
 - A call ends, and doesn't abort. It answers unless it refuses the sequence, the restrictions, a
-  table's twins or a design. It refuses the first two only as Limits says, and for a reason that's
-  true. Otherwise they're read as given.
+  table's twins or a design.
+- A sequence or a restriction is refused just when Limits says, and the reason that you're given is
+  true. Otherwise it's read as you gave it.
 - No fold or verdict comes from a table in which a stack differs from its twin.
 - An `UnequalTwins` has two entries that are twins, with the two different energies that your table
-  has for them, and no earlier entry differs from its twin. It never hides a `BadStrand`.
+  has for them, and no earlier entry differs from its twin. A bad sequence or restriction is
+  reported first.
 - The fold and each rival have only allowed pairs, and none that cross.
 - No fold that your table and restrictions allow has a lower energy than the one reported, and none
   with the same energy wins by the rule for ties. That leaves just one right answer.
 - In the same way, each `rival` is the best fold that lacks part of its stem, and each `full_rival` is
   the best that lacks all of it. Each stem gets the verdict that those two energies call for.
-- No fold within your margin lacks any pair of a stem that's called firm. If one lacks a pair of your
-  fold, that pair's stem is reported, and isn't called firm.
-- No fold within your margin lacks any pair of a core. A core is an unbroken run of its own stem's
-  pairs, is shorter than that stem, and is whole in its `rival`.
-- It's the longest such run, and the outermost of equally long ones. Only a partly rivaled stem has
-  one, and it goes without only if a fold within your margin lacks part of that run.
+- No fold within your margin lacks any pair of a stem that's called firm. If one lacks a pair of the
+  best fold, that pair's stem is reported, and isn't called firm.
+- No fold within your margin lacks any pair of a core.
+- A core is the longest unbroken run of its stem's pairs that `rival` keeps, and the outermost of
+  equally long ones. It's shorter than the stem.
+- Only a partly rivaled stem has a core, and it has one whenever that run is firm. Shorter runs
+  aren't tried, so a stem with no core may still have firm pairs.
 - In the fold and in each rival, `pairs` has just its pairs, in order, and each is in exactly one of
   the `stems`. A stem goes as far out and as far in as the pairs do.
 - Each stem has the energy of its own stacks and ends. The loop that's listed beside it is the one
@@ -211,8 +214,8 @@ model.stet defines them, and a design's brackets as notation.stet does.
   which is what your table gives the fold's pairs.
 
 For a design:
-- It's refused just when Check a design says, with the first reason that's true and the right
-  position, lengths or pair. A `BadDesign` never hides a `BadStrand` or an `UnequalTwins`.
+- It's refused just when it has a fault that's listed under Check a design. You get the first such
+  fault, with the right position, lengths or pair. A `BadStrand` or an `UnequalTwins` comes before it.
 - Its marks are just the pairs and dots that you wrote, in order.
 - The best fold is the best of all, the match is the best that matches, the rival is the best that
   doesn't, and each breaker is the best that breaks its mark, ties included. A rival or a breaker is
