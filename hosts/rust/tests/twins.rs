@@ -1,8 +1,11 @@
 //! Tables in which a stack may differ from its twin. All energies are made up.
+use common::readme_table;
 use stet_rnafold::PairKind::{self, Au, Cg, Gc, Gu, Ua, Ug};
 use stet_rnafold::{analyze, fold, AnalyzeFailure, BadStrand, EnergyTable, Firmness};
 use stet_rnafold::{FoldFailure, StackEntry, UnequalTwins};
 use workbench::dot_bracket;
+
+mod common;
 
 /// The outer pair, the inner pair and the energy.
 type Entry = (PairKind, PairKind, i64);
@@ -10,21 +13,11 @@ type Entry = (PairKind, PairKind, i64);
 /// The table in the README's example, with some stacks changed.
 fn table_with(changes: &[Entry]) -> EnergyTable {
     let index = |pair| [Au, Cg, Gc, Ua, Gu, Ug].iter().position(|&kind| kind == pair).unwrap();
-    let mut stack = [[-250; 6]; 6];
+    let mut table = readme_table();
     for &(outer, inner, energy) in changes {
-        stack[index(outer)][index(inner)] = energy;
+        table.stack[index(outer)][index(inner)] = energy;
     }
-    EnergyTable {
-        stack,
-        stem_end: [50, 0, 0, 50, 50, 50],
-        hairpin: vec![0, 0, 0, 540, 480, 650],
-        bulge: vec![0, 380, 320],
-        interior: vec![0, 0, 150, 170, 200],
-        asymmetry: vec![0, 60, 120],
-        multiloop: 340,
-        multiloop_stem: 40,
-        multiloop_base: 0,
-    }
+    table
 }
 
 fn assert_folds(sequence: &str, table: &EnergyTable, drawing: &str, energy: i64) {

@@ -1,4 +1,21 @@
-//! What the tests share.
+//! What the tests share. Each file of tests uses only some of it.
+#![allow(dead_code)]
+use stet_rnafold::EnergyTable;
+
+/// The made-up table in the README's example.
+pub fn readme_table() -> EnergyTable {
+    EnergyTable {
+        stack: [[-250; 6]; 6],
+        stem_end: [50, 0, 0, 50, 50, 50],
+        hairpin: vec![0, 0, 0, 540, 480, 650],
+        bulge: vec![0, 380, 320],
+        interior: vec![0, 0, 150, 170, 200],
+        asymmetry: vec![0, 60, 120],
+        multiloop: 340,
+        multiloop_stem: 40,
+        multiloop_base: 0,
+    }
+}
 
 /// The row and column of the twin of `stack[outer][inner]`.
 pub fn twin_of(outer: usize, inner: usize) -> (usize, usize) {
