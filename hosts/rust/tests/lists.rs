@@ -65,3 +65,24 @@ fn one_entry_or_only_zeros_or_any_asymmetry_is_accepted() {
     assert_eq!(energy("hairpin", &[0, 0]), -750);
     assert_eq!(energy("asymmetry", &[60, 120]), -270);
 }
+
+#[test]
+fn a_list_is_rejected_just_when_it_charges_a_loop_that_cannot_exist() {
+    for (name, smallest) in [("hairpin", 3), ("bulge", 1), ("interior", 2), ("asymmetry", 0)] {
+        // These are all the lists of up to five entries that are each -1, 0 or 1.
+        for size in 1..=5 {
+            for digits in 0..3i64.pow(size) {
+                let entries: Vec<_> = (0..size).map(|at| digits / 3i64.pow(at) % 3 - 1).collect();
+                if size > 1 && entries.iter().take(smallest).any(|&energy| energy != 0) {
+                    assert_rejected(HAIRPIN, name, &entries);
+                } else {
+                    let table = with_list(name, &entries);
+                    let best = fold(HAIRPIN, &table, &[]).unwrap();
+                    assert_eq!(analyze(HAIRPIN, &table, &[], 100).unwrap().fold, best);
+                    let checked = check_design(HAIRPIN, &table, &[], 100, "????????????");
+                    assert_eq!(checked.unwrap().fold, best);
+                }
+            }
+        }
+    }
+}
