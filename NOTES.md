@@ -21,7 +21,7 @@ the ticket's definition, and could take a search for each pair.
    A core is a shorter stem that's called firm, so this goes for cores too.
 5. **A stem is only doubted for a reason:** I'm shown the fold within my margin that lacks it.
 6. **The same question always gets the same answer,** even when folds tie.
-7. **A question within the limits always gets an answer,** unless rule 8 refuses its table, or
+7. **A question within the limits always gets an answer,** unless rule 8 or 16 refuses its table, or
    rule 13 its design.
 8. **I never get a fold or a verdict from a table in which a stack differs from its twin,** whatever
    the sequence is. The twin is the same stack read from the other strand, as `stack[UA][CG]` is of
@@ -42,3 +42,6 @@ the ticket's definition, and could take a search for each pair.
     the rival that I'm shown.** It's the longest such run, and the outermost of equally long ones.
     A partly rivaled stem has one unless rule 4 forbids it, and no other stem does.
 15. **A core changes no fold, energy, rival, verdict or refusal.**
+16. **I never get a fold or a verdict from a table that breaks the rule for lists,** whatever the
+    sequence is, and my table is never repaired. In a list of more than one entry, each entry for a
+    size that no loop can have is 0: 0 to 2 for hairpins, 0 for bulges, and 0 and 1 for interior loops.

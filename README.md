@@ -130,13 +130,23 @@ every other refusal, for the first of these that's true:
   Reorder such a table first (see Twin stacks).
 - A **hairpin** or a **bulge** costs by its size, and an **interior loop** by its size and the
   difference between its sides. Those lists are indexed from size 0, and the last entry holds for all
-  larger sizes. No loop is too large to be considered.
+  larger sizes (see Loop lists). No loop is too large to be considered.
 - A **multiloop** costs a fixed amount, plus an amount for each stem that meets it and each unpaired
   base. Bases outside every pair cost nothing, so the open chain is 0.
 - There are no dangling ends, mismatches, special loops, stacking across a bulge or between stems, or
   pseudoknots. So a published table won't give quite the published energies.
 - **Ties:** at the first position from the 5' end where two folds differ, the one that pairs it with
   the farther base wins, and leaving it unpaired loses.
+
+## Loop lists
+**In a list of more than one entry, each entry for a size that no loop can have must be 0.** Those
+sizes are 0 to 2 in `hairpin`, 0 in `bulge`, and 0 and 1 in `interior`. So hairpins that cost 540, 480
+and 650 from size 3 are written `0, 0, 0, 540, 480, 650`. `asymmetry` has no such sizes.
+
+All three calls reject any other table as `InvalidArgument`, whatever the sequence is, and the message
+names the list. It may have been copied from its first real size. The library never shifts it back.
+
+**A shifted list that happens to begin with zeros still passes,** and may give you a different verdict.
 
 ## Twin stacks
 A stack is the same whichever strand it's read from. So each entry of `stack` has a **twin**: swap
@@ -155,9 +165,10 @@ reversed inner pairs pass, if the right table is the same with its rows and colu
 ## Limits
 A sequence has at most 1,000 of the letters ACGU, in either case, and T is read as U. Anything else,
 or a restriction past its end, fails with a `BadStrand`. Positions count from 0. Energies are whole
-numbers within ±100,000 in a unit of your choice, no list may be empty, and the margin is 0 or more.
-A call that breaks one of those is rejected as `InvalidArgument`. So is a position over 2^56, such as
-the `usize` that's left when 0 - 1 wraps. Twins are only compared if none of that is wrong.
+numbers within ±100,000 in a unit of your choice, no list may be empty or break the rule under Loop
+lists, and the margin is 0 or more. A call that breaks one of those is rejected as `InvalidArgument`.
+So is a position over 2^56, such as the `usize` that's left when 0 - 1 wraps. Twins are only compared
+if none of that is wrong.
 
 In Rust, `BadStrand` and `UnequalTwins` are the two cases of `FoldFailure` and of `AnalyzeFailure`,
 which an error's `failed()` returns. `CheckDesignFailure` has those and `BadDesign`.
@@ -230,9 +241,9 @@ don't stop the call, and that the threads give what a plain loop would. They don
 takes. They're about the Stet code, and not the crate that's generated around it. And they can't show
 that model.stet and notation.stet say what this page does.
 
-**Checked on every call:** that the table and the margin are within Limits, and no position is over
-2^56, as they come in from Rust. Each fold is also checked again before it's returned, though those
-checks are proved to pass.
+**Checked on every call:** that the table and the margin are within Limits, including the rule for
+loop lists, and no position is over 2^56, as they come in from Rust. Each fold is also checked again
+before it's returned, though those checks are proved to pass.
 
 **Only tested:** the passing of values to and from Rust, the wording of a refusal, that an
 `InvalidArgument` comes before `UnequalTwins`, calls from several threads at once, the small caller,

@@ -115,20 +115,24 @@ fn random_table(edit rng: random.Rng) -> EnergyTable {
   EnergyTable {
     stack,
     stem_end,
-    hairpin: random_by_size(edit rng, scale),
-    bulge: random_by_size(edit rng, scale),
-    interior: random_by_size(edit rng, scale),
-    asymmetry: random_by_size(edit rng, scale),
+    hairpin: random_by_size(edit rng, scale, smallest: 3),
+    bulge: random_by_size(edit rng, scale, smallest: 1),
+    interior: random_by_size(edit rng, scale, smallest: 2),
+    asymmetry: random_by_size(edit rng, scale, smallest: 0),
     multiloop: random_energy(edit rng, scale),
     multiloop_stem: random_energy(edit rng, scale),
     multiloop_base: random_energy(edit rng, scale) / 2,
   }
 }
 
-fn random_by_size(edit rng: random.Rng, scale: Int) -> BySize {
+// Unless there's just one entry, those for the sizes below `smallest` have to be 0.
+fn random_by_size(edit rng: random.Rng, scale: Int, smallest: Size) -> BySize {
   var energies = List<Energy>()
   size = 1 + rng.below([3, 7, 20][rng.below(3)])
-  for _ in 0..size { energies.push(random_energy(edit rng, scale)) }
+  for at in 0..size {
+    energies.push(if size > 1 and at < smallest { 0 } else { random_energy(edit rng, scale) })
+  }
+
   energies
 }
 

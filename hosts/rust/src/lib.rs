@@ -9,8 +9,10 @@ struct Readme;
 /// MADE-UP energies of about the usual sizes, in hundredths of a kcal/mol. They weren't measured,
 /// so don't order an RNA on their word.
 pub fn made_up_table() -> EnergyTable {
-    // By size, up to 30 bases.
-    let rising = |base: i64, step: i64| (0..=30).map(|size| base + step * size).collect();
+    // By size, up to 30 bases, with 0 for the sizes that no such loop can have.
+    let rising = |smallest: i64, base: i64, step: i64| {
+        (0..=30).map(|size| if size < smallest { 0 } else { base + step * size }).collect()
+    };
     EnergyTable {
         stack: [
             // AU    CG    GC    UA    GU    UG
@@ -22,9 +24,9 @@ pub fn made_up_table() -> EnergyTable {
             [-50, -150, -150, -50, 0, 0],         // UG
         ],
         stem_end: [50, 0, 0, 50, 50, 50],
-        hairpin: rising(480, 10),
-        bulge: rising(300, 10),
-        interior: rising(140, 10),
+        hairpin: rising(3, 480, 10),
+        bulge: rising(1, 300, 10),
+        interior: rising(2, 140, 10),
         asymmetry: vec![0, 60, 120, 180, 240, 300],
         multiloop: 340,
         multiloop_stem: 40,

@@ -39,6 +39,7 @@ fn a_bad_strand_says_what_is_wrong() {
 fn a_bad_table_is_rejected() {
     for table in [
         EnergyTable { bulge: vec![], ..made_up_table() },
+        EnergyTable { hairpin: vec![0, 0, 0, 100_001], ..made_up_table() },
         EnergyTable { hairpin: vec![0, 100_001], ..made_up_table() },
         EnergyTable { stack: [[-100_001; 6]; 6], ..made_up_table() },
     ] {
@@ -56,10 +57,11 @@ fn a_bad_argument_is_rejected_before_unequal_twins() {
     table.stack[2][0] = -300;
     assert!(is_rejected(analyze("ACGU", &table, &[], -1)));
     assert!(is_rejected(fold("ACGU", &table, &[usize::MAX])));
+    assert!(is_rejected(fold("ACGU", &EnergyTable { bulge: vec![1, 1], ..table.clone() }, &[])));
     assert!(is_rejected(fold("ACGU", &EnergyTable { bulge: vec![], ..table }, &[])));
 }
 
-/// Every energy in the table.
+/// Every energy in the table, but for the entries that have to be 0.
 fn entries(table: &mut EnergyTable) -> Vec<&mut i64> {
     let EnergyTable {
         stack,
@@ -72,7 +74,8 @@ fn entries(table: &mut EnergyTable) -> Vec<&mut i64> {
         multiloop_stem,
         multiloop_base,
     } = table;
-    let lists = [hairpin, bulge, interior, asymmetry].into_iter().flatten();
+    let lists = [&mut hairpin[3..], &mut bulge[1..], &mut interior[2..], asymmetry];
+    let lists = lists.into_iter().flatten();
     let multiloop = [multiloop, multiloop_stem, multiloop_base];
     stack.iter_mut().flatten().chain(stem_end).chain(lists).chain(multiloop).collect()
 }

@@ -24,8 +24,9 @@ impl Rng {
         low + self.below((high - low + 1) as usize) as i64
     }
 
-    /// The list may be short, about as long as the sequence, or longer.
-    fn by_size(&mut self, range: (i64, i64), length: usize) -> Vec<i64> {
+    /// The list may be short, about as long as the sequence, or longer. Unless it has just one
+    /// entry, those for the sizes below `smallest` have to be 0.
+    fn by_size(&mut self, range: (i64, i64), length: usize, smallest: usize) -> Vec<i64> {
         let size = match self.below(4) {
             0 => 1 + self.below(40),
             1 => length - 8 + self.below(12),
@@ -35,6 +36,9 @@ impl Rng {
 
         // One size gets a reward, so that a loop of that size may win however large it is.
         list[self.below(size)] = -range.1.abs();
+        if size > 1 {
+            list[..smallest.min(size)].fill(0);
+        }
         list
     }
 }
@@ -75,10 +79,10 @@ fn draw(seed: u64, length: usize) -> Question {
     let table = EnergyTable {
         stack: with_equal_twins([(); 6].map(|_| [(); 6].map(|_| rng.energy(stacks)))),
         stem_end: [(); 6].map(|_| rng.energy(ends)),
-        hairpin: rng.by_size(range, length),
-        bulge: rng.by_size(range, length),
-        interior: rng.by_size(range, length),
-        asymmetry: rng.by_size(range, length),
+        hairpin: rng.by_size(range, length, 3),
+        bulge: rng.by_size(range, length, 1),
+        interior: rng.by_size(range, length, 2),
+        asymmetry: rng.by_size(range, length, 0),
         multiloop: rng.energy(range),
         multiloop_stem: rng.energy(range),
         multiloop_base: rng.energy(range),
