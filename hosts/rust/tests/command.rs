@@ -173,3 +173,27 @@ fn a_refusal_of_a_design_says_what_is_wrong() {
     assert_eq!(run(&mut workbench(&["ACGU", "0", "--design"])), refusal(USAGE));
     assert_eq!(run(&mut workbench(&["ACGU", "--design", "...."])), refusal(USAGE));
 }
+
+#[test]
+fn both_reports_say_which_bases_were_kept_unpaired() {
+    let kept = "Kept unpaired: 5 6 7 8 9. This report supposes that they can't pair.";
+    let (sequence, design) = ("GACGGGUCGCCCGUC", "(((((.....)))))");
+    let question = [sequence, "100", "9", "5", "6", "7", "8", "5"];
+    assert_eq!(
+        design_lines(&[&question[..], &["--design", design]].concat()),
+        [
+            kept,
+            "The design is firm: every fold within the margin matches it.",
+            "GACGGGUCGCCCGUC",
+            "(((((.....)))))  design",
+            "                 every mark is firm",
+            "(((((.....)))))  best fold   -470",
+            "(((((.....)))))  match       -470",
+            ".((((.....)))).  rival       -220",
+        ]
+    );
+    assert_eq!(run(&mut workbench(&question)).1.lines().nth(1), Some(kept));
+
+    let unrestricted = design_lines(&[sequence, "100", "--design", design]);
+    assert_eq!(unrestricted[0], "The design is missed: no fold within the margin matches it.");
+}
