@@ -197,3 +197,26 @@ fn both_reports_say_which_bases_were_kept_unpaired() {
     let unrestricted = design_lines(&[sequence, "100", "--design", design]);
     assert_eq!(unrestricted[0], "The design is missed: no fold within the margin matches it.");
 }
+
+#[test]
+fn every_report_names_just_the_bases_that_were_kept_unpaired() {
+    // These are all the lists of up to three of these positions, in any order and with repeats.
+    let positions = ["0", "5", "11"];
+    for size in 0..=3 {
+        for digits in 0..3usize.pow(size) {
+            let kept: Vec<_> = (0..size).map(|at| positions[digits / 3usize.pow(at) % 3]).collect();
+            let rising: Vec<_> = positions.into_iter().filter(|at| kept.contains(at)).collect();
+            let rising = rising.join(" ");
+            let line =
+                format!("Kept unpaired: {rising}. This report supposes that they can't pair.");
+
+            for design in [&[][..], &["--design", "?(((....)))?"], &["--design", "............"]] {
+                let args = [&["GGGGAAAACCCC", "100"], &kept[..], design].concat();
+                let (code, output, _) = run(&mut workbench(&args));
+                let found = output.lines().enumerate().filter(|(_, text)| text.contains("Kept"));
+                let expected = (size > 0).then_some((1, line.as_str()));
+                assert_eq!((code, Vec::from_iter(found)), (Some(0), Vec::from_iter(expected)));
+            }
+        }
+    }
+}
