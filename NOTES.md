@@ -45,3 +45,7 @@ the ticket's definition, and could take a search for each pair.
 16. **I never get a fold or a verdict from a table that breaks the rule for lists,** whatever the
     sequence is, and my table is never repaired. In a list of more than one entry, each entry for a
     size that no loop can have is 0: 0 to 2 for hairpins, 0 for bulges, and 0 and 1 for interior loops.
+
+## Other rules
+- When any base is kept unpaired, the second line of both of the small caller's reports says which,
+  with the positions rising and each given once. With none, there's no such line.

@@ -5,6 +5,10 @@ the sequence, your table of energies and any bases to keep unpaired. It returns 
 of each stem and loop, and how firm each stem is. It can also check the fold that you designed. It has
 no energies of its own, and **every energy in this repository is made up.**
 
+**Keep unpaired only bases that can't pair in the lab.** Every fold and verdict supposes that they
+can't, so a hairpin may be firm only because of them. Check the bases that you only hope stay free
+with a design's dots (see Check a design).
+
 ## Try it
 ```sh
 stet build --lib rust rnafold.stet -o dist/rust
@@ -13,6 +17,7 @@ cargo run -q --manifest-path hosts/rust/Cargo.toml -- GCGCGAAAACGCGCAAGGGGAAAACC
 That runs the small caller in hosts/rust, with a margin of 100, and keeps position 0 unpaired:
 ```text
 MADE-UP energies, in 0.01 kcal/mol. Positions count from 0.
+Kept unpaired: 0. This report supposes that they can't pair.
 GCGCGAAAACGCGCAAGGGGAAAACCCCCAA
 .((((....))))...((((....))))...  -760
   -900  stem 1-12 of length 4

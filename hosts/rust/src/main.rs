@@ -1,4 +1,5 @@
 //! Folds a sequence with made-up energies, and prints what the library found.
+use std::collections::BTreeSet;
 use std::io::{self, ErrorKind, Write};
 use std::{env, error::Error, process::ExitCode};
 use stet_rnafold::{analyze, check_design};
@@ -40,15 +41,29 @@ fn run(args: &[String], out: &mut impl Write) -> Result<(), Box<dyn Error>> {
 
     if let Some(design) = design {
         let appraisal = check_design(sequence, &made_up_table(), &keep_unpaired, margin, design)?;
+        print_heading(out, &keep_unpaired)?;
         return Ok(print_appraisal(out, sequence, design, &appraisal)?);
     }
 
     let analysis = analyze(sequence, &made_up_table(), &keep_unpaired, margin)?;
     let best = &analysis.fold;
-    writeln!(out, "{HEADING}")?;
+    print_heading(out, &keep_unpaired)?;
     writeln!(out, "{sequence}\n{}  {}", dot_bracket(best), best.energy)?;
     print_parts(out, best)?;
     print_judgments(out, &analysis)?;
+    Ok(())
+}
+
+/// Says what every report rests on.
+fn print_heading(out: &mut impl Write, keep_unpaired: &[usize]) -> io::Result<()> {
+    writeln!(out, "{HEADING}")?;
+    if !keep_unpaired.is_empty() {
+        write!(out, "Kept unpaired:")?;
+        for at in BTreeSet::from_iter(keep_unpaired) {
+            write!(out, " {at}")?;
+        }
+        writeln!(out, ". This report supposes that they can't pair.")?;
+    }
     Ok(())
 }
 
@@ -98,7 +113,7 @@ fn print_appraisal(
         Verdict::Contested => "contested: some folds within the margin match it, and some don't",
         Verdict::Missed => "missed: no fold within the margin matches it",
     };
-    writeln!(out, "{HEADING}\nThe design is {verdict}.")?;
+    writeln!(out, "The design is {verdict}.")?;
     writeln!(out, "{sequence}\n{design}  design")?;
 
     let mut pointers = vec![' '; design.len()];

@@ -145,8 +145,9 @@ fn both_ends_of_a_pair_that_is_not_firm_are_pointed_out() {
 fn a_design_is_checked_with_the_bases_that_are_kept_unpaired() {
     let design = "((((....))))............";
     let lines = design_lines(&["GGGGAAAACCCCAAGCAAAAAUGC", "100", "14", "--design", design]);
-    assert_eq!(lines[0], "The design is firm: every fold within the margin matches it.");
-    assert_eq!(lines[3], format!("{:24}  every mark is firm", ""));
+    assert_eq!(lines[0], "Kept unpaired: 14. This report supposes that they can't pair.");
+    assert_eq!(lines[1], "The design is firm: every fold within the margin matches it.");
+    assert_eq!(lines[4], format!("{:24}  every mark is firm", ""));
 }
 
 #[test]
