@@ -52,10 +52,10 @@ fn each_verdict_is_shown_with_its_rival() {
 }
 
 #[test]
-fn a_core_is_shown_only_while_it_is_firm() {
+fn the_core_that_is_shown_is_firm_at_that_margin() {
     let output = |margin| run(&mut workbench(&["GGCACAAAAGUGCC", margin])).1;
     assert!(output("270").ends_with("((((......))))  +270\nIts core 0-13 of length 4 is firm.\n"));
-    assert!(output("300").ends_with("((((......))))  +270\n"));
+    assert!(output("300").ends_with("((((......))))  +270\nIts core 1-12 of length 3 is firm.\n"));
 }
 
 #[test]
@@ -72,7 +72,8 @@ fn a_partial_rival_is_not_shown_as_the_most_that_a_stem_could_lose() {
     assert_eq!(
         output.split_once("Stem 1-19 ").unwrap().1,
         "may lose a few of its pairs, or most. The nearest fold that lacks any is\n\
-         ..(((((((...)))))))...........  +0\n"
+         ..(((((((...)))))))...........  +0\n\
+         Its core 6-14 of length 3 is firm.\n"
     );
 }
 

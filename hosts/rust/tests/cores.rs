@@ -73,7 +73,7 @@ fn a_firm_or_rivaled_stem_has_no_core() {
 }
 
 #[test]
-fn there_is_no_core_once_the_margin_reaches_a_fold_that_lacks_it() {
+fn a_core_shrinks_as_the_margin_reaches_folds_that_lack_it() {
     let (sequence, stem, rival) = ("GGCACAAAAGUGCC", run(0, 13, 5), ("((((......))))", -210));
 
     // This fold is 300 above the best, and frays at the end that the rival keeps.
@@ -81,5 +81,37 @@ fn there_is_no_core_once_the_margin_reaches_a_fold_that_lacks_it() {
     assert_eq!((dot_bracket(&other).as_str(), other.energy), (".((((....)))).", -480 + 300));
 
     assert_frays(judged(sequence, 299), stem, rival, Some(run(0, 13, 4)));
-    assert_frays(judged(sequence, 300), stem, rival, None);
+    assert_frays(judged(sequence, 300), stem, rival, Some(run(1, 12, 3)));
+    assert_frays(judged(sequence, 479), stem, rival, Some(run(1, 12, 2)));
+}
+
+#[test]
+fn several_folds_may_leave_equally_long_runs() {
+    let judgment = judged("GCAUACUAAAAAGUGUGC", 400);
+    assert_frays(judgment, run(0, 17, 7), ("((((((......))))))", -260), Some(run(1, 16, 2)));
+}
+
+#[test]
+fn a_core_may_lie_outside_the_longest_run_of_the_rival() {
+    // The rival leaves two runs of 3, and a fold that's exactly at the margin frays the outer one.
+    let judgment = judged("AGCGGGGCUCGGCUUUGC", 300);
+    assert_frays(judgment, run(1, 17, 7), (".(((.(((...))).)))", -130), Some(run(5, 13, 3)));
+}
+
+#[test]
+fn a_stem_with_no_firm_pair_has_no_core() {
+    let table = EnergyTable {
+        stack: [[-100; 6]; 6],
+        stem_end: [0; 6],
+        hairpin: vec![-500],
+        bulge: vec![0],
+        interior: vec![0],
+        asymmetry: vec![0],
+        multiloop: 0,
+        multiloop_stem: 0,
+        multiloop_base: 0,
+    };
+    let mut analysis = analyze("GCAAAAGC", &table, &[], 100).unwrap();
+    assert_eq!(analysis.fold.energy, -600);
+    assert_frays(analysis.judgments.remove(0), run(0, 7, 2), ("(......)", -500), None);
 }
