@@ -41,28 +41,23 @@ pub spec fn is_fair(strand: Strand, energies: EnergyTable, limit: Int, judgment:
     and (judgment.firmness == :firm) == (judgment.rival.energy > limit)
     and (judgment.firmness == :rivaled) == (judgment.full_rival.energy <= limit)
     and if judgment.firmness == :partly_rivaled {
-      is_core(strand, energies, limit, judgment.stem.run(), judgment.rival, judgment.core)
+      is_core(strand, energies, limit, judgment.stem.run(), judgment.core)
     } else {
       judgment.core is none
     }
 }
 
-// Whether this is what the rival leaves of the stem, and is firm, or is none and that isn't firm.
-spec fn is_core(
-  strand: Strand,
-  energies: EnergyTable,
-  limit: Int,
-  stem: Run,
-  rival: Fold,
-  found: Run?,
-) -> Bool {
-  if found is some(core) {
-    return is_longest_kept(core, stem, rival.partners) and is_firm(strand, energies, limit, core)
-  }
-
-  any remnant: Run {
-    is_longest_kept(remnant, stem, rival.partners) and not is_firm(strand, energies, limit, remnant)
-  }
+// Whether this is the longest firm run of the stem's pairs, and the outermost of equally long ones,
+// or is none and no run is firm.
+spec fn is_core(strand: Strand, energies: EnergyTable, limit: Int, stem: Run, found: Run?) -> Bool {
+  (if found is some(core) {
+    core.is_part_of(stem) and is_firm(strand, energies, limit, core)
+  })
+    and every other: Run {
+      if other.is_part_of(stem) and is_firm(strand, energies, limit, other) {
+        found is some(core) and is_preferred(core, other)
+      }
+    }
 }
 
 // Whether every fold with an energy up to `limit` has the whole run.
@@ -147,7 +142,7 @@ fn firm_core(
   proved require not lacks_all(stem, rival.partners)
   proved require -500_000_000 <= best_energy <= 0
   claim never panics
-  claim is_core(strand, energies, best_energy + margin, stem, rival, result)
+  claim is_core(strand, energies, best_energy + margin, stem, result)
 
   remnant = longest_kept(stem, rival.partners)
 

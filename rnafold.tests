@@ -92,7 +92,7 @@ test "each verdict is what the folds within the margin say" (seed: u32) {
   }
 }
 
-test "a core is the rival's longest run, if every fold within the margin has it" (seed: u32) {
+test "a core is the longest run that every fold within the margin has" (seed: u32) {
   var rng = random.new(seed)
   for length in 12..=16 {
     // Stems only grow long enough to fray where stacks pay.
@@ -117,14 +117,13 @@ test "a core is the rival's longest run, if every fold within the margin has it"
 
 // A stem's core, worked out from all the folds within the margin.
 fn core_among(close: [Candidate], outer: Pair, pairs: Size) -> Run? {
-  if close.any(other => other.pairs_kept(outer.first, outer.last, pairs) == 0) { return none }
+  runs = close[0].runs_kept(outer.first, outer.last, pairs).filter(((start, end, size)) => {
+    close.all(other => other.pairs_kept(start, end, size) == size)
+  })
 
-  lacking_one = close.filter(other => other.pairs_kept(outer.first, outer.last, pairs) < pairs)
-  rival = try exhaustive.best_if_any(lacking_one)
-  runs = rival.runs_kept(outer.first, outer.last, pairs)
-  (first, last, length) = runs.min_by(((start, _, size)) => (-size, start))
-    else panic("every close fold has one of the pairs")
-  if close.any(other => other.pairs_kept(first, last, length) < length) { return none }
+  // A firm stem has no core, and a rivaled one has no such run.
+  (first, last, length) = try runs.min_by(((start, _, size)) => (-size, start))
+  if length == pairs { return none }
 
   Run { outer: Pair { first, last }, length }
 }

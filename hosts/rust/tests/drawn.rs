@@ -1,6 +1,7 @@
 //! Draws questions up to the library's limits, scores each answer afresh, and looks for a better
 //! one. All energies are made up.
 use common::twin_of;
+use std::collections::BTreeSet;
 use stet_rnafold::{analyze, check_design, fold, EnergyTable, Firmness, Fold, LoopKind};
 use stet_rnafold::{Mark, Pair, Run, Stem, MAX_LENGTH};
 
@@ -308,8 +309,8 @@ fn no_rival_in_a_long_sequence_is_overlooked() {
 }
 
 #[test]
-fn a_core_in_a_long_sequence_is_given_just_when_it_is_firm() {
-    let (mut given, mut withheld) = (0, 0);
+fn a_core_in_a_long_sequence_is_the_longest_firm_run() {
+    let (mut left_by_rival, mut shorter, mut withheld) = (0, 0, 0);
     for seed in 700..940 {
         // Stems seldom fray under a drawn table, so half of the questions get the small caller's.
         let mut question = draw(seed, 50 + 2 * (seed as usize % 40));
@@ -328,21 +329,31 @@ fn a_core_in_a_long_sequence_is_given_just_when_it_is_firm() {
 
         let Stem { outer, length, .. } = judgment.stem;
         let pairs: Vec<_> = (0..length).map(|at| (outer.first + at, outer.last - at)).collect();
-        let runs = pairs.split(|&(first, last)| judgment.rival.partners[first] != Some(last));
-        let left = runs.min_by_key(|run| length - run.len()).unwrap();
-        let core = Run { outer: Pair { first: left[0].0, last: left[0].1 }, length: left.len() };
-        let nearest = left.iter().map(|&pair| question.lowest_energy(&[pair])).min().unwrap();
+        let without: Vec<_> = pairs.iter().map(|&pair| question.lowest_energy(&[pair])).collect();
+        let depths = Vec::from_iter(0..length);
+        let longest_run = |has: &dyn Fn(usize) -> bool| {
+            let run = depths.split(|&at| !has(at)).min_by_key(|run| length - run.len()).unwrap();
+            let (first, last) = pairs[*run.first()?];
+            Some(Run { outer: Pair { first, last }, length: run.len() })
+        };
+        let left = longest_run(&|at| judgment.rival.partners[pairs[at].0] == Some(pairs[at].1));
 
-        // These are the first and last margins at which the stem is partly rivaled.
+        // The core can only change where the margin reaches a fold that lacks one more pair.
+        let partly_rivaled = judgment.rival.energy..judgment.full_rival.energy;
+        let edges = without.iter().chain([&partly_rivaled.end]).flat_map(|&edge| [edge - 1, edge]);
         let best = question.lowest_energy(&[]);
-        for limit in [judgment.rival.energy, judgment.full_rival.energy - 1] {
-            let expected = (nearest > limit).then_some(core);
+        for limit in BTreeSet::from_iter(edges.filter(|limit| partly_rivaled.contains(limit))) {
+            let expected = longest_run(&|at| without[at] > limit);
             assert_eq!(longest_stem(limit - best).unwrap().core, expected, "seed {seed}");
-            given += usize::from(expected.is_some());
-            withheld += usize::from(expected.is_none());
+            match expected {
+                None => withheld += 1,
+                _ if expected == left => left_by_rival += 1,
+                _ => shorter += 1,
+            }
         }
     }
-    assert!(given >= 10 && withheld >= 10, "the draws no longer give stems that fray");
+    let counts = [left_by_rival, shorter, withheld];
+    assert!(counts.iter().all(|&count| count >= 10), "the draws give too few of some: {counts:?}");
 }
 
 /// Draws a design from the fold that another table gives, with `?` for many of its marks.
