@@ -1,13 +1,7 @@
 # Notes
 
 ## Open questions
-**When what the rival leaves of a stem isn't firm, should a shorter core be looked for?** The ticket
-for cores takes away just the pairs that the rival lacks, and calls the rest firm. But another fold
-within the margin may lack some of the rest. With the small caller's table, GGCACAAAAGUGCC at a margin
-of 300 would get the core 0-13 of length 4, though `.((((....)))).` is at +300. That breaks rule 4, so
-**such a stem gets no core.** It's common: 648 of 1,672 partly rivaled stems, in random hairpins of 4
-to 10 pairs at a margin of 200. Each of those had a shorter run that's firm. Finding it would change
-the ticket's definition, and could take a search for each pair.
+None.
 
 ## Rules that must always hold
 1. **The fold is a real one.** No pairs cross, no base has two partners, only bases that can pair
@@ -39,8 +33,9 @@ the ticket's definition, and could take a search for each pair.
     it has a character other than `(`, `)`, `.` and `?`, its length isn't the sequence's, a bracket
     has no partner, or no fold could have one of its pairs.
 14. **A core is an unbroken run of its own stem's pairs, is shorter than that stem, and is whole in
-    the rival that I'm shown.** It's the longest such run, and the outermost of equally long ones.
-    A partly rivaled stem has one unless rule 4 forbids it, and no other stem does.
+    the rival that I'm shown.** No fold within my margin lacks any of its pairs, no longer run of that
+    stem is firm, and it's the outermost of equally long ones. A partly rivaled stem has one unless
+    none of its pairs is firm, and no other stem does.
 15. **A core changes no fold, energy, rival, verdict or refusal.**
 16. **I never get a fold or a verdict from a table that breaks the rule for lists,** whatever the
     sequence is, and my table is never repaired. In a list of more than one entry, each entry for a

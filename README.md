@@ -74,7 +74,7 @@ while another fold within your margin lacks nearly the whole stem. To see which 
 check it as a design.
 
 A partly rivaled stem may also have a **firm core** (`core`), the shorter stem that you can build on.
-Take away the pairs that `rival` lacks. The core is the longest unbroken run that's left, or the
+It's the longest unbroken run of the stem's pairs that every fold within your margin has, or the
 outermost of equally long ones, and one pair is enough. It's a `Run`, which has its `outer` pair and
 its `length`. It has no energy, and isn't among the fold's `stems`. Firm and rivaled stems have none.
 The small caller prints it under the rival, as for GGCACAAAAGUGCC at a margin of 270:
@@ -82,9 +82,8 @@ The small caller prints it under the rival, as for GGCACAAAAGUGCC at a margin of
 ((((......))))  +270
 Its core 0-13 of length 4 is firm.
 ```
-**A core is only given if every fold within your margin has all of it.** At a margin of 300 that stem
-has none, since `.((((....)))).` is then within it too. A shorter run may still be firm, which checking
-the stem as a design will show.
+At a margin of 300, `.((((....)))).` is within it too, so the core is 1-12 of length 3. A partly
+rivaled stem has no core only if each of its pairs is missing from some fold within your margin.
 
 Only the best fold's own stems are judged. Even if all of them are firm, a fold within your margin
 may have another stem as well.
@@ -219,10 +218,9 @@ are as model.stet defines them, and a design's brackets as notation.stet does.
 - No fold within your margin lacks any pair of a stem that's called firm. If one lacks a pair of the
   best fold, that pair's stem is reported, and isn't called firm.
 - No fold within your margin lacks any pair of a core.
-- A core is the longest unbroken run of its stem's pairs that `rival` keeps, and the outermost of
-  equally long ones. It's shorter than the stem.
-- Only a partly rivaled stem has a core, and it has one whenever that run is firm. Shorter runs
-  aren't tried, so a stem with no core may still have firm pairs.
+- No longer run of its stem's pairs is firm, and nor is an equally long one that's farther out. A core
+  is shorter than its stem, and is whole in `rival`.
+- Only a partly rivaled stem has a core, and it has one whenever any of its pairs is firm.
 - In the fold and in each rival, `pairs` has just its pairs, in order, and each is in exactly one of
   the `stems`. A stem goes as far out and as far in as the pairs do.
 - Each stem has the energy of its own stacks and ends. The loop that's listed beside it is the one

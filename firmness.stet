@@ -29,8 +29,8 @@ pub data Judgment {
   rival: Fold,
   // The most stable fold that has none of them.
   full_rival: Fold,
-  // For a partly rivaled stem, the longest run of its pairs that `rival` has, or the outermost of
-  // equally long ones. It's only given if every fold within the margin has all of it.
+  // For a partly rivaled stem, the longest unbroken run of its pairs that every fold within the
+  // margin has, or the outermost of equally long ones. It's none if there's no such pair.
   core: Run?,
 }
 
@@ -63,10 +63,12 @@ spec fn is_core(strand: Strand, energies: EnergyTable, limit: Int, stem: Run, fo
 // Whether every fold with an energy up to `limit` has the whole run.
 spec fn is_firm(strand: Strand, energies: EnergyTable, limit: Int, part: Run) -> Bool {
   every other: List<Size?> {
-    if model.is_fold(strand, other) and model.energy_of(strand, energies, other) <= limit {
-      not lacks_some(part, other)
-    }
+    if is_within(strand, energies, limit, other) { not lacks_some(part, other) }
   }
+}
+
+spec fn is_within(strand: Strand, energies: EnergyTable, limit: Int, other: List<Size?>) -> Bool {
+  model.is_fold(strand, other) and model.energy_of(strand, energies, other) <= limit
 }
 
 // Whether the fold has this part of the stem, and any other that it has is shorter, or is as long
@@ -129,7 +131,7 @@ fn verdict(rival_gap: Int, full_rival_gap: Int, margin: Margin) -> Firmness {
   }
 }
 
-// Returns what the rival leaves of the stem, if that's firm.
+// Returns the longest run of the stem's pairs that every fold within the margin has.
 fn firm_core(
   strand: Strand,
   energies: EnergyTable,
@@ -138,25 +140,60 @@ fn firm_core(
   rival: Fold,
   margin: Margin,
 ) -> Run? {
-  proved require lies_in(stem, strand.size()), rival.partners.size == strand.size()
-  proved require not lacks_all(stem, rival.partners)
+  proved require lies_in(stem, strand.size())
+  proved require is_within(strand, energies, best_energy + margin, rival.partners)
   proved require -500_000_000 <= best_energy <= 0
   claim never panics
   claim is_core(strand, energies, best_energy + margin, stem, result)
 
-  remnant = longest_kept(stem, rival.partners)
+  // These are the pairs that all the close folds so far have, so the core is among them. Their
+  // longest run is either firm, or its search finds one more close fold, which rules some of it
+  // out.
+  var shared = copy rival.partners
+  loop {
+    invariant shared.size == strand.size()
+    invariant every part: Run {
+      if part.is_part_of(stem) and is_firm(strand, energies, best_energy + margin, part) {
+        not lacks_some(part, shared)
+      }
+    }
 
-  // The rival is only the nearest fold that lacks part of the stem. Another within the margin may
-  // lack other pairs, as when both ends fray, so what's left takes a search of its own.
-  nearest = search.best_fold(strand, energies, :whole_stem(remnant))
-  if nearest.energy - best_energy > margin { remnant } else { none }
+    decreases shared.count(partner => partner is not none)
+
+    candidate = try longest_kept(stem, shared)
+    nearest = search.best_fold(strand, energies, :whole_stem(candidate))
+    if nearest.energy - best_energy > margin { return candidate }
+    keep_shared(edit shared, nearest.partners)
+  }
+}
+
+// Takes out the partners that the other fold doesn't have.
+fn keep_shared(edit shared: [Size?], other: [Size?]) {
+  proved require shared.size == other.size
+  claim never panics
+  claim every at in 0..shared.size {
+    shared[at] == if (old shared)[at] == other[at] { other[at] } else { none }
+  }
+
+  claim if any at in 0..shared.size { shared[at] != (old shared)[at] } {
+    shared.count(partner => partner is not none)
+      < (old shared).count(partner => partner is not none)
+  }
+
+  for at, partner in other {
+    if shared[at] != partner { shared[at] = none }
+  }
 }
 
 // Returns the longest run of the stem's pairs that the fold has, and the outermost if they tie.
-fn longest_kept(stem: Run, partners: [Size?]) -> Run {
-  proved require lies_in(stem, partners.size), not lacks_all(stem, partners)
+fn longest_kept(stem: Run, partners: [Size?]) -> Run? {
+  proved require lies_in(stem, partners.size)
   claim never panics
-  claim is_longest_kept(result, stem, partners)
+  claim if result is some(part) {
+    is_longest_kept(part, stem, partners)
+  } else {
+    lacks_all(stem, partners)
+  }
 
   var longest = Run { outer: stem.outer, length: 0 }, start = 0
   for depth in 0..stem.length {
@@ -192,5 +229,5 @@ fn longest_kept(stem: Run, partners: [Size?]) -> Run {
     }
   }
 
-  longest
+  if longest.length > 0 { longest } else { none }
 }

@@ -22,7 +22,8 @@ pub data Analysis {
 }
 
 // Finds the same fold as `fold` does, and judges each of its stems against `margin`. That takes up
-// to three more searches for each stem, which run on several threads. It refuses the same inputs.
+// to two more searches for each stem, and for a core usually one or two, but at most one for each
+// of its stem's pairs. The stems are judged on several threads. It refuses the same inputs.
 export fn analyze(
   sequence: Str,
   energies: EnergyTable,

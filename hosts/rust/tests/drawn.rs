@@ -311,7 +311,7 @@ fn no_rival_in_a_long_sequence_is_overlooked() {
 #[test]
 fn a_core_in_a_long_sequence_is_the_longest_firm_run() {
     let (mut left_by_rival, mut shorter, mut withheld) = (0, 0, 0);
-    for seed in 700..940 {
+    for seed in 700..1500 {
         // Stems seldom fray under a drawn table, so half of the questions get the small caller's.
         let mut question = draw(seed, 50 + 2 * (seed as usize % 40));
         if seed % 2 == 1 {
