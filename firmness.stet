@@ -1,7 +1,7 @@
 // Judges how firm a stem is, by searching for the best folds without it.
 
 import ./ban { Ban, has_pair, lacks_all, lacks_some, lies_in }
-import ./breakdown { Fold, Stem }
+import ./breakdown { Fold, Stem, describe }
 import ./energies { EnergyTable }
 import ./model
 import ./run { Run }
@@ -71,6 +71,21 @@ spec fn is_within(strand: Strand, energies: EnergyTable, limit: Int, other: List
   model.is_fold(strand, other) and model.energy_of(strand, energies, other) <= limit
 }
 
+// Whether these partners have every run of the stem's pairs that's firm.
+spec fn has_firm_runs(
+  strand: Strand,
+  energies: EnergyTable,
+  limit: Int,
+  stem: Run,
+  partners: [Size?],
+) -> Bool {
+  partners.size == strand.size() and every part: Run {
+    if part.is_part_of(stem) and is_firm(strand, energies, limit, part) {
+      not lacks_some(part, partners)
+    }
+  }
+}
+
 // Whether the fold has this part of the stem, and any other that it has is shorter, or is as long
 // and lies farther in.
 spec fn is_longest_kept(part: Run, stem: Run, partners: [Size?]) -> Bool {
@@ -91,15 +106,15 @@ spec fn is_preferred(part: Run, other: Run) -> Bool {
 pub fn judge(
   strand: Strand,
   energies: EnergyTable,
-  best_energy: Int,
+  best: Fold,
   stem: Stem,
   margin: Margin,
 ) -> Judgment {
   require stem.length > 0
   proved require lies_in(stem.run(), strand.size())
-  proved require -500_000_000 <= best_energy <= 0
+  proved require -500_000_000 <= best.energy <= 0, best.partners.size == strand.size()
   claim never panics
-  claim result.stem == stem and is_fair(strand, energies, best_energy + margin, result)
+  claim result.stem == stem and is_fair(strand, energies, best.energy + margin, result)
 
   rival = search.best_fold(strand, energies, :whole_stem(stem.run()))
 
@@ -111,9 +126,9 @@ pub fn judge(
     search.best_fold(strand, energies, each_pair)
   }
 
-  firmness = verdict(rival.energy - best_energy, full_rival.energy - best_energy, margin)
+  firmness = verdict(rival.energy - best.energy, full_rival.energy - best.energy, margin)
   core = if firmness == :partly_rivaled {
-    firm_core(strand, energies, best_energy, stem.run(), rival, margin)
+    firm_core(strand, energies, best, stem.run(), rival, margin)
   } else {
     none
   }
@@ -135,34 +150,42 @@ fn verdict(rival_gap: Int, full_rival_gap: Int, margin: Margin) -> Firmness {
 fn firm_core(
   strand: Strand,
   energies: EnergyTable,
-  best_energy: Int,
+  best: Fold,
   stem: Run,
   rival: Fold,
   margin: Margin,
 ) -> Run? {
   proved require lies_in(stem, strand.size())
-  proved require is_within(strand, energies, best_energy + margin, rival.partners)
-  proved require -500_000_000 <= best_energy <= 0
+  proved require is_within(strand, energies, best.energy + margin, rival.partners)
+  proved require -500_000_000 <= best.energy <= 0, best.partners.size == strand.size()
   claim never panics
-  claim is_core(strand, energies, best_energy + margin, stem, result)
+  claim is_core(strand, energies, best.energy + margin, stem, result)
 
-  // These are the pairs that all the close folds so far have, so the core is among them. Their
-  // longest run is either firm, or its search finds one more close fold, which rules some of it
-  // out.
+  // These are the pairs that all the close folds so far have, so the core is among them.
   var shared = copy rival.partners
-  loop {
-    invariant shared.size == strand.size()
-    invariant every part: Run {
-      if part.is_part_of(stem) and is_firm(strand, energies, best_energy + margin, part) {
-        not lacks_some(part, shared)
-      }
-    }
 
+  // Some close folds are just the best one less a pair. In a long stem there may be hundreds, and
+  // scoring one takes far less time than searching for it.
+  for depth in 0..stem.length {
+    invariant has_firm_runs(strand, energies, best.energy + margin, stem, shared)
+
+    pair = stem.pair(depth)
+    var opened = copy best.partners
+    opened[pair.first] = none
+    opened[pair.last] = none
+    if describe(strand, energies, opened) is some(fold) and fold.energy <= best.energy + margin {
+      keep_shared(edit shared, opened)
+    }
+  }
+
+  // The longest run is either firm, or its search finds a close fold that rules some of it out.
+  loop {
+    invariant has_firm_runs(strand, energies, best.energy + margin, stem, shared)
     decreases shared.count(partner => partner is not none)
 
     candidate = try longest_kept(stem, shared)
     nearest = search.best_fold(strand, energies, :whole_stem(candidate))
-    if nearest.energy - best_energy > margin { return candidate }
+    if nearest.energy - best.energy > margin { return candidate }
     keep_shared(edit shared, nearest.partners)
   }
 }

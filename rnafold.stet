@@ -113,7 +113,7 @@ export fn analyze(
   strand = Strand.parse(sequence, keep_unpaired)
   twins.check(energies)
   best = search.best_fold(strand, energies, :nothing)
-  judgments = parallel.map(best.stems, stem => judge(strand, energies, best.energy, stem, margin))
+  judgments = parallel.map(best.stems, stem => judge(strand, energies, best, stem, margin))
   proof breakdown.pair_is_in_a_stem(strand, energies, best)
   prove every at, stem in best.stems { judgments[at].stem == stem }
   Analysis { fold: best, judgments }

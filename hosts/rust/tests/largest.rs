@@ -85,6 +85,24 @@ fn the_longest_stem_is_judged() {
 }
 
 #[test]
+fn a_long_stem_with_many_weak_pairs_gets_its_core() {
+    // An AU between two CGs opens for 560, and a CG between two others for 760.
+    let arm = format!("{}CCCCCCCCA{}CCC", "CCCA".repeat(60), "CCCA".repeat(61));
+    let other_arm: String =
+        arm.chars().rev().map(|base| if base == 'A' { 'U' } else { 'G' }).collect();
+    let sequence = format!("{arm}AAAA{other_arm}");
+    let judged =
+        |margin| analyze(&sequence, &made_up_table(), &[], margin).unwrap().judgments.remove(0);
+
+    let judgment = judged(560);
+    let Run { outer, length } = judgment.core.unwrap();
+    assert_eq!((judgment.stem.length, outer.first, length), (496, 240, 8));
+
+    let judgment = judged(760);
+    assert_eq!((judgment.firmness, judgment.core), (Firmness::PartlyRivaled, None));
+}
+
+#[test]
 fn a_list_that_repeats_its_last_entry_gives_the_same_fold() {
     let (sequence, short) = (scrambled(LONGEST), made_up_table());
     let mut long = short.clone();
