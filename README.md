@@ -59,6 +59,10 @@ fn main() -> Result<(), Box<dyn std::error::Error>> {
 ```
 `fold` returns just the fold, and is much quicker on a long sequence. `cargo doc` shows every field.
 
+**On Linux, link a plugin that holds this crate with `-z nodelete`, or never unload it.** A thread that
+has called the crate calls it again as it ends, and that crashes the process if the plugin is gone.
+With cargo, have the plugin's build.rs print `cargo:rustc-cdylib-link-arg=-Wl,-z,nodelete`.
+
 ## How firm a stem is
 | Verdict | Among the folds within your margin of the best |
 |-|-|
