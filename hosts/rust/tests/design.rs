@@ -87,6 +87,13 @@ fn a_close_fold_that_pairs_a_dot_contests_the_design() {
 }
 
 #[test]
+fn a_dot_on_a_base_that_is_kept_unpaired_is_a_firm_mark() {
+    let found = check_design("GGGGAAAACCCC", &made_up_table(), &[0], 100, ".(((....))).").unwrap();
+    let first = &found.marks[0];
+    assert_eq!((&first.mark, first.is_firm, &first.breaker), (&Mark::Unpaired(0), true, &None));
+}
+
+#[test]
 fn a_design_is_missed_until_the_margin_reaches_its_match() {
     for (margin, verdict) in [(309, Missed), (310, Contested), (i64::MAX, Contested)] {
         let found = check("GGGGAAAACCCC", "?(???????)??", margin);

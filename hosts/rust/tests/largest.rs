@@ -1,18 +1,12 @@
 //! Runs the longest sequences that the library takes. All energies are made up.
+use common::scrambled;
 use stet_rnafold::{analyze, check_design, fold, stet, EnergyTable, Firmness, Fold};
 use stet_rnafold::{Run, Verdict, MAX_LENGTH};
 use workbench::{dot_bracket, made_up_table};
 
-const LONGEST: usize = MAX_LENGTH as usize;
+mod common;
 
-fn scrambled(length: usize) -> String {
-    let mut state = 1u64;
-    let mut letter = || {
-        state = state.wrapping_mul(6364136223846793005).wrapping_add(1442695040888963407);
-        ['A', 'C', 'G', 'U'][(state >> 62) as usize]
-    };
-    (0..length).map(|_| letter()).collect()
-}
+const LONGEST: usize = MAX_LENGTH as usize;
 
 fn flat_table(energy: i64) -> EnergyTable {
     EnergyTable {

@@ -23,3 +23,13 @@ pub fn twin_of(outer: usize, inner: usize) -> (usize, usize) {
     const TURNED: [usize; 6] = [3, 2, 1, 0, 5, 4];
     (TURNED[inner], TURNED[outer])
 }
+
+/// Random bases, which are the same on every call.
+pub fn scrambled(length: usize) -> String {
+    let mut state = 1u64;
+    let mut letter = || {
+        state = state.wrapping_mul(6364136223846793005).wrapping_add(1442695040888963407);
+        ['A', 'C', 'G', 'U'][(state >> 62) as usize]
+    };
+    (0..length).map(|_| letter()).collect()
+}
