@@ -147,6 +147,9 @@ fn judge_mark(
     and is_bounded(result.breaker)
   claim result.is_firm == not is_within(result.breaker, best.energy + margin)
 
+  // A search is slow, so none is spent on a mark that no fold can break.
+  claim if result.breaker is none { search.best_if_any never called }
+
   // If the best fold breaks the mark, a search would only find it again.
   breaker: Fold? = if mark.is_broken_by(best.partners) {
     copy best
