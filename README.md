@@ -189,8 +189,9 @@ which an error's `failed()` returns. `CheckDesignFailure` has those and `BadDesi
 | The same long lists, and a contrived fold of 249 stems | 0.5 s | 33 s |
 | The same long lists, and 142 stems that each take a search for a core | 0.5 s | 39 s |
 
-`check_design` takes a search for each mark that the best fold keeps, so a `?` saves time. These
-designs are the best fold itself, with no `?`:
+`check_design` takes a search for each mark that the best fold keeps, so a `?` saves time. But a dot
+takes none if its base is kept unpaired, or has nothing to pair with. These designs are the best fold
+itself, with no `?`:
 
 | Measured on four cores | Marks | `check_design` |
 |-|-:|-:|
@@ -242,6 +243,7 @@ For a design:
 - The design, and each mark, is called firm just when no fold within your margin breaks it. If it
   isn't, the rival or the breaker is such a fold.
 - It's called missed just when the match is beyond your margin.
+- No search is made for the breaker of a mark that no fold can break.
 
 **Where the proofs stop:** they suppose that memory and the caller's stack don't run out, that you
 don't stop the call, and that the threads give what a plain loop would. They don't say how long a call

@@ -150,9 +150,13 @@ fn judge_mark(
   // A search is slow, so none is spent on a mark that no fold can break.
   claim if result.breaker is none { search.best_if_any never called }
 
+  proof dot_breaks_if_it_may_pair(strand, mark)
+
   // If the best fold breaks the mark, a search would only find it again.
   breaker: Fold? = if mark.is_broken_by(best.partners) {
     copy best
+  } else if mark is :unpaired(at) and not strand.has_possible_partner(at) {
+    none
   } else {
     search.best_if_any(strand, energies, :keeping(mark))
   }

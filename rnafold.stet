@@ -158,8 +158,9 @@ export fn fold(sequence: Str, energies: EnergyTable, keep_unpaired: [Size]) -> F
 
 // Checks whether the sequence forms the fold that's intended. `design` has a character for each
 // base: matching brackets for a pair, `.` for a base that's unpaired, and `?` for one that may do
-// anything. It restricts nothing. This takes up to one search for each pair and dot, which run on
-// several threads. It refuses what `analyze` does before it looks at the design.
+// anything. It restricts nothing. This takes up to one search for each pair, and for each dot on a
+// base that may pair. They run on several threads. It refuses what `analyze` does before it looks
+// at the design.
 export fn check_design(
   sequence: Str,
   energies: EnergyTable,

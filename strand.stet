@@ -126,3 +126,17 @@ pub fn Strand.pairing(self, first: Int, last: Int) -> PairKind? {
   if @is_kept_unpaired[first] or @is_kept_unpaired[last] { return none }
   pair_kind(@bases[first], @bases[last])
 }
+
+// Whether the base may pair with any other. One that's kept unpaired may not.
+pub fn Strand.has_possible_partner(self, at: Size) -> Bool {
+  require at < @bases.size
+  claim result == any other in 0..@bases.size {
+    model.may_pair(self, at, other) or model.may_pair(self, other, at)
+  }
+
+  for other in 0..@bases.size {
+    if @pairing(min(at, other), max(at, other)) is not none { return true }
+  }
+
+  false
+}

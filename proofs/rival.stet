@@ -1,4 +1,5 @@
-// Shows that the best of the marks' breakers is the best fold that doesn't match.
+// Shows that the best of the marks' breakers is the best fold that doesn't match, and which
+// marks have a breaker.
 
 part of appraisal
 
@@ -59,6 +60,35 @@ proof fn best_breaker_is_the_rival(
           tie_is_won_over_one(other, fold.partners, breaker.partners)
         }
       }
+    }
+  }
+}
+
+// Some fold breaks a dot just when its base may pair, since that one pair is a fold.
+proof fn dot_breaks_if_it_may_pair(strand: Strand, mark: Mark) {
+  require mark.lies_in(strand.size())
+  claim if mark is :unpaired(at) {
+    strand.has_possible_partner(at)
+      == any other: List<Size?> { is_fold(strand, other) and breaks(other, mark) }
+  }
+
+  if mark is :unpaired(at) {
+    prove every partner in 0..strand.size() {
+      if model.may_pair(strand, at, partner) or model.may_pair(strand, partner, at) {
+        any other: List<Size?> { is_fold(strand, other) and breaks(other, mark) }
+      }
+    } by {
+      spec lone =
+        List<Size?>.filled(strand.size(), none).with_item_at(at, partner).with_item_at(partner, at)
+      prove is_fold(strand, lone) and breaks(lone, mark)
+    }
+
+    prove every other: List<Size?> {
+      if is_fold(strand, other) and breaks(other, mark) { strand.has_possible_partner(at) }
+    } by {
+      spec partner = model.partner_in(other, at)
+      prove model.is_sound_at(strand, other, at) and model.is_sound_at(strand, other, partner)
+      prove model.may_pair(strand, at, partner) or model.may_pair(strand, partner, at)
     }
   }
 }
