@@ -159,6 +159,7 @@ fn firm_core(
   proved require is_within(strand, energies, best.energy + margin, rival.partners)
   proved require -500_000_000 <= best.energy <= 0, best.partners.size == strand.size()
   claim never panics
+  claim terminates
   claim is_core(strand, energies, best.energy + margin, stem, result)
 
   // These are the pairs that all the close folds so far have, so the core is among them.
@@ -186,7 +187,10 @@ fn firm_core(
     candidate = try longest_kept(stem, shared)
     nearest = search.best_fold(strand, energies, :whole_stem(candidate))
     if nearest.energy - best.energy > margin { return candidate }
+
+    spec before = shared
     keep_shared(edit shared, nearest.partners)
+    prove any at in 0..shared.size { shared[at] != before[at] }
   }
 }
 
