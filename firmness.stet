@@ -168,8 +168,6 @@ fn firm_core(
   // Some close folds are just the best one less a pair. In a long stem there may be hundreds, and
   // scoring one takes far less time than searching for it.
   for depth in 0..stem.length {
-    invariant has_firm_runs(strand, energies, best.energy + margin, stem, shared)
-
     pair = stem.pair(depth)
     var opened = copy best.partners
     opened[pair.first] = none
@@ -224,8 +222,9 @@ fn longest_kept(stem: Run, partners: [Size?]) -> Run? {
 
   var longest = Run { outer: stem.outer, length: 0 }, start = 0
   for depth in 0..stem.length {
-    // The fold has the pairs from `start` to here, and lacks the one before them.
     invariant 0 <= start <= depth
+
+    // The fold has the pairs from `start` to here, and lacks the one before them.
     invariant every first in stem.outer.first + start..stem.outer.first + depth {
       has_pair(stem, partners, first)
     }

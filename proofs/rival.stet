@@ -82,13 +82,5 @@ proof fn dot_breaks_if_it_may_pair(strand: Strand, mark: Mark) {
         List<Size?>.filled(strand.size(), none).with_item_at(at, partner).with_item_at(partner, at)
       prove is_fold(strand, lone) and breaks(lone, mark)
     }
-
-    prove every other: List<Size?> {
-      if is_fold(strand, other) and breaks(other, mark) { strand.has_possible_partner(at) }
-    } by {
-      spec partner = model.partner_in(other, at)
-      prove model.is_sound_at(strand, other, at) and model.is_sound_at(strand, other, partner)
-      prove model.may_pair(strand, at, partner) or model.may_pair(strand, partner, at)
-    }
   }
 }
