@@ -189,6 +189,9 @@ which an error's `failed()` returns. `CheckDesignFailure` has those and `BadDesi
 | The same long lists, and a contrived fold of 249 stems | 0.5 s | 33 s |
 | The same long lists, and 142 stems that each take a search for a core | 0.5 s | 39 s |
 
+A core usually takes one or two searches, and at most one for each pair of its stem. A perfect hairpin
+of 1,000 bases is analyzed in about 0.5 s with the short lists, even if hundreds of its pairs may open.
+
 `check_design` takes a search for each mark that the best fold keeps, so a `?` saves time. But a dot
 takes none if its base is kept unpaired, or has nothing to pair with. These designs are the best fold
 itself, with no `?`:
@@ -223,8 +226,8 @@ are as model.stet defines them, and a design's brackets as notation.stet does.
 - No fold within your margin lacks any pair of a stem that's called firm. If one lacks a pair of the
   best fold, that pair's stem is reported, and isn't called firm.
 - No fold within your margin lacks any pair of a core.
-- No longer run of its stem's pairs is firm, and nor is an equally long one that's farther out. A core
-  is shorter than its stem, and is whole in `rival`.
+- A core is the longest firm run of its stem's pairs, and the outermost of equally long ones. It's
+  shorter than the stem, and is whole in `rival`.
 - Only a partly rivaled stem has a core, and it has one whenever any of its pairs is firm.
 - In the fold and in each rival, `pairs` has just its pairs, in order, and each is in exactly one of
   the `stems`. A stem goes as far out and as far in as the pairs do.
