@@ -18,6 +18,12 @@ test "a restriction past the end is refused" {
   expect Strand.parse("", [0]) fails :no_such_position(0)
 }
 
+test "a wrong character is refused first, then the length, and then the first restriction given" {
+  expect Strand.parse("A".repeat(1000) + "N", []) fails :not_a_base(1000)
+  expect Strand.parse("A".repeat(1001), [2000]) fails :too_long(1001)
+  expect Strand.parse("ACGU", [9, 4]) fails :no_such_position(9)
+}
+
 test "only AU, GC and GU pair, either way round" {
   first = each("A", "C", "G", "U")
   last = each("A", "C", "G", "U")

@@ -222,3 +222,58 @@ fn every_report_names_just_the_bases_that_were_kept_unpaired() {
         }
     }
 }
+
+/// What's printed for a sequence at a margin.
+fn report(sequence: &str, margin: &str) -> String {
+    let (code, output, errors) = run(&mut workbench(&[sequence, margin]));
+    assert_eq!((code, errors.as_str()), (Some(0), ""));
+    output
+}
+
+#[test]
+fn each_stem_is_followed_by_the_loop_that_it_closes() {
+    for (sequence, fold, closed) in [
+        ("GGGGAGCGCAAAAGCGCCCCC", "((((.((((....))))))))  -970", "   310  bulge with 1 unpaired"),
+        (
+            "GGGGAGCGCAAAAGCGCAACCCC",
+            "((((.((((....))))..))))  -1050",
+            "   230  interior with 3 unpaired",
+        ),
+    ] {
+        let output = report(sequence, "0");
+        let lines = Vec::from_iter(output.lines());
+        assert_eq!((lines[2], lines[4]), (fold, closed));
+    }
+}
+
+#[test]
+fn the_stems_of_a_multiloop_are_listed_from_the_5_prime_end() {
+    let output = report("GCGCAGGGGAAAACCCCACGCGAAAACGCGAGCGC", "0");
+    assert_eq!(
+        Vec::from_iter(output.lines())[2..9],
+        [
+            "((((.((((....)))).((((....)))).))))  -1185",
+            "  -900  stem 0-34 of length 4",
+            "   475  multiloop with 3 unpaired",
+            "  -900  stem 5-16 of length 4",
+            "   520  hairpin with 4 unpaired",
+            "  -900  stem 18-29 of length 4",
+            "   520  hairpin with 4 unpaired",
+        ]
+    );
+}
+
+#[test]
+fn a_sequence_that_does_not_fold_gets_just_the_open_chain() {
+    assert_eq!(
+        report("AAAAAAAA", "100"),
+        "MADE-UP energies, in 0.01 kcal/mol. Positions count from 0.\nAAAAAAAA\n........  0\n"
+    );
+}
+
+#[test]
+fn the_sequence_is_shown_as_it_was_typed() {
+    let (typed, usual) = ("ggcacaaaagtgcc", "GGCACAAAAGUGCC");
+    assert_eq!(report(typed, "300").lines().nth(1), Some(typed));
+    assert_eq!(report(typed, "300"), report(usual, "300").replace(usual, typed));
+}

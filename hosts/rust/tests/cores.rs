@@ -115,3 +115,15 @@ fn a_stem_with_no_firm_pair_has_no_core() {
     assert_eq!(analysis.fold.energy, -600);
     assert_frays(analysis.judgments.remove(0), run(0, 7, 2), ("(......)", -500), None);
 }
+
+#[test]
+fn a_base_that_is_kept_unpaired_moves_the_stem_and_its_core() {
+    for (keep_unpaired, stem, core) in
+        [(&[][..], run(0, 15, 6), run(1, 14, 4)), (&[15], run(1, 14, 5), run(2, 13, 3))]
+    {
+        let analysis = analyze("GGGCACAAAAGUGCCC", &made_up_table(), keep_unpaired, 300).unwrap();
+        let judgment = &analysis.judgments[0];
+        assert_eq!((judgment.stem.outer, judgment.stem.length), (stem.outer, stem.length));
+        assert_eq!(judgment.core, Some(core));
+    }
+}

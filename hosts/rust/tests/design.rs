@@ -129,6 +129,22 @@ fn a_design_with_no_pairs_is_missed_by_a_hairpin() {
     assert_eq!(not_firm(&found), [0, 1, 2, 3, 8, 9, 10, 11].map(Mark::Unpaired));
 }
 
+#[test]
+fn an_open_chain_is_firm_until_the_margin_reaches_its_only_rival() {
+    let found = check("GAAAAC", "......", 519);
+    assert_eq!((found.verdict, folds(&found)[2].as_str()), (Firm, "(....) 520"));
+
+    let found = check("GAAAAC", "......", 520);
+    assert_eq!((found.verdict, not_firm(&found)), (Contested, [0, 5].map(Mark::Unpaired).into()));
+}
+
+#[test]
+fn a_dot_has_no_breaker_if_its_only_partner_is_kept_unpaired() {
+    let found = check_design("GAAAAC", &made_up_table(), &[5], 520, "......").unwrap();
+    assert_eq!((found.verdict, &found.rival), (Firm, &None));
+    assert!((0..6).all(|at| breaker(&found, Mark::Unpaired(at)).is_none()));
+}
+
 fn refusal(sequence: &str, design: &str, keep_unpaired: &[usize]) -> CheckDesignFailure {
     let checked = check_design(sequence, &made_up_table(), keep_unpaired, 100, design);
     checked.unwrap_err().failed().unwrap()

@@ -1,9 +1,9 @@
 //! Tables in which a stack may differ from its twin. All energies are made up.
 use common::readme_table;
 use stet_rnafold::PairKind::{self, Au, Cg, Gc, Gu, Ua, Ug};
-use stet_rnafold::{analyze, fold, AnalyzeFailure, BadStrand, EnergyTable, Firmness};
-use stet_rnafold::{FoldFailure, StackEntry, UnequalTwins};
-use workbench::dot_bracket;
+use stet_rnafold::{analyze, check_design, fold, AnalyzeFailure, BadStrand, EnergyTable, Firmness};
+use stet_rnafold::{CheckDesignFailure, FoldFailure, StackEntry, UnequalTwins};
+use workbench::{dot_bracket, made_up_table};
 
 mod common;
 
@@ -101,4 +101,16 @@ fn a_bad_strand_is_refused_before_unequal_twins() {
         let analyzed = analyze(sequence, &table, kept, 100).unwrap_err().failed();
         assert_eq!(analyzed, Some(AnalyzeFailure::BadStrand(why)));
     }
+}
+
+#[test]
+fn unequal_twins_are_refused_before_a_bad_design() {
+    let mut table = made_up_table();
+    table.stack[2][0] = -300;
+    let why = UnequalTwins {
+        entry: StackEntry { outer: Gc, inner: Au, energy: -300 },
+        twin: StackEntry { outer: Ua, inner: Cg, energy: -200 },
+    };
+    let checked = check_design("GGACAAAAGUCC", &table, &[], 100, "x").unwrap_err().failed();
+    assert_eq!(checked, Some(CheckDesignFailure::UnequalTwins(why)));
 }
