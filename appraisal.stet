@@ -7,7 +7,7 @@ import parallel
 import ./breakdown { Fold, is_described }
 import ./design { Design, Mark, breaks, matches, matching_breaks_no_mark }
 import ./energies { EnergyTable }
-import ./firmness { Margin }
+import ./margins { Margin, is_close, is_within }
 import ./model { is_fold, wins_tie }
 import ./search { beats }
 import ./strand { Strand }
@@ -58,10 +58,11 @@ pub spec fn is_fair(
     and design.is_listed_by(found.marks.map(judgment => judgment.mark))
     and (every judgment in found.marks {
       has_best_breaker(strand, energies, judgment)
-        and judgment.is_firm == not is_within(judgment.breaker, limit)
+        and judgment.is_firm == not casts_doubt(strand, energies, limit, judgment.breaker)
     })
-    and (found.verdict == :firm) == (not is_within(found.rival, limit))
-    and (found.verdict == :missed) == (found.best_match.energy > limit)
+    and (found.verdict == :firm) == not casts_doubt(strand, energies, limit, found.rival)
+    and (found.verdict == :missed)
+      == not is_within(strand, energies, limit, found.best_match.partners)
 }
 
 // Whether this is the best fold that doesn't match, or is none and every fold matches.
@@ -84,8 +85,9 @@ pub spec fn has_best_breaker(
   search.is_best_if_any(strand, energies, :keeping(judgment.mark), judgment.breaker)
 }
 
-pub spec fn is_within(found: Fold?, limit: Int) -> Bool {
-  found is some(fold) and fold.energy <= limit
+// A rival or a breaker casts doubt only if there is one, and it's within the margin.
+spec fn casts_doubt(strand: Strand, energies: EnergyTable, limit: Int, rival: Fold?) -> Bool {
+  rival is some(fold) and is_within(strand, energies, limit, fold.partners)
 }
 
 pub fn appraise(
@@ -111,16 +113,15 @@ pub fn appraise(
   marks = parallel.map(listed, mark => judge_mark(strand, energies, best, mark, margin))
   prove every at, mark in listed { marks[at].mark == mark }
   prove marks.map(judgment => judgment.mark) == listed
-  prove every judgment in marks {
-    has_best_breaker(strand, energies, judgment) and is_bounded(judgment.breaker)
-  }
+  prove every judgment in marks { has_best_breaker(strand, energies, judgment) }
 
   rival = best_breaker(marks, proof_only(strand.size()))
   proof best_breaker_is_the_rival(strand, energies, design, marks, rival)
 
   // The best fold is within the margin, and is either the match or the rival.
-  prove best_match.energy == best.energy or is_within(rival, best.energy)
-  verdict: Verdict = if not is_close(rival, best, margin) {
+  prove best_match.energy == best.energy or casts_doubt(strand, energies, best.energy, rival)
+  is_rival_close = rival is some(fold) and is_close(fold, best, margin)
+  verdict: Verdict = if not is_rival_close {
     :firm
   } else if is_close(best_match, best, margin) {
     :contested
@@ -140,12 +141,10 @@ fn judge_mark(
 ) -> MarkJudgment {
   proved require mark.lies_in(strand.size()),
     search.is_best(strand, energies, :nothing, best),
-    is_bounded(best)
+    best.energy <= 0
   claim never panics
-  claim result.mark == mark
-    and has_best_breaker(strand, energies, result)
-    and is_bounded(result.breaker)
-  claim result.is_firm == not is_within(result.breaker, best.energy + margin)
+  claim result.mark == mark and has_best_breaker(strand, energies, result)
+  claim result.is_firm == not casts_doubt(strand, energies, best.energy + margin, result.breaker)
 
   // A search is slow, so none is spent on a mark that no fold can break.
   claim if result.breaker is none { search.best_if_any never called }
@@ -161,7 +160,8 @@ fn judge_mark(
     search.best_if_any(strand, energies, :keeping(mark))
   }
 
-  MarkJudgment { mark, is_firm: not is_close(breaker, best, margin), breaker }
+  is_breaker_close = breaker is some(fold) and is_close(fold, best, margin)
+  MarkJudgment { mark, breaker, is_firm: not is_breaker_close }
 }
 
 // A fold that doesn't match breaks some mark, so the best of them is the best of the marks' own.
@@ -197,13 +197,4 @@ fn is_ahead(fold: Fold, other: Fold) -> Bool {
   }
 
   false
-}
-
-// Whether there's a fold, and it's within the margin.
-fn is_close(fold: Fold?, best: Fold, margin: Margin) -> Bool {
-  proved require is_bounded(fold), is_bounded(best)
-  claim never panics
-  claim result == is_within(fold, best.energy + margin)
-
-  fold is some(found) and found.energy - best.energy <= margin
 }

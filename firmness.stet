@@ -3,14 +3,10 @@
 import ./ban { Ban, has_pair, lacks_all, lacks_some, lies_in }
 import ./breakdown { Fold, Stem, describe }
 import ./energies { EnergyTable }
-import ./model
+import ./margins { Margin, is_close, is_within }
 import ./run { Run }
 import ./search
 import ./strand { Strand }
-
-// How far above the best energy a fold still counts as close, in the table's unit. A fold that's
-// exactly this far above does count.
-pub type Margin = Int where it >= 0, "the margin can't be negative"
 
 pub type Firmness =
   // Every fold within the margin has all of the stem's pairs.
@@ -38,8 +34,10 @@ pub data Judgment {
 pub spec fn is_fair(strand: Strand, energies: EnergyTable, limit: Int, judgment: Judgment) -> Bool {
   search.is_best(strand, energies, :whole_stem(judgment.stem.run()), judgment.rival)
     and search.is_best(strand, energies, :each_pair(judgment.stem.run()), judgment.full_rival)
-    and (judgment.firmness == :firm) == (judgment.rival.energy > limit)
-    and (judgment.firmness == :rivaled) == (judgment.full_rival.energy <= limit)
+    and (judgment.firmness == :firm)
+      == not is_within(strand, energies, limit, judgment.rival.partners)
+    and (judgment.firmness == :rivaled)
+      == is_within(strand, energies, limit, judgment.full_rival.partners)
     and if judgment.firmness == :partly_rivaled {
       is_core(strand, energies, limit, judgment.stem.run(), judgment.core)
     } else {
@@ -65,10 +63,6 @@ spec fn is_firm(strand: Strand, energies: EnergyTable, limit: Int, part: Run) ->
   every other: List<Size?> {
     if is_within(strand, energies, limit, other) { not lacks_some(part, other) }
   }
-}
-
-spec fn is_within(strand: Strand, energies: EnergyTable, limit: Int, other: List<Size?>) -> Bool {
-  model.is_fold(strand, other) and model.energy_of(strand, energies, other) <= limit
 }
 
 // Whether these partners have every run of the stem's pairs that's firm.
@@ -112,7 +106,7 @@ pub fn judge(
 ) -> Judgment {
   require stem.length > 0
   proved require lies_in(stem.run(), strand.size())
-  proved require -500_000_000 <= best.energy <= 0, best.partners.size == strand.size()
+  proved require best.energy <= 0, best.partners.size == strand.size()
   claim never panics
   claim result.stem == stem and is_fair(strand, energies, best.energy + margin, result)
 
@@ -126,7 +120,7 @@ pub fn judge(
     search.best_fold(strand, energies, each_pair)
   }
 
-  firmness = verdict(rival.energy - best.energy, full_rival.energy - best.energy, margin)
+  firmness = verdict(rival, full_rival, best, margin)
   core = if firmness == :partly_rivaled {
     firm_core(strand, energies, best, stem.run(), rival, margin)
   } else {
@@ -136,10 +130,12 @@ pub fn judge(
   Judgment { stem, firmness, rival, full_rival, core }
 }
 
-fn verdict(rival_gap: Int, full_rival_gap: Int, margin: Margin) -> Firmness {
-  if rival_gap > margin {
+fn verdict(rival: Fold, full_rival: Fold, best: Fold, margin: Margin) -> Firmness {
+  proved require best.energy <= 0
+
+  if not is_close(rival, best, margin) {
     :firm
-  } else if full_rival_gap > margin {
+  } else if not is_close(full_rival, best, margin) {
     :partly_rivaled
   } else {
     :rivaled
@@ -157,7 +153,7 @@ fn firm_core(
 ) -> Run? {
   proved require lies_in(stem, strand.size())
   proved require is_within(strand, energies, best.energy + margin, rival.partners)
-  proved require -500_000_000 <= best.energy <= 0, best.partners.size == strand.size()
+  proved require best.energy <= 0, best.partners.size == strand.size()
   claim never panics
   claim terminates
   claim is_core(strand, energies, best.energy + margin, stem, result)
@@ -172,7 +168,7 @@ fn firm_core(
     var opened = copy best.partners
     opened[pair.first] = none
     opened[pair.last] = none
-    if describe(strand, energies, opened) is some(fold) and fold.energy <= best.energy + margin {
+    if describe(strand, energies, opened) is some(fold) and is_close(fold, best, margin) {
       keep_shared(edit shared, opened)
     }
   }
@@ -184,7 +180,7 @@ fn firm_core(
 
     candidate = try longest_kept(stem, shared)
     nearest = search.best_fold(strand, energies, :whole_stem(candidate))
-    if nearest.energy - best.energy > margin { return candidate }
+    if not is_close(nearest, best, margin) { return candidate }
 
     spec before = shared
     keep_shared(edit shared, nearest.partners)

@@ -7,7 +7,8 @@ import ./ban
 import ./breakdown { Fold }
 import ./design as designs { BadDesign, Design }
 import ./energies { EnergyTable }
-import ./firmness { Judgment, Margin, is_fair, judge }
+import ./firmness { Judgment, is_fair, judge }
+import ./margins { Margin, is_within }
 import ./model
 import ./notation
 import ./search
@@ -63,8 +64,7 @@ export fn analyze(
     every judgment in result.judgments {
       every other: List<Size?> {
         if judgment.firmness == :firm
-            and model.is_fold(parsed, other)
-            and model.energy_of(parsed, energies, other) <= result.fold.energy + margin {
+            and is_within(parsed, energies, result.fold.energy + margin, other) {
           not ban.lacks_some(judgment.stem.run(), other)
             and not ban.lacks_all(judgment.stem.run(), other)
         }
@@ -77,8 +77,7 @@ export fn analyze(
     every judgment in result.judgments {
       every other: List<Size?> {
         if judgment.core is some(core)
-            and model.is_fold(parsed, other)
-            and model.energy_of(parsed, energies, other) <= result.fold.energy + margin {
+            and is_within(parsed, energies, result.fold.energy + margin, other) {
           not ban.lacks_some(core, other)
         }
       }
@@ -89,8 +88,7 @@ export fn analyze(
   claim if succeeds and Strand.parse(sequence, keep_unpaired) returns parsed {
     every pair in result.fold.pairs {
       every other: List<Size?> {
-        if model.is_fold(parsed, other)
-            and model.energy_of(parsed, energies, other) <= result.fold.energy + margin
+        if is_within(parsed, energies, result.fold.energy + margin, other)
             and model.partner_in(other, pair.first) != pair.last {
           any judgment in result.judgments {
             judgment.firmness != :firm
@@ -195,8 +193,7 @@ export fn check_design(
   // gives it up, and one is.
   claim if succeeds and Strand.parse(sequence, keep_unpaired) returns parsed {
     every other: List<Size?> {
-      if model.is_fold(parsed, other)
-          and model.energy_of(parsed, energies, other) <= result.fold.energy + margin {
+      if is_within(parsed, energies, result.fold.energy + margin, other) {
         result.verdict != if notation.is_followed(design.bytes, other) { :missed } else { :firm }
       }
     }
@@ -206,9 +203,7 @@ export fn check_design(
   claim if succeeds and Strand.parse(sequence, keep_unpaired) returns parsed {
     every judgment in result.marks {
       every other: List<Size?> {
-        if judgment.is_firm
-            and model.is_fold(parsed, other)
-            and model.energy_of(parsed, energies, other) <= result.fold.energy + margin {
+        if judgment.is_firm and is_within(parsed, energies, result.fold.energy + margin, other) {
           not designs.breaks(other, judgment.mark)
         }
       }

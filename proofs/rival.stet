@@ -3,11 +3,6 @@
 
 part of appraisal
 
-// The difference between two such energies can't overflow.
-spec fn is_bounded(found: Fold?) -> Bool {
-  if found is some(fold) { fold.energy.abs() <= 1_000_000_000 }
-}
-
 spec fn outranks(fold: Fold, other: Fold) -> Bool {
   fold.energy < other.energy
     or (fold.energy == other.energy and wins_tie(fold.partners, other.partners))
