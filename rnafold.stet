@@ -1,5 +1,8 @@
 // Finds an RNA sequence's most stable fold, shows which of its stems have close rivals, and checks
 // the fold that it was designed to have.
+//
+// Each export claims which inputs it refuses, then what its answer is, and then the harms that it
+// rules out. The refusals that all three share are claimed once, by `admit` at the end.
 
 import parallel
 import ./appraisal { Appraisal, appraise }
@@ -33,14 +36,10 @@ export fn analyze(
 ) -> Analysis fails BadStrand | UnequalTwins {
   claim never panics
   claim terminates
-  claim succeeds
-    == ((Strand.parse(sequence, keep_unpaired) returns _) and twins.are_equal(energies))
-  claim if fails BadStrand(problem) { is_true_of(problem, sequence, keep_unpaired) }
-  claim if fails UnequalTwins(problem) {
-    (Strand.parse(sequence, keep_unpaired) returns _) and twins.is_true_of(problem, energies)
-  }
+  claim succeeds == (admit(sequence, energies, keep_unpaired) returns _)
+  claim if admit(sequence, energies, keep_unpaired) fails problem { fails problem }
 
-  claim if succeeds and Strand.parse(sequence, keep_unpaired) returns parsed {
+  claim if succeeds and admit(sequence, energies, keep_unpaired) returns parsed {
     search.is_best(parsed, energies, :nothing, result.fold)
       and result.judgments.map(judgment => judgment.stem) == result.fold.stems
       and every judgment in result.judgments {
@@ -60,7 +59,7 @@ export fn analyze(
   }
 
   // The harm: she trusts a stem, and a fold within her margin lacks it.
-  claim if succeeds and Strand.parse(sequence, keep_unpaired) returns parsed {
+  claim if succeeds and admit(sequence, energies, keep_unpaired) returns parsed {
     every judgment in result.judgments {
       every other: List<Size?> {
         if judgment.firmness == :firm
@@ -73,7 +72,7 @@ export fn analyze(
   }
 
   // The same harm, for a core that she builds on.
-  claim if succeeds and Strand.parse(sequence, keep_unpaired) returns parsed {
+  claim if succeeds and admit(sequence, energies, keep_unpaired) returns parsed {
     every judgment in result.judgments {
       every other: List<Size?> {
         if judgment.core is some(core)
@@ -85,7 +84,7 @@ export fn analyze(
   }
 
   // The same harm, from the pairs' side: a close fold lacks one of hers, and no verdict warns her.
-  claim if succeeds and Strand.parse(sequence, keep_unpaired) returns parsed {
+  claim if succeeds and admit(sequence, energies, keep_unpaired) returns parsed {
     every pair in result.fold.pairs {
       every other: List<Size?> {
         if is_within(parsed, energies, result.fold.energy + margin, other)
@@ -99,17 +98,7 @@ export fn analyze(
     }
   }
 
-  // The harm: she's answered from a table that gives some stack, in any RNA, two energies.
-  claim if succeeds {
-    every rna: Strand {
-      every first: Int {
-        every last: Int { model.reads_the_same(rna, energies, first, last) }
-      }
-    }
-  }
-
-  strand = Strand.parse(sequence, keep_unpaired)
-  twins.check(energies)
+  strand = admit(sequence, energies, keep_unpaired)
   best = search.best_fold(strand, energies, :nothing)
   judgments = parallel.map(best.stems, stem => judge(strand, energies, best, stem, margin))
   proof breakdown.pair_is_in_a_stem(strand, energies, best)
@@ -124,14 +113,10 @@ export fn fold(sequence: Str, energies: EnergyTable, keep_unpaired: [Size]) -> F
     fails BadStrand | UnequalTwins {
   claim never panics
   claim terminates
-  claim succeeds
-    == ((Strand.parse(sequence, keep_unpaired) returns _) and twins.are_equal(energies))
-  claim if fails BadStrand(problem) { is_true_of(problem, sequence, keep_unpaired) }
-  claim if fails UnequalTwins(problem) {
-    (Strand.parse(sequence, keep_unpaired) returns _) and twins.is_true_of(problem, energies)
-  }
+  claim succeeds == (admit(sequence, energies, keep_unpaired) returns _)
+  claim if admit(sequence, energies, keep_unpaired) fails problem { fails problem }
 
-  claim if succeeds and Strand.parse(sequence, keep_unpaired) returns parsed {
+  claim if succeeds and admit(sequence, energies, keep_unpaired) returns parsed {
     search.is_best(parsed, energies, :nothing, result)
   }
 
@@ -140,17 +125,7 @@ export fn fold(sequence: Str, energies: EnergyTable, keep_unpaired: [Size]) -> F
     every at in keep_unpaired { model.partner_in(result.partners, at) == -1 }
   }
 
-  // The harm: she's answered from a table that gives some stack, in any RNA, two energies.
-  claim if succeeds {
-    every rna: Strand {
-      every first: Int {
-        every last: Int { model.reads_the_same(rna, energies, first, last) }
-      }
-    }
-  }
-
-  strand = Strand.parse(sequence, keep_unpaired)
-  twins.check(energies)
+  strand = admit(sequence, energies, keep_unpaired)
   search.best_fold(strand, energies, :nothing)
 }
 
@@ -169,29 +144,29 @@ export fn check_design(
   claim never panics
   claim terminates
   claim succeeds
-    == (Strand.parse(sequence, keep_unpaired) returns parsed
-      and twins.are_equal(energies)
+    == (admit(sequence, energies, keep_unpaired) returns parsed
       and (Design.parse(design, parsed) returns _))
-  claim if fails BadStrand(problem) { is_true_of(problem, sequence, keep_unpaired) }
-  claim if fails UnequalTwins(problem) {
-    (Strand.parse(sequence, keep_unpaired) returns _) and twins.is_true_of(problem, energies)
+  claim if admit(sequence, energies, keep_unpaired) fails BadStrand(problem) {
+    fails BadStrand(problem)
   }
 
-  claim if fails BadDesign(problem) {
-    Strand.parse(sequence, keep_unpaired) returns parsed
-      and twins.are_equal(energies)
-      and designs.is_true_of(problem, design.bytes, parsed)
+  claim if admit(sequence, energies, keep_unpaired) fails UnequalTwins(problem) {
+    fails UnequalTwins(problem)
+  }
+
+  claim if fails and admit(sequence, energies, keep_unpaired) returns parsed {
+    fails BadDesign(problem) and designs.is_true_of(problem, design.bytes, parsed)
   }
 
   claim if succeeds
-      and Strand.parse(sequence, keep_unpaired) returns parsed
+      and admit(sequence, energies, keep_unpaired) returns parsed
       and Design.parse(design, parsed) returns intended {
     appraisal.is_fair(parsed, energies, intended, margin, result)
   }
 
   // The harm: she trusts her design, and a fold within her margin isn't what she wrote. Or she
   // gives it up, and one is.
-  claim if succeeds and Strand.parse(sequence, keep_unpaired) returns parsed {
+  claim if succeeds and admit(sequence, energies, keep_unpaired) returns parsed {
     every other: List<Size?> {
       if is_within(parsed, energies, result.fold.energy + margin, other) {
         result.verdict != if notation.is_followed(design.bytes, other) { :missed } else { :firm }
@@ -200,7 +175,7 @@ export fn check_design(
   }
 
   // The same harm, for one mark that she trusts.
-  claim if succeeds and Strand.parse(sequence, keep_unpaired) returns parsed {
+  claim if succeeds and admit(sequence, energies, keep_unpaired) returns parsed {
     every judgment in result.marks {
       every other: List<Size?> {
         if judgment.is_firm and is_within(parsed, energies, result.fold.energy + margin, other) {
@@ -220,8 +195,7 @@ export fn check_design(
       }
   }
 
-  strand = Strand.parse(sequence, keep_unpaired)
-  twins.check(energies)
+  strand = admit(sequence, energies, keep_unpaired)
   intended = Design.parse(design, strand)
   prove every other: List<Size?> {
     if model.is_fold(strand, other) {
@@ -232,4 +206,31 @@ export fn check_design(
   }
 
   appraise(strand, energies, intended, margin)
+}
+
+// Reads the strand and checks the table, as each export does first.
+fn admit(sequence: Str, energies: EnergyTable, keep_unpaired: [Size]) -> Strand
+    fails BadStrand | UnequalTwins {
+  claim never panics
+  claim terminates
+  claim succeeds
+    == ((Strand.parse(sequence, keep_unpaired) returns _) and twins.are_equal(energies))
+  claim if succeeds { result == Strand.parse(sequence, keep_unpaired) }
+  claim if fails BadStrand(problem) { is_true_of(problem, sequence, keep_unpaired) }
+  claim if fails UnequalTwins(problem) {
+    (Strand.parse(sequence, keep_unpaired) returns _) and twins.is_true_of(problem, energies)
+  }
+
+  // The harm: she's answered from a table that gives some stack, in any RNA, two energies.
+  claim if succeeds {
+    every rna: Strand {
+      every first: Int {
+        every last: Int { model.reads_the_same(rna, energies, first, last) }
+      }
+    }
+  }
+
+  strand = Strand.parse(sequence, keep_unpaired)
+  twins.check(energies)
+  strand
 }
