@@ -44,25 +44,24 @@ pub data Appraisal {
 }
 
 // Whether each fold is the best of its kind, and each verdict follows from them.
-pub spec fn is_fair(
+pub spec fn Appraisal.is_fair(
+  self,
   strand: Strand,
   energies: EnergyTable,
   design: Design,
   margin: Margin,
-  found: Appraisal,
 ) -> Bool {
-  limit = found.fold.energy + margin
-  search.is_best(strand, energies, :nothing, found.fold)
-    and search.is_best(strand, energies, :breaking(design), found.best_match)
-    and is_rival(strand, energies, design, found.rival)
-    and design.is_listed_by(found.marks.map(judgment => judgment.mark))
-    and (every judgment in found.marks {
+  limit = @fold.energy + margin
+  search.is_best(strand, energies, :nothing, @fold)
+    and search.is_best(strand, energies, :breaking(design), @best_match)
+    and is_rival(strand, energies, design, @rival)
+    and design.is_listed_by(@marks.map(judgment => judgment.mark))
+    and (every judgment in @marks {
       has_best_breaker(strand, energies, judgment)
         and judgment.is_firm == not casts_doubt(strand, energies, limit, judgment.breaker)
     })
-    and (found.verdict == :firm) == not casts_doubt(strand, energies, limit, found.rival)
-    and (found.verdict == :missed)
-      == not is_within(strand, energies, limit, found.best_match.partners)
+    and (@verdict == :firm) == not casts_doubt(strand, energies, limit, @rival)
+    and (@verdict == :missed) == not is_within(strand, energies, limit, @best_match.partners)
 }
 
 // Whether this is the best fold that doesn't match, or is none and every fold matches.
@@ -99,7 +98,7 @@ pub fn appraise(
   proved require design.is_possible(strand)
   claim never panics
   claim terminates
-  claim is_fair(strand, energies, design, margin, result)
+  claim result.is_fair(strand, energies, design, margin)
 
   best = search.best_fold(strand, energies, :nothing)
 

@@ -84,9 +84,9 @@ fn no_fold_has(pair: Pair, reason: Str) -> Text {
 }
 
 // Whether a refusal points at the first thing that's really wrong.
-pub spec fn is_true_of(problem: BadDesign, text: [u8], strand: Strand) -> Bool {
+pub spec fn BadDesign.is_true_of(self, text: [u8], strand: Strand) -> Bool {
   has_only_symbols = every character in text { is_symbol(character) }
-  match problem {
+  match self {
     :not_a_symbol(at) => text.find_where(character => not is_symbol(character)) == at
     :wrong_length(lengths) => has_only_symbols
       and lengths.design == text.size
@@ -101,7 +101,7 @@ pub spec fn is_true_of(problem: BadDesign, text: [u8], strand: Strand) -> Bool {
     )
       and notation.is_pair(text, pair.first, pair.last)
       and notation.may_pair_before(text, strand, pair.first)
-      and is_first_reason(problem, strand, pair)
+      and is_first_reason(self, strand, pair)
   }
 }
 
@@ -143,7 +143,7 @@ pub fn Design.parse(text: Str, strand: Strand) -> Design fails BadDesign {
     is_read_from(result, text.bytes) and result.is_possible(strand)
   }
 
-  claim if fails problem { is_true_of(problem, text.bytes, strand) }
+  claim if fails problem { problem.is_true_of(text.bytes, strand) }
 
   if text.bytes.find_where(symbol => symbol is not '(' | ')' | '.' | '?') is some(at) {
     fail :not_a_symbol(at)

@@ -31,17 +31,15 @@ pub data Judgment {
 }
 
 // Whether the rivals are the best that there are, and the verdict and the core follow from them.
-pub spec fn is_fair(strand: Strand, energies: EnergyTable, limit: Int, judgment: Judgment) -> Bool {
-  search.is_best(strand, energies, :whole_stem(judgment.stem.run()), judgment.rival)
-    and search.is_best(strand, energies, :each_pair(judgment.stem.run()), judgment.full_rival)
-    and (judgment.firmness == :firm)
-      == not is_within(strand, energies, limit, judgment.rival.partners)
-    and (judgment.firmness == :rivaled)
-      == is_within(strand, energies, limit, judgment.full_rival.partners)
-    and if judgment.firmness == :partly_rivaled {
-      is_core(strand, energies, limit, judgment.stem.run(), judgment.core)
+pub spec fn Judgment.is_fair(self, strand: Strand, energies: EnergyTable, limit: Int) -> Bool {
+  search.is_best(strand, energies, :whole_stem(@stem.run()), @rival)
+    and search.is_best(strand, energies, :each_pair(@stem.run()), @full_rival)
+    and (@firmness == :firm) == not is_within(strand, energies, limit, @rival.partners)
+    and (@firmness == :rivaled) == is_within(strand, energies, limit, @full_rival.partners)
+    and if @firmness == :partly_rivaled {
+      is_core(strand, energies, limit, @stem.run(), @core)
     } else {
-      judgment.core is none
+      @core is none
     }
 }
 
@@ -108,7 +106,7 @@ pub fn judge(
   proved require lies_in(stem.run(), strand.size())
   proved require best.energy <= 0, best.partners.size == strand.size()
   claim never panics
-  claim result.stem == stem and is_fair(strand, energies, best.energy + margin, result)
+  claim result.stem == stem and result.is_fair(strand, energies, best.energy + margin)
 
   rival = search.best_fold(strand, energies, :whole_stem(stem.run()))
 

@@ -10,12 +10,12 @@ import ./ban
 import ./breakdown { Fold }
 import ./design as designs { BadDesign, Design }
 import ./energies { EnergyTable }
-import ./firmness { Judgment, is_fair, judge }
+import ./firmness { Judgment, judge }
 import ./margins { Margin, is_within }
 import ./model
 import ./notation
 import ./search
-import ./strand { BadStrand, Strand, is_true_of }
+import ./strand { BadStrand, Strand }
 import ./twins { UnequalTwins }
 
 // The most stable fold, and how firm its stems are.
@@ -43,7 +43,7 @@ export fn analyze(
     search.is_best(parsed, energies, :nothing, result.fold)
       and result.judgments.map(judgment => judgment.stem) == result.fold.stems
       and every judgment in result.judgments {
-        is_fair(parsed, energies, result.fold.energy + margin, judgment)
+        judgment.is_fair(parsed, energies, result.fold.energy + margin)
       }
   }
 
@@ -65,7 +65,6 @@ export fn analyze(
         if judgment.firmness == :firm
             and is_within(parsed, energies, result.fold.energy + margin, other) {
           not ban.lacks_some(judgment.stem.run(), other)
-            and not ban.lacks_all(judgment.stem.run(), other)
         }
       }
     }
@@ -155,13 +154,13 @@ export fn check_design(
   }
 
   claim if fails and admit(sequence, energies, keep_unpaired) returns parsed {
-    fails BadDesign(problem) and designs.is_true_of(problem, design.bytes, parsed)
+    fails BadDesign(problem) and problem.is_true_of(design.bytes, parsed)
   }
 
   claim if succeeds
       and admit(sequence, energies, keep_unpaired) returns parsed
       and Design.parse(design, parsed) returns intended {
-    appraisal.is_fair(parsed, energies, intended, margin, result)
+    result.is_fair(parsed, energies, intended, margin)
   }
 
   // The harm: she trusts her design, and a fold within her margin isn't what she wrote. Or she
@@ -216,9 +215,9 @@ fn admit(sequence: Str, energies: EnergyTable, keep_unpaired: [Size]) -> Strand
   claim succeeds
     == ((Strand.parse(sequence, keep_unpaired) returns _) and twins.are_equal(energies))
   claim if succeeds { result == Strand.parse(sequence, keep_unpaired) }
-  claim if fails BadStrand(problem) { is_true_of(problem, sequence, keep_unpaired) }
+  claim if fails BadStrand(problem) { problem.is_true_of(sequence, keep_unpaired) }
   claim if fails UnequalTwins(problem) {
-    (Strand.parse(sequence, keep_unpaired) returns _) and twins.is_true_of(problem, energies)
+    (Strand.parse(sequence, keep_unpaired) returns _) and problem.is_true_of(energies)
   }
 
   // The harm: she's answered from a table that gives some stack, in any RNA, two energies.

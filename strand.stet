@@ -75,8 +75,8 @@ spec fn spells(letter: u8, base: Base) -> Bool {
 }
 
 // Whether a refusal points at something that's really wrong.
-pub spec fn is_true_of(problem: BadStrand, sequence: Str, keep_unpaired: [Size]) -> Bool {
-  match problem {
+pub spec fn BadStrand.is_true_of(self, sequence: Str, keep_unpaired: [Size]) -> Bool {
+  match self {
     :not_a_base(at) => sequence.bytes.find_where(letter => not "ACGUTacgut".bytes.has(letter)) == at
     :too_long(length) => length == sequence.size and length > 1000
     :no_such_position(at) => keep_unpaired.has(at) and at >= sequence.size
@@ -90,7 +90,7 @@ pub fn Strand.parse(sequence: Str, keep_unpaired: [Size]) -> Strand fails BadStr
       and (every letter in sequence.bytes { "ACGUTacgut".bytes.has(letter) })
       and every at in keep_unpaired { at < sequence.size })
 
-  claim if fails problem { is_true_of(problem, sequence, keep_unpaired) }
+  claim if fails problem { problem.is_true_of(sequence, keep_unpaired) }
 
   // Spaces are refused too, since skipping them would shift the positions that the caller counted.
   var bases = List<Base>()

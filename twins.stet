@@ -29,14 +29,13 @@ fn StackEntry.name(self) -> Text {
 
 // Whether a refusal shows two twins with the different energies that the table has for them, and
 // no earlier entry differs from its twin.
-pub spec fn is_true_of(problem: UnequalTwins, energies: EnergyTable) -> Bool {
-  (entry, twin) = (problem.entry, problem.twin)
-  Int(twin.outer) == model.turned(Int(entry.inner))
-    and Int(twin.inner) == model.turned(Int(entry.outer))
-    and entry.energy == energies.stack[Int(entry.outer)][Int(entry.inner)]
-    and twin.energy == energies.stack[Int(twin.outer)][Int(twin.inner)]
-    and entry.energy != twin.energy
-    and are_equal_before(energies, 6 * Int(entry.outer) + Int(entry.inner))
+pub spec fn UnequalTwins.is_true_of(self, energies: EnergyTable) -> Bool {
+  Int(@twin.outer) == model.turned(Int(@entry.inner))
+    and Int(@twin.inner) == model.turned(Int(@entry.outer))
+    and @entry.energy == energies.stack[Int(@entry.outer)][Int(@entry.inner)]
+    and @twin.energy == energies.stack[Int(@twin.outer)][Int(@twin.inner)]
+    and @entry.energy != @twin.energy
+    and are_equal_before(energies, 6 * Int(@entry.outer) + Int(@entry.inner))
 }
 
 pub spec fn are_equal(energies: EnergyTable) -> Bool { are_equal_before(energies, 36) }
@@ -53,7 +52,7 @@ spec fn are_equal_before(energies: EnergyTable, count: Int) -> Bool {
 
 pub fn check(energies: EnergyTable) fails UnequalTwins {
   claim succeeds == are_equal(energies)
-  claim if fails problem { is_true_of(problem, energies) }
+  claim if fails problem { problem.is_true_of(energies) }
 
   for outer in PairKind.all {
     for inner in PairKind.all {
