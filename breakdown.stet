@@ -69,7 +69,7 @@ pub spec fn is_described(strand: Strand, energies: EnergyTable, fold: Fold) -> B
     and shares_out(fold.stems, fold.pairs)
     and fold.loops.size == fold.stems.size
     and (every at, stem in fold.stems {
-      is_stem(pairing, stem) and is_loop_at(pairing, stem.past() - 1, fold.loops[at])
+      is_stem(pairing, stem) and is_loop_at(pairing, stem.run().past() - 1, fold.loops[at])
     })
     and fold.energy == model.energy_of(strand, energies, fold.partners)
     and fold.energy == fold.stems.sum(stem => stem.energy) + fold.loops.sum(part => part.energy)
@@ -90,33 +90,27 @@ spec fn shares_out(stems: [Stem], pairs: [Pair]) -> Bool {
 // Where the stems' pairs begin, one stem after another.
 spec fn firsts(stems: [Stem]) -> [Int] {
   claim every first in result {
-    any stem in stems { stem.outer.first <= first < stem.past() }
+    any stem in stems { stem.outer.first <= first < stem.run().past() }
   }
 
   stem = stems.last() else return []
-  firsts(stems[..stems.size - 1]) + range_list(stem.outer.first, stem.past())
+  firsts(stems[..stems.size - 1]) + range_list(stem.outer.first, stem.run().past())
 }
-
-// The position just after the stem's 5' side.
-pub spec fn Stem.past(self) -> Int { @run().past() }
-
-// The position on its 3' side that faces `first`.
-pub spec fn Stem.facing(self, first: Int) -> Int { @run().facing(first) }
 
 // Whether the fold has each of the stem's pairs, and none directly around them.
 pub spec fn is_run(fold: Pairing, stem: Stem) -> Bool {
   stem.length > 0
     and not fold.is_stacked_in(stem.outer.first)
-    and every first in stem.outer.first..stem.past() {
-      fold.opens(first) and fold.partner(first) == stem.facing(first)
+    and every first in stem.outer.first..stem.run().past() {
+      fold.opens(first) and fold.partner(first) == stem.run().facing(first)
     }
 }
 
 // Whether the run goes as far in as the fold's does, and is charged its stacks and its two ends.
 spec fn is_stem(fold: Pairing, stem: Stem) -> Bool {
-  (outermost, innermost) = (stem.outer.first, stem.past() - 1)
+  (outermost, innermost) = (stem.outer.first, stem.run().past() - 1)
   is_run(fold, stem)
-    and not fold.is_stacked_in(stem.past())
+    and not fold.is_stacked_in(stem.run().past())
     and stem.energy == fold.end(outermost) + fold.stacks(outermost, innermost) + fold.end(innermost)
 }
 

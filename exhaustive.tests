@@ -29,16 +29,16 @@ pub fn Candidate.rank(self) -> (Int, List<Int>) {
 }
 
 // How many of the `length` pairs from (first, last) inward the fold has.
-pub fn Candidate.pairs_kept(self, first: Int, last: Int, length: Size) -> Int {
-  List.filled_by(length, depth => @partners[first + depth] == last - depth).count(kept => kept)
+pub fn Candidate.count_pairs(self, first: Int, last: Int, length: Size) -> Int {
+  List.filled_by(length, depth => @partners[first + depth] == last - depth).count(holds => holds)
 }
 
 // Every unbroken run of those pairs that the fold has, as (first, last, length).
-pub fn Candidate.runs_kept(self, first: Int, last: Int, length: Size) -> List<(Int, Int, Size)> {
+pub fn Candidate.runs_among(self, first: Int, last: Int, length: Size) -> List<(Int, Int, Size)> {
   var runs = List<(Int, Int, Size)>()
   for depth in 0..length {
     for pairs in 1..=length - depth {
-      if @pairs_kept(first + depth, last - depth, pairs) == pairs {
+      if @count_pairs(first + depth, last - depth, pairs) == pairs {
         runs.push((first + depth, last - depth, pairs))
       }
     }

@@ -6,9 +6,10 @@
 
 part proofs/splits, proofs/plan, proofs/ties
 
-import ./ban { Ban, has_pair, has_pairs_from, obeys }
+import ./ban { Ban, obeys }
 import ./energies { EnergyTable }
 import ./model { Pairing, entry, may_pair }
+import ./run { has_pairs_from }
 import ./strand { Strand }
 import ./tables { Row, Tables, impossible, reach }
 
@@ -22,7 +23,7 @@ pub spec type SpanKind =
   | branches
   // It's all that a pair encloses. That pair is charged too, as if its stem began there.
   | enclosed
-  // The same, for a pair of a stem that's banned whole, in a fold that has all its pairs so far.
+  // The same, for a pair of a run that's banned whole, in a fold that has all its pairs so far.
   | cut_short
 
 pub spec data Span { kind: SpanKind, from: Int, to: Int }
@@ -57,13 +58,13 @@ pub spec fn Filled.stem(self, choice: Choice) -> Int {
   cell(@tables.stems, choice.first, choice.last)
 }
 
-// Whether the stem around the span has to stop before the banned stem's innermost pair.
+// Whether the stem around the span has to stop before the banned run's innermost pair.
 pub spec fn Filled.must_stop_short(self, span: Span) -> Bool {
   span.kind == :cut_short
     or (span.kind == :enclosed
-      and @ban is :whole_stem(stem)
-      and stem.outer.first == span.from - 1
-      and stem.outer.last == span.to)
+      and @ban is :whole_run(run)
+      and run.outer.first == span.from - 1
+      and run.outer.last == span.to)
 }
 
 // Whether the span has a cell.
@@ -72,7 +73,7 @@ pub spec fn Filled.has(self, span: Span) -> Bool {
     :exterior => span.to == @size()
     :branches => true
     :enclosed => 0 < span.from and span.to < @size()
-    :cut_short => @ban is :whole_stem(stem) and stem.has(span.from - 1, span.to)
+    :cut_short => @ban is :whole_run(run) and run.has(span.from - 1, span.to)
   }
 }
 
@@ -81,7 +82,7 @@ pub spec fn Filled.allows(self, span: Span) -> Bool {
   if not span.is_in_pair() { return true }
   may_pair(@strand, span.from - 1, span.to)
     and not @ban.forbids(span.from - 1, span.to)
-    and not (@ban is :whole_stem(stem) and @must_stop_short(span) and span.from == stem.past())
+    and not (@ban is :whole_run(run) and @must_stop_short(span) and span.from == run.past())
 }
 
 // The exterior's rest is always folded, since that may leave it unpaired too.

@@ -6,7 +6,6 @@
 
 import parallel
 import ./appraisal { Appraisal, appraise }
-import ./ban
 import ./breakdown { Fold }
 import ./design as designs { BadDesign, Design }
 import ./energies { EnergyTable }
@@ -14,6 +13,7 @@ import ./firmness { Judgment, judge }
 import ./margins { Margin, is_within }
 import ./model
 import ./notation
+import ./run { lacks_some }
 import ./search
 import ./strand { BadStrand, Strand }
 import ./twins { UnequalTwins }
@@ -53,7 +53,7 @@ export fn analyze(
       if judgment.core is some(core) {
         core.is_part_of(judgment.stem.run())
           and core.length < judgment.stem.length
-          and not ban.lacks_some(core, judgment.rival.partners)
+          and not lacks_some(judgment.rival.partners, core)
       }
     }
   }
@@ -64,7 +64,7 @@ export fn analyze(
       every other: List<Size?> {
         if judgment.firmness == :firm
             and is_within(parsed, energies, result.fold.energy + margin, other) {
-          not ban.lacks_some(judgment.stem.run(), other)
+          not lacks_some(other, judgment.stem.run())
         }
       }
     }
@@ -76,7 +76,7 @@ export fn analyze(
       every other: List<Size?> {
         if judgment.core is some(core)
             and is_within(parsed, energies, result.fold.energy + margin, other) {
-          not ban.lacks_some(core, other)
+          not lacks_some(other, core)
         }
       }
     }
@@ -90,7 +90,7 @@ export fn analyze(
             and model.partner_in(other, pair.first) != pair.last {
           any judgment in result.judgments {
             judgment.firmness != :firm
-              and judgment.stem.outer.first <= pair.first < judgment.stem.past()
+              and judgment.stem.outer.first <= pair.first < judgment.stem.run().past()
           }
         }
       }

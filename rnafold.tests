@@ -76,8 +76,8 @@ test "each verdict is what the folds within the margin say" (seed: u32) {
     expect analysis.judgments.map(judgment => judgment.stem) == analysis.fold.stems
     for judgment in analysis.judgments {
       (outer, pairs) = (judgment.stem.outer, judgment.stem.length)
-      lacking_one = folds.filter(other => other.pairs_kept(outer.first, outer.last, pairs) < pairs)
-      lacking_all = folds.filter(other => other.pairs_kept(outer.first, outer.last, pairs) == 0)
+      lacking_one = folds.filter(other => other.count_pairs(outer.first, outer.last, pairs) < pairs)
+      lacking_all = folds.filter(other => other.count_pairs(outer.first, outer.last, pairs) == 0)
       expect judgment.rival.partners == exhaustive.best_of(lacking_one).partners
       expect judgment.full_rival.partners == exhaustive.best_of(lacking_all).partners
       match judgment.firmness {
@@ -117,8 +117,8 @@ test "a core is the longest run that every fold within the margin has" (seed: u3
 
 // A stem's core, worked out from all the folds within the margin.
 fn core_among(close: [Candidate], outer: Pair, pairs: Size) -> Run? {
-  runs = close[0].runs_kept(outer.first, outer.last, pairs).filter(((start, end, size)) => {
-    close.all(other => other.pairs_kept(start, end, size) == size)
+  runs = close[0].runs_among(outer.first, outer.last, pairs).filter(((start, end, size)) => {
+    close.all(other => other.count_pairs(start, end, size) == size)
   })
 
   // A firm stem has no core, and a rivaled one has no such run.

@@ -79,9 +79,9 @@ test "under a ban, the fold is the best that the exhaustive search has left" (se
     folds = exhaustive.every_fold(question)
     for stem in answer(question).stems {
       (first, last, pairs) = (stem.outer.first, stem.outer.last, stem.length)
-      lacking_one = folds.filter(fold => fold.pairs_kept(first, last, pairs) < pairs)
-      lacking_all = folds.filter(fold => fold.pairs_kept(first, last, pairs) == 0)
-      expect answer(question, :whole_stem(stem.run())).partners
+      lacking_one = folds.filter(fold => fold.count_pairs(first, last, pairs) < pairs)
+      lacking_all = folds.filter(fold => fold.count_pairs(first, last, pairs) == 0)
+      expect answer(question, :whole_run(stem.run())).partners
         == exhaustive.best_of(lacking_one).partners
       expect answer(question, :each_pair(stem.run())).partners
         == exhaustive.best_of(lacking_all).partners

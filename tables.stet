@@ -28,7 +28,7 @@ pub data Tables {
   branches: List<Row>,
   // `exterior[from]` is for the bases from there on, with no pair around them.
   exterior: Row,
-  // If a whole stem is banned, `cut_short[first]` is like the cell of `stems` for its pair that
+  // If a whole run is banned, `cut_short[first]` is like the cell of `stems` for its pair that
   // begins there, but for the folds that stop before its innermost pair.
   cut_short: Row,
 }
@@ -498,17 +498,17 @@ fn apply_ban(
         row[last] = impossible
       }
     }
-    :each_pair(stem) => if stem.partner(first) is some(last) { row[last] = impossible }
-    // A fold without the outer pair already lacks the stem, so only that pair's cell changes.
-    :whole_stem(stem) => if stem.partner(first) is some(last) {
-      is_innermost = stem.partner(first + 1) is none
+    :each_pair(run) => if run.partner(first) is some(last) { row[last] = impossible }
+    // A fold without the outer pair already lacks the run, so only that pair's cell changes.
+    :whole_run(run) => if run.partner(first) is some(last) {
+      is_innermost = run.partner(first + 1) is none
       cut_short[first] = if is_innermost {
         impossible
       } else {
         stem_cell(strand, energies, first, last, loops[last], cut_short[first + 1])
       }
 
-      if first == stem.outer.first { row[last] = cut_short[first] }
+      if first == run.outer.first { row[last] = cut_short[first] }
     }
   }
 }

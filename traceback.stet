@@ -135,7 +135,7 @@ fn Trace.follow_stem(edit self, outer: Pair) {
     @partners[last] = first
 
     kind = @strand.pairing(first, last) else panic("a cell with a real energy is a pair")
-    if @ban is :whole_stem(stem) and stem.outer == (Pair { first, last }) { must_stop_short = true }
+    if @ban is :whole_run(run) and run.outer == (Pair { first, last }) { must_stop_short = true }
     inner_energy: Int = if must_stop_short {
       @tables.cut_short[first + 1]
     } else {

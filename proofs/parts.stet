@@ -8,12 +8,12 @@ spec fn are_parts_before(fold: Pairing, first: Int, stems: [Stem], loops: [Loop]
   is_unfinished = fold.is_stacked_in(first)
   stems.size == loops.size + (if is_unfinished { 1 } else { 0 })
     and (every at, part in loops {
-      is_stem(fold, stems[at]) and is_loop_at(fold, stems[at].past() - 1, part)
+      is_stem(fold, stems[at]) and is_loop_at(fold, stems[at].run().past() - 1, part)
     })
     and if is_unfinished {
       stem = stems[loops.size]
       is_run(fold, stem)
-        and stem.past() == first
+        and stem.run().past() == first
         and stem.energy == fold.end(stem.outer.first) + fold.stacks(stem.outer.first, first)
     }
 }

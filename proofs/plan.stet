@@ -170,8 +170,8 @@ pub proof fn plan_has_the_energy(filled: Filled, fold: Pairing, span: Span) {
 // Whether the partner that the fold gives to `at`, or the lack of one, is no reason to ban it.
 pub spec fn Filled.obeys_at(self, fold: Pairing, at: Int) -> Bool {
   other = fold.partner(at)
-  if @ban is :whole_stem(stem) {
-    at != stem.outer.first or not has_pairs_from(stem, fold.partners, at)
+  if @ban is :whole_run(run) {
+    at != run.outer.first or not has_pairs_from(fold.partners, run, at)
   } else if other == -1 {
     not @ban.needs(at)
   } else {

@@ -71,16 +71,16 @@ spec fn are_pair_cells(
     and (every last in 0..row.size {
       row[last] == match ban {
         _ if ban.forbids(first, last) => Int(impossible)
-        :whole_stem(stem) if stem.outer.first == first and stem.outer.last == last =>
+        :whole_run(run) if run.outer.first == first and run.outer.last == last =>
           cell_in(cut_short, first)
         else =>
           stem_value(strand, energies, first, last, cell_in(loops, last), cell_in(next, last - 1))
       }
     })
-    and if ban is :whole_stem(stem) and stem.has(first, stem.facing(first)) {
-      last = stem.facing(first)
+    and if ban is :whole_run(run) and run.has(first, run.facing(first)) {
+      last = run.facing(first)
       cell_in(cut_short, first)
-        == if first + 1 == stem.past() {
+        == if first + 1 == run.past() {
           Int(impossible)
         } else {
           stem_value(

@@ -19,10 +19,10 @@ pub spec fn Filled.is_span_of(self, fold: Pairing, span: Span) -> Bool {
     }
 }
 
-// Whether the fold lacks a later pair of the banned stem, if the span calls for that.
+// Whether the fold lacks a later pair of the banned run, if the span calls for that.
 pub spec fn Filled.stops_short(self, fold: Pairing, span: Span) -> Bool {
-  if @ban is :whole_stem(stem) and @must_stop_short(span) {
-    not has_pairs_from(stem, fold.partners, span.from)
+  if @ban is :whole_run(run) and @must_stop_short(span) {
+    not has_pairs_from(fold.partners, run, span.from)
   } else {
     true
   }
