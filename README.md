@@ -279,7 +279,7 @@ definitions of their own.
 | twins.stet | The check that each stack equals its twin |
 | tables.stet, traceback.stet, search.stet | The search for a best fold |
 | breakdown.stet, run.stet | A fold's stems and loops, and a bare run of pairs |
-| ban.stet, gaps.stet | What a search has to do without, and which bases it may then leave unpaired |
+| demand.stet, gaps.stet | What a search demands of a fold, and which bases it may then leave unpaired |
 | firmness.stet, appraisal.stet | Rivals and verdicts, for a stem and for a design, and a stem's core |
 | model.stet | What the claims mean by a fold, its energy, a tie and a turned pair |
 | notation.stet | What they mean by a design's text |

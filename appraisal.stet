@@ -53,7 +53,7 @@ pub spec fn Appraisal.is_fair(
 ) -> Bool {
   limit = @fold.energy + margin
   search.is_best(strand, energies, :nothing, @fold)
-    and search.is_best(strand, energies, :breaking(design), @best_match)
+    and search.is_best(strand, energies, :matching(design), @best_match)
     and is_rival(strand, energies, design, @rival)
     and design.is_listed_by(@marks.map(judgment => judgment.mark))
     and (every judgment in @marks {
@@ -81,7 +81,7 @@ pub spec fn has_best_breaker(
   energies: EnergyTable,
   judgment: MarkJudgment,
 ) -> Bool {
-  search.is_best_if_any(strand, energies, :keeping(judgment.mark), judgment.breaker)
+  search.is_best_if_any(strand, energies, :breaking(judgment.mark), judgment.breaker)
 }
 
 // A rival or a breaker casts doubt only if there is one, and it's within the margin.
@@ -104,7 +104,7 @@ pub fn appraise(
 
   // The design's own pairs are the fold that shows that there's a match.
   prove matches(design.partners, design)
-  best_match = search.best_if_any(strand, energies, :breaking(design))
+  best_match = search.best_if_any(strand, energies, :matching(design))
     else panic("a design that was accepted has a match")
 
   listed = design.marks()
@@ -156,7 +156,7 @@ fn judge_mark(
   } else if mark is :unpaired(at) and not strand.has_possible_partner(at) {
     none
   } else {
-    search.best_if_any(strand, energies, :keeping(mark))
+    search.best_if_any(strand, energies, :breaking(mark))
   }
 
   is_breaker_close = breaker is some(fold) and is_close(fold, best, margin)

@@ -1,7 +1,7 @@
 // Judges how firm a stem is, by searching for the best folds without it.
 
-import ./ban { Ban }
 import ./breakdown { Fold, Stem, describe }
+import ./demand { Demand }
 import ./energies { EnergyTable }
 import ./margins { Margin, is_close, is_within }
 import ./run { Run, has_pair, lacks_all, lacks_some }
@@ -32,8 +32,8 @@ pub data Judgment {
 
 // Whether the rivals are the best that there are, and the verdict and the core follow from them.
 pub spec fn Judgment.is_fair(self, strand: Strand, energies: EnergyTable, limit: Int) -> Bool {
-  search.is_best(strand, energies, :whole_run(@stem.run()), @rival)
-    and search.is_best(strand, energies, :each_pair(@stem.run()), @full_rival)
+  search.is_best(strand, energies, :lacking_some(@stem.run()), @rival)
+    and search.is_best(strand, energies, :lacking_all(@stem.run()), @full_rival)
     and (@firmness == :firm) == not is_within(strand, energies, limit, @rival.partners)
     and (@firmness == :rivaled) == is_within(strand, energies, limit, @full_rival.partners)
     and if @firmness == :partly_rivaled {
@@ -114,14 +114,14 @@ pub fn judge(
   claim never panics
   claim result.stem == stem and result.is_fair(strand, energies, best.energy + margin)
 
-  rival = search.best_fold(strand, energies, :whole_run(stem.run()))
+  rival = search.best_fold(strand, energies, :lacking_some(stem.run()))
 
   // If the first rival has none of the pairs, a second search would only find it again.
-  each_pair = Ban.each_pair(stem.run())
-  full_rival = if each_pair.permits(rival.partners) {
+  lacking_all = Demand.lacking_all(stem.run())
+  full_rival = if lacking_all.permits(rival.partners) {
     copy rival
   } else {
-    search.best_fold(strand, energies, each_pair)
+    search.best_fold(strand, energies, lacking_all)
   }
 
   firmness = verdict(rival, full_rival, best, margin)
@@ -183,7 +183,7 @@ fn firm_core(
     decreases shared.count(partner => partner is not none)
 
     candidate = try longest_part_in(whole, shared)
-    nearest = search.best_fold(strand, energies, :whole_run(candidate))
+    nearest = search.best_fold(strand, energies, :lacking_some(candidate))
     if not is_close(nearest, best, margin) { return candidate }
 
     spec before = shared

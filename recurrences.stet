@@ -6,7 +6,7 @@
 
 part proofs/splits, proofs/plan, proofs/ties
 
-import ./ban { Ban, obeys }
+import ./demand { Demand, obeys }
 import ./energies { EnergyTable }
 import ./model { Pairing, entry, may_pair }
 import ./run { has_pairs_from }
@@ -14,7 +14,7 @@ import ./strand { Strand }
 import ./tables { Row, Tables, impossible, reach }
 
 // A question, and tables that may or may not answer it.
-pub spec data Filled { strand: Strand, energies: EnergyTable, ban: Ban, tables: Tables }
+pub spec data Filled { strand: Strand, energies: EnergyTable, demand: Demand, tables: Tables }
 
 pub spec type SpanKind =
   // It goes to the end of the strand, with no pair around it.
@@ -23,7 +23,7 @@ pub spec type SpanKind =
   | branches
   // It's all that a pair encloses. That pair is charged too, as if its stem began there.
   | enclosed
-  // The same, for a pair of a run that's banned whole, in a fold that has all its pairs so far.
+  // The same, for a pair of a run that the fold has to lack some of, but has all of so far.
   | cut_short
 
 pub spec data Span { kind: SpanKind, from: Int, to: Int }
@@ -58,11 +58,11 @@ pub spec fn Filled.stem(self, choice: Choice) -> Int {
   cell(@tables.stems, choice.first, choice.last)
 }
 
-// Whether the stem around the span has to stop before the banned run's innermost pair.
+// Whether the stem around the span has to stop before the innermost pair of the demand's run.
 pub spec fn Filled.must_stop_short(self, span: Span) -> Bool {
   span.kind == :cut_short
     or (span.kind == :enclosed
-      and @ban is :whole_run(run)
+      and @demand is :lacking_some(run)
       and run.outer.first == span.from - 1
       and run.outer.last == span.to)
 }
@@ -73,16 +73,16 @@ pub spec fn Filled.has(self, span: Span) -> Bool {
     :exterior => span.to == @size()
     :branches => true
     :enclosed => 0 < span.from and span.to < @size()
-    :cut_short => @ban is :whole_run(run) and run.has(span.from - 1, span.to)
+    :cut_short => @demand is :lacking_some(run) and run.has(span.from - 1, span.to)
   }
 }
 
-// Whether the strand and the ban allow the pair around the span, if there is one.
+// Whether the strand and the demand allow the pair around the span, if there is one.
 pub spec fn Filled.allows(self, span: Span) -> Bool {
   if not span.is_in_pair() { return true }
   may_pair(@strand, span.from - 1, span.to)
-    and not @ban.forbids(span.from - 1, span.to)
-    and not (@ban is :whole_run(run) and @must_stop_short(span) and span.from == run.past())
+    and not @demand.forbids(span.from - 1, span.to)
+    and not (@demand is :lacking_some(run) and @must_stop_short(span) and span.from == run.past())
 }
 
 // The exterior's rest is always folded, since that may leave it unpaired too.
@@ -93,16 +93,16 @@ pub spec fn Filled.has_room(self, span: Span, choice: Choice) -> Bool {
     and (choice.has_more or span.kind != :exterior)
 }
 
-// Whether the ban lets the choice leave the bases before its pair unpaired, and any after it.
+// Whether the demand lets the choice leave the bases before its pair unpaired, and any after it.
 pub spec fn Filled.offers(self, span: Span, choice: Choice) -> Bool {
   @has_room(span, choice)
-    and @ban.spares(span.from, choice.first)
-    and (choice.has_more or @ban.spares(choice.last + 1, span.to))
+    and @demand.spares(span.from, choice.first)
+    and (choice.has_more or @demand.spares(choice.last + 1, span.to))
 }
 
 // Whether the span may have no stem. A multiloop's branches can't do without one.
 pub spec fn Filled.may_be_bare(self, span: Span) -> Bool {
-  span.kind != :branches and @ban.spares(span.from, span.to)
+  span.kind != :branches and @demand.spares(span.from, span.to)
 }
 
 pub spec fn Span.is_stacked(self, choice: Choice) -> Bool {

@@ -7,8 +7,8 @@ import ./samples {
   Question, made_up_table, partners_of, random_design, random_question, tied_question,
 }
 
-fn answer(question: Question, ban: Ban = :nothing) -> Fold {
-  best_fold(Strand.parse(question.sequence, question.keep_unpaired), question.energies, ban)
+fn answer(question: Question, demand: Demand = :nothing) -> Fold {
+  best_fold(Strand.parse(question.sequence, question.keep_unpaired), question.energies, demand)
 }
 
 fn folded(sequence: Str, keep_unpaired: [Size] = []) -> List<Size?> {
@@ -72,7 +72,7 @@ test "the fold is the exhaustive search's, ties included" (seed: u32) {
   }
 }
 
-test "under a ban, the fold is the best that the exhaustive search has left" (seed: u32) {
+test "the best fold that lacks some or all of a stem is the exhaustive search's" (seed: u32) {
   var rng = random.new(seed)
   for length in 12..=17 {
     question = random_question(edit rng, length)
@@ -81,17 +81,17 @@ test "under a ban, the fold is the best that the exhaustive search has left" (se
       (first, last, pairs) = (stem.outer.first, stem.outer.last, stem.length)
       lacking_one = folds.filter(fold => fold.count_pairs(first, last, pairs) < pairs)
       lacking_all = folds.filter(fold => fold.count_pairs(first, last, pairs) == 0)
-      expect answer(question, :whole_run(stem.run())).partners
+      expect answer(question, :lacking_some(stem.run())).partners
         == exhaustive.best_of(lacking_one).partners
-      expect answer(question, :each_pair(stem.run())).partners
+      expect answer(question, :lacking_all(stem.run())).partners
         == exhaustive.best_of(lacking_all).partners
     }
   }
 }
 
-fn answer_if_any(question: Question, ban: Ban) -> Candidate? {
+fn answer_if_any(question: Question, demand: Demand) -> Candidate? {
   strand = Strand.parse(question.sequence, question.keep_unpaired)
-  fold = try best_if_any(strand, question.energies, ban)
+  fold = try best_if_any(strand, question.energies, demand)
   Candidate { partners: fold.partners, energy: fold.energy }
 }
 
@@ -100,18 +100,18 @@ test "a base that has to pair gets the best fold that pairs it, if there is one"
   for question in [random_question(edit rng, 1 + rng.below(17)), tied_question(edit rng, 16)] {
     folds = exhaustive.every_fold(question)
     for at in 0..question.sequence.size {
-      expect answer_if_any(question, :keeping(:unpaired(at)))
+      expect answer_if_any(question, :breaking(:unpaired(at)))
         == exhaustive.best_if_any(folds.filter(fold => fold.partners[at] is not none))
     }
   }
 }
 
-test "a banned pair leaves the best fold that lacks it" (seed: u32) {
+test "the fold that breaks a pair is the best that lacks it" (seed: u32) {
   var rng = random.new(seed)
   question = random_question(edit rng, 16)
   folds = exhaustive.every_fold(question)
   for pair in answer(question).pairs {
-    expect answer_if_any(question, :keeping(:pair(pair)))
+    expect answer_if_any(question, :breaking(:pair(pair)))
       == exhaustive.best_of(folds.filter(fold => fold.partners[pair.first] != pair.last))
   }
 }
@@ -123,7 +123,7 @@ test "a design's match is the best of the exhaustive search's folds that match" 
     folds = exhaustive.every_fold(question)
     for _ in 0..10 {
       design = random_design(edit rng, folds[rng.below(folds.size)].partners)
-      expect answer_if_any(question, :breaking(Design.parse(design, strand)))
+      expect answer_if_any(question, :matching(Design.parse(design, strand)))
         == exhaustive.best_of(folds.filter(fold => fold.matches(design)))
     }
   }

@@ -5,7 +5,7 @@
 
 part proofs/ranges, proofs/loops, proofs/rows
 
-import ./ban { Ban }
+import ./demand { Demand }
 import ./energies { EnergyTable, for_size }
 import ./gaps { Gaps }
 import ./model { entry, may_pair }
@@ -28,8 +28,8 @@ pub data Tables {
   branches: List<Row>,
   // `exterior[from]` is for the bases from there on, with no pair around them.
   exterior: Row,
-  // If a whole run is banned, `cut_short[first]` is like the cell of `stems` for its pair that
-  // begins there, but for the folds that stop before its innermost pair.
+  // If the fold has to lack some of a run, `cut_short[first]` is like the cell of `stems` for the
+  // run's pair that begins there, but for the folds that stop before its innermost pair.
   cut_short: Row,
 }
 
@@ -41,8 +41,8 @@ pub spec fn Tables.has_size(self, size: Int) -> Bool {
     and @cut_short.size == size + 1
 }
 
-// Whether any fold obeys the ban. If none does, the whole strand's cell is `impossible`, or within
-// reach of it.
+// Whether any fold obeys the demand. If none does, the whole strand's cell is `impossible`, or
+// within reach of it.
 pub fn Tables.has_fold(self) -> Bool { @exterior[0] < impossible - 500_000 * (@exterior.size - 1) }
 
 // The finished rows of `stems`, and the best of them over a range of either end. Large loops all
@@ -55,17 +55,17 @@ type InnerStems {
   starting_from: List<Row>,
 }
 
-// Fills the rows from the last to the first, leaving out the folds that the ban forbids.
-pub fn fill(strand: Strand, energies: EnergyTable, ban: Ban) -> Tables {
-  proved require ban.fits(strand.size())
+// Fills the rows from the last to the first, leaving out the folds that the demand forbids.
+pub fn fill(strand: Strand, energies: EnergyTable, demand: Demand) -> Tables {
+  proved require demand.fits(strand.size())
   claim never panics
   claim terminates
 
-  claim Filled { strand, energies, ban, tables: result }.is_solved()
+  claim Filled { strand, energies, demand, tables: result }.is_solved()
   claim result.has_size(strand.size())
 
   size = strand.size()
-  gaps = Gaps.under(ban, size)
+  gaps = Gaps.under(demand, size)
   blank = List.filled(size + 1, impossible)
   var unfilled = List<Row>.filled(size + 1, [])
   unfilled[size] = blank
@@ -84,7 +84,7 @@ pub fn fill(strand: Strand, energies: EnergyTable, ban: Ban) -> Tables {
 
     // However the other rows are filled, those so far solve their equations.
     invariant every filled: Filled {
-      if is_asked(filled, strand, energies, ban)
+      if is_asked(filled, strand, energies, demand)
           and has_rows(filled, first, stems.exact, branches, exterior, cut_short) {
         is_solved_from(filled, first)
           and holds_inner_stems(filled, first, stems)
@@ -98,7 +98,7 @@ pub fn fill(strand: Strand, energies: EnergyTable, ban: Ban) -> Tables {
     widen_interiors(energies, gaps, stems, first, edit interiors)
     loops = loop_row(energies, gaps, stems, interiors, forks, first)
     var row = stem_row(strand, energies, loops, stems.exact[first + 1], first)
-    apply_ban(strand, energies, ban, loops, first, edit row, edit cut_short)
+    apply_demand(strand, energies, demand, loops, first, edit row, edit cut_short)
 
     forks = fork_row(strand, energies, gaps, row, branches, forks, first)
     branches[first] = branch_row(energies, gaps, row, branches[first + 1], forks, first)
@@ -110,7 +110,7 @@ pub fn fill(strand: Strand, energies: EnergyTable, ban: Ban) -> Tables {
     prove are_pair_cells(
       strand,
       energies,
-      ban,
+      demand,
       loops,
       was.stems[first + 1],
       first,
@@ -118,7 +118,7 @@ pub fn fill(strand: Strand, energies: EnergyTable, ban: Ban) -> Tables {
       cut_short,
     )
     prove every filled: Filled {
-      if is_asked(filled, strand, energies, ban)
+      if is_asked(filled, strand, energies, demand)
           and has_rows(filled, first, stems.exact, branches, exterior, cut_short) {
         has_rows(filled, first + 1, was.stems, was.branches, was.exterior, was.cut_short)
           and is_stem_row(filled, first, pairs)
@@ -147,14 +147,14 @@ fn large_loop(energies: EnergyTable, strand_size: Size) -> Size {
 }
 
 fn InnerStems.add_row(edit self, gaps: Gaps, first: Size, take row: Row) {
-  proved require gaps.room.size == row.size, gaps.ban.fits(row.size - 1)
+  proved require gaps.room.size == row.size, gaps.demand.fits(row.size - 1)
   proved require first + 1 < row.size, @are_in_range(first + 1, row.size)
   proved require is_in_range(row, first, row.size)
   claim never panics
   claim @are_in_range(first, row.size) and @exact == (old @exact).with_item_at(first, row)
 
   claim every filled: Filled {
-    if identical(filled.ban, gaps.ban)
+    if identical(filled.demand, gaps.demand)
         and holds_inner_stems(filled, first + 1, old self)
         and is_stem_row(filled, first, row) {
       holds_inner_stems(filled, first, self)
@@ -168,10 +168,10 @@ fn InnerStems.add_row(edit self, gaps: Gaps, first: Size, take row: Row) {
 
   var ending_by = copy row, best = impossible
   for last in first..row.size {
-    invariant is_running_min(gaps.ban, row, first, last - 1, best)
+    invariant is_running_min(gaps.demand, row, first, last - 1, best)
     invariant every at in 0..row.size {
       if first <= at < last {
-        is_running_min(gaps.ban, row, first, at, ending_by[at])
+        is_running_min(gaps.demand, row, first, at, ending_by[at])
       } else {
         ending_by[at] == row[at]
       }
@@ -223,7 +223,7 @@ fn lower_across(
   claim never panics
   claim every at in 0..row.size {
     row[at]
-      == if at < start or not gaps.ban.spares(at - shift + 1, at) {
+      == if at < start or not gaps.demand.spares(at - shift + 1, at) {
         Int((old row)[at])
       } else {
         min(Int((old row)[at]), Int(source[at - shift]) + cost)
@@ -271,7 +271,11 @@ fn drop_without_sides(gaps: Gaps, first: Size, edit row: [Cell], start: Size) {
   claim never panics
   claim every last in 0..row.size {
     row[last]
-      == if last < start or has_sides(gaps.ban, first, last) { (old row)[last] } else { impossible }
+      == if last < start or has_sides(gaps.demand, first, last) {
+        (old row)[last]
+      } else {
+        impossible
+      }
   }
 
   if gaps.allows_any() { return }
@@ -330,7 +334,7 @@ fn widen_interiors(
     invariant every done in size..interiors.size {
       every last in 0..width {
         interiors[done][last]
-          == widened(energies, gaps.ban, stems, old interiors, first, done, last)
+          == widened(energies, gaps.demand, stems, old interiors, first, done, last)
       }
     }
 
@@ -400,7 +404,7 @@ fn loop_row(
     invariant every last in first + 1..width {
       loops[last] == tried(
         energies,
-        gaps.ban,
+        gaps.demand,
         stems,
         interiors,
         forks,
@@ -468,39 +472,39 @@ fn stem_cell(
   min(lone, inner_stem + i32(energies.extending(kind, inner)))
 }
 
-// Takes the banned folds out of a row of `stems`.
-fn apply_ban(
+// Takes the folds that disobey the demand out of a row of `stems`.
+fn apply_demand(
   strand: Strand,
   energies: EnergyTable,
-  ban: Ban,
+  demand: Demand,
   loops: Row,
   first: Size,
   edit row: [Cell],
   edit cut_short: [Cell],
 ) {
   spec width = strand.size() + 1
-  proved require ban.fits(strand.size()), is_loop_row_in_range(loops, first, width)
-  proved require is_in_range(row, first, width), is_cut_short_in_range(ban, cut_short, width)
+  proved require demand.fits(strand.size()), is_loop_row_in_range(loops, first, width)
+  proved require is_in_range(row, first, width), is_cut_short_in_range(demand, cut_short, width)
   claim never panics
-  claim is_in_range(row, first, width) and is_cut_short_in_range(ban, cut_short, width)
+  claim is_in_range(row, first, width) and is_cut_short_in_range(demand, cut_short, width)
   claim every at in first + 1..width { cut_short[at] == (old cut_short)[at] }
   claim every next: Row {
     if are_pair_cells(strand, energies, :nothing, loops, next, first, old row, cut_short) {
-      are_pair_cells(strand, energies, ban, loops, next, first, row, cut_short)
+      are_pair_cells(strand, energies, demand, loops, next, first, row, cut_short)
     }
   }
 
-  match ban {
-    :nothing | :keeping(:unpaired(_)) => {}
-    :keeping(:pair(pair)) => if pair.first == first { row[pair.last] = impossible }
-    :breaking(design) => for last in first + 1..strand.size() {
+  match demand {
+    :nothing | :breaking(:unpaired(_)) => {}
+    :breaking(:pair(pair)) => if pair.first == first { row[pair.last] = impossible }
+    :matching(design) => for last in first + 1..strand.size() {
       if not (design.lets_pair(first, last) and design.lets_pair(last, first)) {
         row[last] = impossible
       }
     }
-    :each_pair(run) => if run.partner(first) is some(last) { row[last] = impossible }
+    :lacking_all(run) => if run.partner(first) is some(last) { row[last] = impossible }
     // A fold without the outer pair already lacks the run, so only that pair's cell changes.
-    :whole_run(run) => if run.partner(first) is some(last) {
+    :lacking_some(run) => if run.partner(first) is some(last) {
       is_innermost = run.partner(first + 1) is none
       cut_short[first] = if is_innermost {
         impossible
@@ -551,7 +555,7 @@ fn fork_row(
   for last in first + 1..strand.size() {
     invariant row[first] == impossible
     invariant every to in first + 1..width {
-      is_fork_cell(strand, energies, gaps.ban, stems, branches, next, first, to, last, row[to])
+      is_fork_cell(strand, energies, gaps.demand, stems, branches, next, first, to, last, row[to])
     }
 
     if strand.pairing(first, last) is none { continue }
@@ -600,7 +604,7 @@ fn branch_row(
     invariant -reach(first, to - 1) <= only_stem <= impossible + 100_000
     invariant is_lone_cell(
       energies,
-      gaps.ban,
+      gaps.demand,
       stems,
       first,
       to - 1,
@@ -609,7 +613,7 @@ fn branch_row(
     )
     invariant every at in first..width {
       if first < at < to {
-        is_branch_cell(energies, gaps.ban, stems, next, forks, first, at, row[at])
+        is_branch_cell(energies, gaps.demand, stems, next, forks, first, at, row[at])
       } else {
         row[at] == skipped[at]
       }
@@ -635,7 +639,7 @@ fn exterior_cell(gaps: Gaps, stems: Row, exterior: Row, first: Size) -> i32 {
   proved require is_exterior_in_range(exterior, width)
   claim never panics
   claim -reach(first, width - 1) <= result <= impossible
-  claim is_exterior_cell(gaps.ban, stems, exterior, first, width - 1, result)
+  claim is_exterior_cell(gaps.demand, stems, exterior, first, width - 1, result)
 
   var best = if gaps.must_pair(first) { impossible } else { exterior[first + 1] }
   for last in first + 1..exterior.size - 1 { best = min(best, stems[last] + exterior[last + 1]) }

@@ -6,7 +6,7 @@
 
 part proofs/trace
 
-import ./ban { Ban }
+import ./demand { Demand }
 import ./energies { EnergyTable }
 import ./gaps { Gaps }
 import ./model { Pairing, partner_in }
@@ -17,7 +17,7 @@ import ./tables { Tables }
 type Trace {
   strand: read Strand,
   energies: read EnergyTable,
-  ban: Ban,
+  demand: Demand,
   gaps: Gaps,
   tables: read Tables,
   partners: List<Size?>,
@@ -28,21 +28,21 @@ type Trace {
 pub fn best_partners(
   strand: Strand,
   energies: EnergyTable,
-  ban: Ban,
+  demand: Demand,
   tables: Tables,
 ) -> List<Size?> {
-  spec filled = Filled { strand, energies, ban, tables }
+  spec filled = Filled { strand, energies, demand, tables }
   proved require filled.can_fold(filled.whole()), tables.has_size(strand.size())
   claim never panics
   claim terminates
   claim result.size == strand.size()
   claim filled.is_followed(Pairing { strand, energies, partners: result }, filled.whole())
 
-  gaps = Gaps.under(ban, strand.size())
+  gaps = Gaps.under(demand, strand.size())
   var trace = Trace {
     strand,
     energies,
-    ban,
+    demand,
     gaps,
     tables,
     partners: List.filled(strand.size(), none),
@@ -135,7 +135,10 @@ fn Trace.follow_stem(edit self, outer: Pair) {
     @partners[last] = first
 
     kind = @strand.pairing(first, last) else panic("a cell with a real energy is a pair")
-    if @ban is :whole_run(run) and run.outer == (Pair { first, last }) { must_stop_short = true }
+    if @demand is :lacking_some(run) and run.outer == (Pair { first, last }) {
+      must_stop_short = true
+    }
+
     inner_energy: Int = if must_stop_short {
       @tables.cut_short[first + 1]
     } else {

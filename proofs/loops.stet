@@ -7,7 +7,7 @@ part of tables
 
 spec fn is_for(filled: Filled, energies: EnergyTable, gaps: Gaps, width: Int) -> Bool {
   identical(filled.energies, energies)
-    and identical(filled.ban, gaps.ban)
+    and identical(filled.demand, gaps.demand)
     and filled.size() + 1 == width
 }
 
@@ -28,8 +28,8 @@ spec fn PairRange.has(self, filled: Filled, choice: Choice) -> Bool {
     and not choice.has_more
     and (choice.first == @first or (@or_later_first and choice.first > @first))
     and (choice.last == @last or (@or_earlier_last and choice.last < @last))
-    and filled.ban.spares(@first, choice.first)
-    and filled.ban.spares(choice.last + 1, @last + 1)
+    and filled.demand.spares(@first, choice.first)
+    and filled.demand.spares(choice.last + 1, @last + 1)
 }
 
 spec fn is_best_stem(filled: Filled, range: PairRange, energy: Int) -> Bool {
@@ -63,12 +63,12 @@ spec fn holds_inner_stem(filled: Filled, first: Int, last: Int, stems: InnerStem
 }
 
 // Whether the cell is the lowest of the row's up to it, since the last base that has to pair.
-spec fn is_running_min(ban: Ban, row: Row, first: Int, last: Int, best: Int) -> Bool {
+spec fn is_running_min(demand: Demand, row: Row, first: Int, last: Int, best: Int) -> Bool {
   (every at in first..=last {
-    if ban.spares(at + 1, last + 1) { best <= cell_in(row, at) }
+    if demand.spares(at + 1, last + 1) { best <= cell_in(row, at) }
   })
     and (best == impossible
-      or any at in first..=last { ban.spares(at + 1, last + 1) and best == cell_in(row, at) })
+      or any at in first..=last { demand.spares(at + 1, last + 1) and best == cell_in(row, at) })
 }
 
 proof fn new_stem_is_held(
@@ -80,12 +80,12 @@ proof fn new_stem_is_held(
   later: Int,
 ) {
   require is_stem_row(filled, first, row), 0 <= last < row.size
-  require is_running_min(filled.ban, row, first, last, ending)
+  require is_running_min(filled.demand, row, first, last, ending)
   require is_best_stem(filled, starts(first + 1, last, true), later)
 
   spec starting = if last < first {
     impossible
-  } else if filled.ban.needs(first) {
+  } else if filled.demand.needs(first) {
     Int(row[last])
   } else {
     min(Int(row[last]), later)
@@ -121,8 +121,8 @@ spec fn LoopRange.has(self, filled: Filled, choice: Choice, least_side: Int) -> 
     and not choice.has_more
     and min(@before(choice), @after(choice)) >= least_side
     and (size == @size or (@or_larger and size > @size))
-    and filled.ban.spares(@first + 1, choice.first)
-    and filled.ban.spares(choice.last + 1, @last)
+    and filled.demand.spares(@first + 1, choice.first)
+    and filled.demand.spares(choice.last + 1, @last)
 }
 
 spec fn LoopRange.lopsided(self, filled: Filled, choice: Choice) -> Int {
@@ -178,33 +178,33 @@ spec fn narrower(interiors: [Row], size: Int, last: Int) -> Int {
   min(same, min(cell(interiors, size - 1, last - 1), cell(interiors, size, last - 1)))
 }
 
-// Whether the ban lets the pair close a loop that has an unpaired base next to it on each side.
-spec fn has_sides(ban: Ban, first: Int, last: Int) -> Bool {
-  not ban.needs(first + 1) and not ban.needs(last - 1)
+// Whether the demand lets the pair close a loop that has an unpaired base next to it on each side.
+spec fn has_sides(demand: Demand, first: Int, last: Int) -> Bool {
+  not demand.needs(first + 1) and not demand.needs(last - 1)
 }
 
-// Lowers a cell to a loop that leaves `from..to` unpaired, if the ban allows that.
-spec fn lowered(ban: Ban, from: Int, to: Int, best: Int, energy: Int) -> Int {
-  if ban.spares(from, to) { min(best, energy) } else { best }
+// Lowers a cell to a loop that leaves `from..to` unpaired, if the demand allows that.
+spec fn lowered(demand: Demand, from: Int, to: Int, best: Int, energy: Int) -> Int {
+  if demand.spares(from, to) { min(best, energy) } else { best }
 }
 
 // What a cell of `interiors` becomes.
 spec fn widened(
   energies: EnergyTable,
-  ban: Ban,
+  demand: Demand,
   stems: InnerStems,
   interiors: [Row],
   first: Int,
   size: Int,
   last: Int,
 ) -> Int {
-  if size < 2 or last < first + size + 6 or not has_sides(ban, first, last) { return impossible }
+  if size < 2 or last < first + size + 6 or not has_sides(demand, first, last) { return impossible }
   large = size == interiors.size - 1
   asymmetry = entry(energies.asymmetry, size - 2)
   one_before = stems.by_end(first + 2, last - size, large) + asymmetry
   one_after = stems.by_start(first + size, last - 2, large) + asymmetry
-  best = lowered(ban, last - size + 1, last, narrower(interiors, size, last), one_before)
-  lowered(ban, first + 1, first + size, best, one_after)
+  best = lowered(demand, last - size + 1, last, narrower(interiors, size, last), one_before)
+  lowered(demand, first + 1, first + size, best, one_after)
 }
 
 // An interior loop has one base before its stem, or one after it, or is a narrower one widened.
@@ -225,7 +225,7 @@ proof fn widened_is_best(
   claim is_best_interior(
     filled,
     range,
-    widened(filled.energies, filled.ban, stems, interiors, first, size, last),
+    widened(filled.energies, filled.demand, stems, interiors, first, size, last),
   )
 
   if size >= 2 and last >= first + size + 6 {
@@ -261,14 +261,14 @@ spec fn is_tried(filled: Filled, first: Int, last: Int, sizes: Int, choice: Choi
     and choice.last < last
     and may_pair(filled.strand, choice.first, choice.last)
     and (choice.has_more or 0 < (choice.first - first - 1) + (last - choice.last - 1) < sizes)
-    and filled.ban.spares(first + 1, choice.first)
-    and (choice.has_more or filled.ban.spares(choice.last + 1, last))
+    and filled.demand.spares(first + 1, choice.first)
+    and (choice.has_more or filled.demand.spares(choice.last + 1, last))
 }
 
 spec fn is_best_loop(filled: Filled, first: Int, last: Int, sizes: Int, energy: Int) -> Bool {
   opaque
   hairpin = entry(filled.energies.hairpin, last - first - 1)
-  may_be_hairpin = filled.ban.spares(first + 1, last)
+  may_be_hairpin = filled.demand.spares(first + 1, last)
   (not may_be_hairpin or energy <= hairpin)
     and (every choice: Choice {
       if is_tried(filled, first, last, sizes, choice) {
@@ -315,7 +315,7 @@ spec fn holds_branches(filled: Filled, from: Int, stems: Int, row: Row) -> Bool 
 // What a loop's cell is once the sizes under `sizes` have been tried.
 spec fn tried(
   energies: EnergyTable,
-  ban: Ban,
+  demand: Demand,
   stems: InnerStems,
   interiors: [Row],
   forks: Row,
@@ -328,7 +328,7 @@ spec fn tried(
   if sizes <= 1 {
     multiloop = cell_in(forks, last) + energies.multiloop + energies.multiloop_stem
     return min(
-      lowered(ban, first + 1, last, impossible, entry(energies.hairpin, last - first - 1)),
+      lowered(demand, first + 1, last, impossible, entry(energies.hairpin, last - first - 1)),
       multiloop,
     )
   }
@@ -337,9 +337,9 @@ spec fn tried(
   large = size == interiors.size - 1
   with_size(
     energies,
-    ban,
+    demand,
     LoopRange { first, last, size, or_larger: large },
-    tried(energies, ban, stems, interiors, forks, first, last, size),
+    tried(energies, demand, stems, interiors, forks, first, last, size),
     stems.by_end(first + 1, last - size - 1, large),
     stems.by_start(first + size + 1, last - 1, large),
     cell(interiors, size, last),
@@ -349,7 +349,7 @@ spec fn tried(
 // The best of the smaller loops, this size's bulge on each side, and its interior loops.
 spec fn with_size(
   energies: EnergyTable,
-  ban: Ban,
+  demand: Demand,
   range: LoopRange,
   smaller: Int,
   by_end: Int,
@@ -358,9 +358,9 @@ spec fn with_size(
 ) -> Int {
   (first, last, size) = (range.first, range.last, range.size)
   bulge = entry(energies.bulge, size)
-  best = lowered(ban, last - size, last, smaller, by_end + bulge)
+  best = lowered(demand, last - size, last, smaller, by_end + bulge)
   min(
-    lowered(ban, first + 1, first + size + 1, best, by_start + bulge),
+    lowered(demand, first + 1, first + size + 1, best, by_start + bulge),
     interior + entry(energies.interior, size),
   )
 }
@@ -379,7 +379,7 @@ proof fn tried_is_best(
   require holds_inner_stems(filled, first + 1, stems), holds_interiors(filled, first, interiors)
   require holds_branches(filled, first + 1, 2, forks)
 
-  spec best = tried(filled.energies, filled.ban, stems, interiors, forks, first, last, sizes)
+  spec best = tried(filled.energies, filled.demand, stems, interiors, forks, first, last, sizes)
   spec is_done = sizes == interiors.size or sizes == last - first - 5
   claim is_best_loop(filled, first, last, if is_done { filled.size() } else { sizes }, best)
 
@@ -393,7 +393,7 @@ proof fn tried_is_best(
     try_size(
       filled,
       range,
-      tried(filled.energies, filled.ban, stems, interiors, forks, first, last, size),
+      tried(filled.energies, filled.demand, stems, interiors, forks, first, last, size),
       stems.by_end(first + 1, last - size - 1, large),
       stems.by_start(first + size + 1, last - 1, large),
       cell(interiors, size, last),
@@ -420,7 +420,7 @@ proof fn try_size(
   require is_best_stem(filled, ends(first + 1, last - size - 1, or_larger), by_end)
   require is_best_stem(filled, starts(first + size + 1, last - 1, or_larger), by_start)
 
-  spec best = with_size(energies, filled.ban, range, smaller, by_end, by_start, interior)
+  spec best = with_size(energies, filled.demand, range, smaller, by_end, by_start, interior)
   spec is_done = or_larger or size == last - first - 6
   claim is_best_loop(filled, first, last, if is_done { filled.size() } else { size + 1 }, best)
 }

@@ -1,5 +1,5 @@
 // The plan is the fold that takes the first best choice in each span. This shows that it's a fold,
-// has the tables' energy and obeys the ban. The traceback then only has to follow it.
+// has the tables' energy and obeys the demand. The traceback then only has to follow it.
 
 part of recurrences
 
@@ -64,7 +64,7 @@ pub spec fn Filled.planned(self, span: Span, at: Int) -> Int {
 
 // Whether the tables are solved, and have a real energy for the span.
 pub spec fn Filled.can_fold(self, span: Span) -> Bool {
-  @is_solved() and @ban.fits(@size()) and @size() <= 1000 and @has(span) and @is_real(span)
+  @is_solved() and @demand.fits(@size()) and @size() <= 1000 and @has(span) and @is_real(span)
 }
 
 // A choice that explains a real energy is made of real ones, so its pair needs no test.
@@ -167,19 +167,19 @@ pub proof fn plan_has_the_energy(filled: Filled, fold: Pairing, span: Span) {
   }
 }
 
-// Whether the partner that the fold gives to `at`, or the lack of one, is no reason to ban it.
+// Whether the partner that the fold gives to `at`, or the lack of one, is no reason to reject it.
 pub spec fn Filled.obeys_at(self, fold: Pairing, at: Int) -> Bool {
   other = fold.partner(at)
-  if @ban is :whole_run(run) {
+  if @demand is :lacking_some(run) {
     at != run.outer.first or not has_pairs_from(fold.partners, run, at)
   } else if other == -1 {
-    not @ban.needs(at)
+    not @demand.needs(at)
   } else {
-    not @ban.forbids(min(at, other), max(at, other))
+    not @demand.forbids(min(at, other), max(at, other))
   }
 }
 
-pub proof fn plan_obeys_the_ban(filled: Filled, fold: Pairing, span: Span) {
+pub proof fn plan_obeys_the_demand(filled: Filled, fold: Pairing, span: Span) {
   require filled.is_followed(fold, span)
   claim filled.stops_short(fold, span)
   claim every at in span.from..span.to { filled.obeys_at(fold, at) }
@@ -187,10 +187,10 @@ pub proof fn plan_obeys_the_ban(filled: Filled, fold: Pairing, span: Span) {
 
   follow_pick(filled, fold, span)
   if filled.pick(span) is some(choice) {
-    plan_obeys_the_ban(filled, fold, filled.inner(span, choice))
+    plan_obeys_the_demand(filled, fold, filled.inner(span, choice))
     if choice.has_more {
       follow_pick(filled, fold, span.rest(choice))
-      plan_obeys_the_ban(filled, fold, span.rest(choice))
+      plan_obeys_the_demand(filled, fold, span.rest(choice))
     }
   }
 }
@@ -203,5 +203,5 @@ pub proof fn plan_is_a_best_fold(filled: Filled, fold: Pairing) {
 
   plan_is_sound(filled, fold, filled.whole())
   plan_has_the_energy(filled, fold, filled.whole())
-  plan_obeys_the_ban(filled, fold, filled.whole())
+  plan_obeys_the_demand(filled, fold, filled.whole())
 }

@@ -33,9 +33,9 @@ spec fn is_loop_row_in_range(loops: [Cell], first: Int, width: Int) -> Bool {
   }
 }
 
-spec fn is_cut_short_in_range(ban: Ban, cut_short: [Cell], width: Int) -> Bool {
+spec fn is_cut_short_in_range(demand: Demand, cut_short: [Cell], width: Int) -> Bool {
   cut_short.size == width
-    and if ban is :whole_run(run) {
+    and if demand is :lacking_some(run) {
       every first in 0..width {
         -reach(first, run.facing(first)) <= cut_short[first] <= impossible
       }

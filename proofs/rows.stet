@@ -2,10 +2,10 @@
 
 part of tables
 
-spec fn is_asked(filled: Filled, strand: Strand, energies: EnergyTable, ban: Ban) -> Bool {
+spec fn is_asked(filled: Filled, strand: Strand, energies: EnergyTable, demand: Demand) -> Bool {
   identical(filled.strand, strand)
     and identical(filled.energies, energies)
-    and identical(filled.ban, ban)
+    and identical(filled.demand, demand)
 }
 
 // Whether `filled` has these rows, from `first` on.
@@ -59,7 +59,7 @@ spec fn stem_value(
 spec fn are_pair_cells(
   strand: Strand,
   energies: EnergyTable,
-  ban: Ban,
+  demand: Demand,
   loops: Row,
   next: Row,
   first: Int,
@@ -69,15 +69,15 @@ spec fn are_pair_cells(
   opaque
   row.size == strand.bases.size + 1
     and (every last in 0..row.size {
-      row[last] == match ban {
-        _ if ban.forbids(first, last) => Int(impossible)
-        :whole_run(run) if run.outer.first == first and run.outer.last == last =>
+      row[last] == match demand {
+        _ if demand.forbids(first, last) => Int(impossible)
+        :lacking_some(run) if run.outer.first == first and run.outer.last == last =>
           cell_in(cut_short, first)
         else =>
           stem_value(strand, energies, first, last, cell_in(loops, last), cell_in(next, last - 1))
       }
     })
-    and if ban is :whole_run(run) and run.has(first, run.facing(first)) {
+    and if demand is :lacking_some(run) and run.has(first, run.facing(first)) {
       last = run.facing(first)
       cell_in(cut_short, first)
         == if first + 1 == run.past() {
@@ -119,11 +119,11 @@ proof fn pairs_are_solved(
 ) {
   spec width = filled.size() + 1
 
-  require 0 <= first < filled.size(), filled.ban.fits(filled.size())
+  require 0 <= first < filled.size(), filled.demand.fits(filled.size())
   require holds_loops(filled, first, loops), is_loop_row_in_range(loops, first, width)
-  require is_in_range(row, first, width), is_cut_short_in_range(filled.ban, cut_short, width)
+  require is_in_range(row, first, width), is_cut_short_in_range(filled.demand, cut_short, width)
   require are_pair_cells(
-    filled.strand, filled.energies, filled.ban, loops, next, first, row, cut_short,
+    filled.strand, filled.energies, filled.demand, loops, next, first, row, cut_short,
   )
   require every last in 0..width {
     cell(filled.tables.stems, first, last) == row[last]
@@ -144,9 +144,9 @@ proof fn pairs_are_solved(
   }
 }
 
-// Lowers a cell to a fold that leaves `first` unpaired, if the ban allows that.
-spec fn skipping(ban: Ban, first: Int, best: Int, energy: Int) -> Int {
-  if ban.needs(first) { best } else { min(best, energy) }
+// Lowers a cell to a fold that leaves `first` unpaired, if the demand allows that.
+spec fn skipping(demand: Demand, first: Int, best: Int, energy: Int) -> Int {
+  if demand.needs(first) { best } else { min(best, energy) }
 }
 
 // A stem from `first` to `last`, and then more up to `to`.
@@ -158,7 +158,7 @@ spec fn forked(energies: EnergyTable, stems: Row, branches: [Row], last: Int, to
 spec fn is_fork_cell(
   strand: Strand,
   energies: EnergyTable,
-  ban: Ban,
+  demand: Demand,
   stems: Row,
   branches: [Row],
   next: Row,
@@ -167,7 +167,7 @@ spec fn is_fork_cell(
   tried: Int,
   best: Int,
 ) -> Bool {
-  skipped = skipping(ban, first, impossible, cell_in(next, to) + energies.multiloop_base)
+  skipped = skipping(demand, first, impossible, cell_in(next, to) + energies.multiloop_base)
   best <= skipped
     and (every last in first + 1..min(tried, to) {
       if may_pair(strand, first, last) { best <= forked(energies, stems, branches, last, to) }
@@ -193,7 +193,7 @@ proof fn fork_is_best(
 
   require is_best_branch(filled, first + 1, to, 2, cell_in(next, to))
   require is_fork_cell(
-    filled.strand, filled.energies, filled.ban, stems, branches, next, first, to, to, best,
+    filled.strand, filled.energies, filled.demand, stems, branches, next, first, to, to, best,
   )
   claim is_best_branch(filled, first, to, 2, best)
 
@@ -212,7 +212,7 @@ spec fn lone_branch(energies: EnergyTable, stems: Row, last: Int, to: Int) -> In
 // Whether this is the best of those, or else is `other` or too high to be real.
 spec fn is_lone_cell(
   energies: EnergyTable,
-  ban: Ban,
+  demand: Demand,
   stems: Row,
   first: Int,
   to: Int,
@@ -221,18 +221,18 @@ spec fn is_lone_cell(
 ) -> Bool {
   best <= other
     and (every last in first..to {
-      if ban.spares(last + 1, to) { best <= lone_branch(energies, stems, last, to) }
+      if demand.spares(last + 1, to) { best <= lone_branch(energies, stems, last, to) }
     })
     and (best == other or best >= impossible - reach(first, to) or any last in first..to {
       cell_in(stems, last) != impossible
-        and ban.spares(last + 1, to)
+        and demand.spares(last + 1, to)
         and best == lone_branch(energies, stems, last, to)
     })
 }
 
 spec fn is_branch_cell(
   energies: EnergyTable,
-  ban: Ban,
+  demand: Demand,
   stems: Row,
   next: Row,
   forks: Row,
@@ -240,8 +240,8 @@ spec fn is_branch_cell(
   to: Int,
   best: Int,
 ) -> Bool {
-  other = skipping(ban, first, cell_in(forks, to), cell_in(next, to) + energies.multiloop_base)
-  is_lone_cell(energies, ban, stems, first, to, other, best)
+  other = skipping(demand, first, cell_in(forks, to), cell_in(next, to) + energies.multiloop_base)
+  is_lone_cell(energies, demand, stems, first, to, other, best)
 }
 
 proof fn branch_is_best(
@@ -256,7 +256,7 @@ proof fn branch_is_best(
   require 0 <= first < to <= filled.size(), is_stem_row(filled, first, stems)
   require is_best_branch(filled, first + 1, to, 1, cell_in(next, to))
   require is_best_branch(filled, first, to, 2, cell_in(forks, to))
-  require is_branch_cell(filled.energies, filled.ban, stems, next, forks, first, to, best)
+  require is_branch_cell(filled.energies, filled.demand, stems, next, forks, first, to, best)
   claim is_best_branch(filled, first, to, 1, best)
 
   spec span = Span { kind: :branches, from: first, to }
@@ -268,14 +268,14 @@ proof fn branch_is_best(
 
 // Whether this is the exterior's cell, once the stems that end before `tried` have been tried.
 spec fn is_exterior_cell(
-  ban: Ban,
+  demand: Demand,
   stems: Row,
   exterior: Row,
   first: Int,
   tried: Int,
   best: Int,
 ) -> Bool {
-  skipped = skipping(ban, first, impossible, cell_in(exterior, first + 1))
+  skipped = skipping(demand, first, impossible, cell_in(exterior, first + 1))
   best <= skipped
     and (every last in first + 1..tried {
       best <= cell_in(stems, last) + cell_in(exterior, last + 1)
@@ -299,7 +299,7 @@ proof fn exterior_is_lowest(filled: Filled, stems: Row, exterior: Row, first: In
 
   require filled.is_lowest(next, filled.value(next)), -span.reach() <= best
   require exterior.size == filled.size() + 1
-  require is_exterior_cell(filled.ban, stems, exterior, first, filled.size(), best)
+  require is_exterior_cell(filled.demand, stems, exterior, first, filled.size(), best)
 
   claim filled.is_lowest(span, best)
 

@@ -3,7 +3,7 @@
 part of recurrences
 
 pub spec fn Filled.is_about(self, fold: Pairing) -> Bool {
-  @ban.fits(@size())
+  @demand.fits(@size())
     and fold.is_valid()
     and identical(fold.strand, @strand)
     and identical(fold.energies, @energies)
@@ -19,9 +19,9 @@ pub spec fn Filled.is_span_of(self, fold: Pairing, span: Span) -> Bool {
     }
 }
 
-// Whether the fold lacks a later pair of the banned run, if the span calls for that.
+// Whether the fold lacks a later pair of the demand's run, if the span calls for that.
 pub spec fn Filled.stops_short(self, fold: Pairing, span: Span) -> Bool {
-  if @ban is :whole_run(run) and @must_stop_short(span) {
+  if @demand is :lacking_some(run) and @must_stop_short(span) {
     not has_pairs_from(fold.partners, run, span.from)
   } else {
     true
@@ -84,10 +84,10 @@ pub proof fn split_at_stem(filled: Filled, fold: Pairing, span: Span) {
   }
 }
 
-// Whether the fold obeys the ban, and has this span.
+// Whether the fold obeys the demand, and has this span.
 pub spec fn Filled.is_rival_in(self, fold: Pairing, span: Span) -> Bool {
   @is_about(fold)
-    and obeys(fold.partners, @ban)
+    and obeys(fold.partners, @demand)
     and @is_span_of(fold, span)
     and (span.kind != :cut_short or @stops_short(fold, span))
 }
@@ -148,8 +148,8 @@ pub proof fn no_fold_is_out_of_reach(filled: Filled, fold: Pairing, span: Span) 
 pub proof fn rival_makes_it_real(filled: Filled, other: List<Size?>) {
   spec rival = Pairing { strand: filled.strand, energies: filled.energies, partners: other }
 
-  require filled.is_solved(), filled.ban.fits(filled.size()), filled.size() <= 1000
-  require model.is_fold(filled.strand, other), obeys(other, filled.ban)
+  require filled.is_solved(), filled.demand.fits(filled.size()), filled.size() <= 1000
+  require model.is_fold(filled.strand, other), obeys(other, filled.demand)
 
   claim filled.is_real(filled.whole())
 

@@ -52,7 +52,7 @@ pub proof fn plan_beats(filled: Filled, plan: Pairing, other: List<Size?>) {
   spec (lowest, energy) = (filled.value(filled.whole()), rival.energy_before(other.size))
 
   require filled.is_followed(plan, filled.whole())
-  require model.is_fold(filled.strand, other), obeys(other, filled.ban)
+  require model.is_fold(filled.strand, other), obeys(other, filled.demand)
 
   claim lowest < energy or (lowest == energy and not model.wins_tie(other, plan.partners))
 

@@ -3,7 +3,7 @@
 part of traceback
 
 spec fn Trace.filled(self) -> Filled {
-  Filled { strand: @strand, energies: @energies, ban: @ban, tables: @tables }
+  Filled { strand: @strand, energies: @energies, demand: @demand, tables: @tables }
 }
 
 // The partner that the whole strand's plan gives to `at`.
@@ -34,7 +34,7 @@ spec fn enclosed_by(pair: Pair) -> Span {
 spec fn Trace.is_ready(self) -> Bool {
   @filled().can_fold(@filled().whole())
     and @tables.has_size(@strand.bases.size)
-    and @gaps.is_for(@ban, @strand.bases.size)
+    and @gaps.is_for(@demand, @strand.bases.size)
 }
 
 // Whether all that's been written or is pending is in the plan.
@@ -98,7 +98,7 @@ proof fn try_pair(filled: Filled, span: Span, first: Int, last: Int) {
     filled.pick(span) == more
   } else if span.kind != :exterior
       and filled.total(span, alone) == filled.value(span)
-      and filled.ban.spares(last + 1, span.to) {
+      and filled.demand.spares(last + 1, span.to) {
     filled.pick(span) == alone
   } else {
     filled.is_passed(span, first, last - 1)
@@ -106,7 +106,7 @@ proof fn try_pair(filled: Filled, span: Span, first: Int, last: Int) {
 
   // The pick is still to come, so the bases that have been passed are ones that it leaves unpaired.
   recurrences.pick_can_fold(filled, span)
-  prove filled.ban.spares(span.from, first)
+  prove filled.demand.spares(span.from, first)
   if filled.total(span, alone) == filled.value(span) {
     recurrences.real_has_real_parts(filled, span, alone)
   }
