@@ -280,10 +280,12 @@ definitions of their own.
 | tables.stet, traceback.stet, search.stet | The search for a best fold |
 | breakdown.stet, run.stet | A fold's stems and loops, and a bare run of pairs |
 | demand.stet, gaps.stet | What a search demands of a fold, and which bases it may then leave unpaired |
-| firmness.stet, appraisal.stet | Rivals and verdicts, for a stem and for a design, and a stem's core |
+| firmness.stet, appraisal.stet | Rivals and verdicts, for a stem and for a design |
+| cores.stet | The search for a stem's core |
+| margins.stet | What it means to be within the margin |
 | model.stet | What the claims mean by a fold, its energy, a tie and a turned pair |
 | notation.stet | What they mean by a design's text |
 | recurrences.stet | The equations that the tables solve, which only the proofs use |
-| proofs/ | The lemmas: for the tables (ranges, loops, rows), from the equations to the best fold (spans, splits, plan, ties), for the traceback (trace), for the breakdown (parts) and for a design (brackets, marks, rival) |
+| proofs/ | The lemmas: for the tables (ranges, loops, rows), from the equations to the best fold (spans, splits, plan, ties), for the traceback (trace), for the breakdown (parts), for a core (cores) and for a design (brackets, marks, rival) |
 | exhaustive.tests, plain.tests | The slow searches that the tests compare with |
 | hosts/rust/, test/hosts.sh | The Rust caller, and the script that runs its tests |
