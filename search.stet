@@ -6,7 +6,7 @@ import ./energies { EnergyTable }
 import ./model
 import ./recurrences { Filled }
 import ./strand { Strand }
-import ./tables
+import ./tables { impossible, max_reach }
 import ./traceback
 
 // Whether the fold obeys the demand, and beats every other that does.
@@ -42,7 +42,7 @@ pub fn best_fold(strand: Strand, energies: EnergyTable, demand: Demand) -> Fold 
   proved require demand.fits(strand.size()), demand.spares(0, strand.size())
   claim never panics
   claim terminates
-  claim -500_000_000 <= result.energy <= 0
+  claim -max_reach <= result.energy <= 0
   claim is_best(strand, energies, demand, result)
 
   best_if_any(strand, energies, demand) else panic("the open chain obeys the demand")
@@ -54,9 +54,9 @@ pub fn best_if_any(strand: Strand, energies: EnergyTable, demand: Demand) -> Fol
   claim never panics
   claim terminates
   claim is_best_if_any(strand, energies, demand, result)
-  claim if result is some(fold) { fold.energy.abs() <= 1_000_000_000 }
+  claim if result is some(fold) { fold.energy.abs() <= impossible }
   claim if demand.spares(0, strand.size()) {
-    result is some(fold) and -500_000_000 <= fold.energy <= 0
+    result is some(fold) and -max_reach <= fold.energy <= 0
   }
 
   filled = tables.fill(strand, energies, demand)

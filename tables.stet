@@ -10,14 +10,21 @@ import ./energies { EnergyTable, for_size }
 import ./gaps { Gaps }
 import ./model { entry, may_pair }
 import ./recurrences { Choice, Filled, Span, cell, cell_in, two_sided }
-import ./strand { Strand, min_hairpin }
+import ./strand { Strand, max_length, min_hairpin }
 
 // The sum of two cells fits in 32 bits, which spares the vector code a test for overflow.
 pub type Cell = i32 where -1_050_000_000 <= it <= 1_050_000_000
 
-// Stands for "there's no such fold". A whole strand's `reach` is only half of this, so a sum that
-// includes it is never mistaken for a real energy.
-pub const impossible: Cell = 1_000_000_000
+// The most that one base can lower an energy by. It's charged for no more than five entries of the
+// researcher's table, and each of those is an `Energy`, so it's within 100,000 of 0.
+const reach_per_base = 5 * 100_000
+
+// The most that all the bases of the longest strand can.
+pub const max_reach = max_length * reach_per_base
+
+// Stands for "there's no such fold". No strand's bases can take more than half of this off, so a
+// sum that includes it is never mistaken for a real energy.
+pub const impossible: Cell = 2 * max_reach
 
 pub type Row = List<Cell>
 
@@ -43,7 +50,9 @@ pub spec fn Tables.has_size(self, size: Int) -> Bool {
 
 // Whether any fold obeys the demand. If none does, the whole strand's cell is `impossible`, or
 // within reach of it.
-pub fn Tables.has_fold(self) -> Bool { @exterior[0] < impossible - 500_000 * (@exterior.size - 1) }
+pub fn Tables.has_fold(self) -> Bool {
+  @exterior[0] < impossible - reach_per_base * (@exterior.size - 1)
+}
 
 // The finished rows of `stems`, and the best of them over a range of either end. Large loops all
 // cost the same, so they only need that best. A range stops at a base that has to pair.

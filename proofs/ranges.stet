@@ -2,9 +2,8 @@
 
 part of tables
 
-// The most that the bases in `from..to` can lower an energy by. A base is charged for no more than
-// five entries of the researcher's table.
-pub spec fn reach(from: Int, to: Int) -> Int { 500_000 * max(to - from, 0) }
+// The most that the bases in `from..to` can lower an energy by.
+pub spec fn reach(from: Int, to: Int) -> Int { reach_per_base * max(to - from, 0) }
 
 // Whether each cell is within reach of the bases from `first` to it.
 spec fn is_in_range(row: [Cell], first: Int, width: Int) -> Bool {
