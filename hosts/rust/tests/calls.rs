@@ -1,14 +1,10 @@
 //! Calls the built library as a workbench would. All energies are made up.
-use common::twin_of;
-use stet_rnafold::{analyze, check_design, fold, stet};
+use common::{rejection, twin_of};
+use stet_rnafold::{analyze, check_design, fold};
 use stet_rnafold::{BadStrand, EnergyTable, Firmness, FoldFailure, LoopKind};
 use workbench::{dot_bracket, made_up_table};
 
 mod common;
-
-fn is_rejected<T, F>(result: Result<T, stet::Error<F>>) -> bool {
-    matches!(result, Err(stet::Error::Call(e)) if e.kind == stet::ErrorKind::InvalidArgument)
-}
 
 #[test]
 fn a_hairpin_comes_back_with_its_parts() {
@@ -43,7 +39,7 @@ fn a_bad_table_is_rejected() {
         EnergyTable { hairpin: vec![0, 100_001], ..made_up_table() },
         EnergyTable { stack: [[-100_001; 6]; 6], ..made_up_table() },
     ] {
-        assert!(is_rejected(fold("GGGGAAAACCCC", &table, &[])));
+        assert!(rejection(fold("GGGGAAAACCCC", &table, &[])).is_some());
     }
 }
 
@@ -51,14 +47,16 @@ fn a_bad_table_is_rejected() {
 fn a_bad_argument_is_rejected_before_unequal_twins() {
     let mut table = EnergyTable { stack: [[-250; 6]; 6], ..made_up_table() };
     table.stack[2][0] = -100_001;
-    assert!(is_rejected(fold("ACGU", &table, &[])));
-    assert!(is_rejected(analyze("ACGU", &table, &[], 100)));
+    assert!(rejection(fold("ACGU", &table, &[])).is_some());
+    assert!(rejection(analyze("ACGU", &table, &[], 100)).is_some());
 
     table.stack[2][0] = -300;
-    assert!(is_rejected(analyze("ACGU", &table, &[], -1)));
-    assert!(is_rejected(fold("ACGU", &table, &[usize::MAX])));
-    assert!(is_rejected(fold("ACGU", &EnergyTable { bulge: vec![1, 1], ..table.clone() }, &[])));
-    assert!(is_rejected(fold("ACGU", &EnergyTable { bulge: vec![], ..table }, &[])));
+    assert!(rejection(analyze("ACGU", &table, &[], -1)).is_some());
+    assert!(rejection(fold("ACGU", &table, &[usize::MAX])).is_some());
+    assert!(
+        rejection(fold("ACGU", &EnergyTable { bulge: vec![1, 1], ..table.clone() }, &[])).is_some()
+    );
+    assert!(rejection(fold("ACGU", &EnergyTable { bulge: vec![], ..table }, &[])).is_some());
 }
 
 /// Every energy in the table, but for the entries that have to be 0.
@@ -100,7 +98,8 @@ fn each_energy_is_held_to_its_range() {
             if is_in_range {
                 assert_eq!(folded.unwrap(), analyzed.unwrap().fold);
             } else {
-                assert!(is_rejected(folded) && is_rejected(analyzed), "{energy} at entry {at}");
+                assert!(rejection(folded).is_some(), "{energy} at entry {at}");
+                assert!(rejection(analyzed).is_some(), "{energy} at entry {at}");
             }
         }
     }
@@ -117,7 +116,9 @@ fn a_huge_position_is_refused() {
     }
 
     // A Stet `Size` stops there, so the crate refuses these before the library sees them.
-    assert!(is_rejected(keeping((1 << 56) + 1)) && is_rejected(keeping(usize::MAX)));
+    for at in [(1 << 56) + 1, usize::MAX] {
+        assert!(rejection(keeping(at)).is_some());
+    }
 }
 
 #[test]
@@ -135,6 +136,6 @@ fn a_stem_is_judged_against_the_margin() {
 
 #[test]
 fn a_negative_margin_is_rejected() {
-    assert!(is_rejected(analyze("GGGGAAAACCCC", &made_up_table(), &[], -1)));
-    assert!(is_rejected(check_design("ACGU", &made_up_table(), &[], -1, "x")));
+    assert!(rejection(analyze("GGGGAAAACCCC", &made_up_table(), &[], -1)).is_some());
+    assert!(rejection(check_design("ACGU", &made_up_table(), &[], -1, "x")).is_some());
 }

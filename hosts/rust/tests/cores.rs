@@ -1,6 +1,9 @@
 //! Finds the firm cores of stems that fray. All energies are made up.
+use common::run_of;
 use stet_rnafold::{analyze, fold, EnergyTable, Firmness, Judgment, Pair, Run};
 use workbench::{dot_bracket, made_up_table};
+
+mod common;
 
 fn judged(sequence: &str, margin: i64) -> Judgment {
     analyze(sequence, &made_up_table(), &[], margin).unwrap().judgments.remove(0)
@@ -12,7 +15,7 @@ fn run(first: usize, last: usize, length: usize) -> Run {
 
 #[track_caller]
 fn assert_frays(judgment: Judgment, stem: Run, rival: (&str, i64), core: Option<Run>) {
-    assert_eq!((judgment.stem.outer, judgment.stem.length), (stem.outer, stem.length));
+    assert_eq!(run_of(&judgment.stem), stem);
     assert_eq!((dot_bracket(&judgment.rival).as_str(), judgment.rival.energy), rival);
     assert_eq!((judgment.firmness, judgment.core), (Firmness::PartlyRivaled, core));
 }
@@ -76,7 +79,7 @@ fn a_firm_or_rivaled_stem_has_no_core() {
 fn a_core_shrinks_as_the_margin_reaches_folds_that_lack_it() {
     let (sequence, stem, rival) = ("GGCACAAAAGUGCC", run(0, 13, 5), ("((((......))))", -210));
 
-    // This fold is 300 above the best, and frays at the end that the rival keeps.
+    // This fold is 300 above the best, and frays at the end that's whole in the rival.
     let other = fold(sequence, &made_up_table(), &[0]).unwrap();
     assert_eq!((dot_bracket(&other).as_str(), other.energy), (".((((....)))).", -480 + 300));
 
@@ -123,7 +126,7 @@ fn a_base_that_is_kept_unpaired_moves_the_stem_and_its_core() {
     {
         let analysis = analyze("GGGCACAAAAGUGCCC", &made_up_table(), keep_unpaired, 300).unwrap();
         let judgment = &analysis.judgments[0];
-        assert_eq!((judgment.stem.outer, judgment.stem.length), (stem.outer, stem.length));
+        assert_eq!(run_of(&judgment.stem), stem);
         assert_eq!(judgment.core, Some(core));
     }
 }

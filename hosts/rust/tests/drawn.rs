@@ -1,13 +1,11 @@
 //! Draws questions up to the library's limits, scores each answer afresh, and looks for a better
 //! one. All energies are made up.
-use common::twin_of;
-use std::collections::BTreeSet;
+use common::{has_pair, has_run, pairs_of, run_of, twin_of, LONGEST};
+use std::{cmp::Reverse, collections::BTreeSet};
 use stet_rnafold::{analyze, check_design, fold, EnergyTable, Firmness, Fold, LoopKind};
-use stet_rnafold::{Mark, Pair, Run, Stem, MAX_LENGTH};
+use stet_rnafold::{Mark, Pair, Run, Stem};
 
 mod common;
-
-const LONGEST: usize = MAX_LENGTH as usize;
 
 struct Rng(u64);
 
@@ -155,7 +153,7 @@ impl Question {
 
         let mut total = 0;
         for (stem, closed) in fold.stems.iter().zip(&fold.loops) {
-            assert_eq!(pairs_kept(stem, fold), stem.length);
+            assert!(has_run(fold, run_of(stem)));
             assert_eq!(stem.outer.first + stem.length - 1, closed.closing.first);
             assert_eq!(stem.energy, self.stem_energy(stem));
             total += stem.energy + closed.energy;
@@ -226,11 +224,6 @@ impl Question {
     }
 }
 
-fn pairs_kept(stem: &Stem, fold: &Fold) -> usize {
-    let outer = stem.outer;
-    (0..stem.length).filter(|at| fold.partners[outer.first + at] == Some(outer.last - at)).count()
-}
-
 #[test]
 fn long_sequences_fold_with_lists_of_any_length() {
     let mut largest_inner_loop = 0;
@@ -266,7 +259,8 @@ fn every_stem_of_a_long_sequence_gets_its_rivals() {
             question.check(rival);
             question.check(full_rival);
             assert_eq!(&judgment.stem, stem);
-            assert!(pairs_kept(stem, rival) < stem.length && pairs_kept(stem, full_rival) == 0);
+            assert!(!has_run(rival, run_of(stem)));
+            assert!(!pairs_of(run_of(stem)).into_iter().any(|pair| has_pair(full_rival, pair)));
             assert!(analysis.fold.energy <= rival.energy && rival.energy <= full_rival.energy);
             assert_eq!(judgment.firmness == Firmness::Firm, !is_close(rival));
             assert_eq!(judgment.firmness == Firmness::Rivaled, is_close(full_rival));
@@ -298,12 +292,11 @@ fn no_rival_in_a_long_sequence_is_overlooked() {
             continue;
         };
 
-        let Stem { outer, length, .. } = judgment.stem;
-        let pairs: Vec<_> = (0..length).map(|at| (outer.first + at, outer.last - at)).collect();
+        let pairs = pairs_of(run_of(&judgment.stem));
         let lacking_one = pairs.iter().map(|&pair| question.lowest_energy(&[pair])).min();
         assert_eq!(Some(judgment.rival.energy), lacking_one, "seed {seed}");
         assert_eq!(judgment.full_rival.energy, question.lowest_energy(&pairs), "seed {seed}");
-        long_stems += usize::from(length >= 3);
+        long_stems += usize::from(pairs.len() >= 3);
     }
     assert!(long_stems >= 10, "the draws no longer give long stems");
 }
@@ -327,16 +320,15 @@ fn a_core_in_a_long_sequence_is_the_longest_firm_run() {
             continue;
         }
 
-        let Stem { outer, length, .. } = judgment.stem;
-        let pairs: Vec<_> = (0..length).map(|at| (outer.first + at, outer.last - at)).collect();
+        let pairs = pairs_of(run_of(&judgment.stem));
         let without: Vec<_> = pairs.iter().map(|&pair| question.lowest_energy(&[pair])).collect();
-        let depths = Vec::from_iter(0..length);
+        let depths = Vec::from_iter(0..pairs.len());
         let longest_run = |has: &dyn Fn(usize) -> bool| {
-            let run = depths.split(|&at| !has(at)).min_by_key(|run| length - run.len()).unwrap();
+            let run = depths.split(|&at| !has(at)).min_by_key(|run| Reverse(run.len())).unwrap();
             let (first, last) = pairs[*run.first()?];
             Some(Run { outer: Pair { first, last }, length: run.len() })
         };
-        let left = longest_run(&|at| judgment.rival.partners[pairs[at].0] == Some(pairs[at].1));
+        let left = longest_run(&|at| has_pair(&judgment.rival, pairs[at]));
 
         // The core can only change where the margin reaches a fold that lacks one more pair.
         let partly_rivaled = judgment.rival.energy..judgment.full_rival.energy;

@@ -1,12 +1,11 @@
 //! Runs the longest sequences that the library takes. All energies are made up.
-use common::scrambled;
+use common::{has_run, padded, run_of, scrambled, LONGEST};
+use std::fmt::Debug;
 use stet_rnafold::{analyze, check_design, fold, stet, EnergyTable, Firmness, Fold};
-use stet_rnafold::{Run, Verdict, MAX_LENGTH};
+use stet_rnafold::{Run, Verdict};
 use workbench::{dot_bracket, made_up_table};
 
 mod common;
-
-const LONGEST: usize = MAX_LENGTH as usize;
 
 fn flat_table(energy: i64) -> EnergyTable {
     EnergyTable {
@@ -40,17 +39,13 @@ fn the_longest_sequence_is_analyzed() {
         assert_eq!(sum_of_parts(rival), rival.energy);
         assert!(rival.energy >= best.energy);
         for judgment in &analysis.judgments {
-            let (outer, length) = (judgment.stem.outer, judgment.stem.length);
-            let has_stem =
-                (0..length).all(|at| rival.partners[outer.first + at] == Some(outer.last - at));
+            let has_stem = has_run(rival, run_of(&judgment.stem));
             assert!(has_stem || rival.energy >= judgment.rival.energy);
             assert!(
                 has_stem || rival.energy > best.energy + 100 || judgment.firmness != Firmness::Firm
             );
-            if let Some(Run { outer, length }) = judgment.core {
-                let has_core =
-                    (0..length).all(|at| rival.partners[outer.first + at] == Some(outer.last - at));
-                assert!(has_core || rival.energy > best.energy + 100);
+            if let Some(core) = judgment.core {
+                assert!(has_run(rival, core) || rival.energy > best.energy + 100);
             }
         }
     }
@@ -99,23 +94,8 @@ fn a_long_stem_with_many_weak_pairs_gets_its_core() {
 #[test]
 fn a_list_that_repeats_its_last_entry_gives_the_same_fold() {
     let (sequence, short) = (scrambled(LONGEST), made_up_table());
-    let mut long = short.clone();
-    for list in [&mut long.hairpin, &mut long.bulge, &mut long.interior, &mut long.asymmetry] {
-        list.resize(2 * LONGEST, *list.last().unwrap());
-    }
+    let long = padded(short.clone(), 2 * LONGEST);
     assert_eq!(fold(&sequence, &long, &[]).unwrap(), fold(&sequence, &short, &[]).unwrap());
-}
-
-#[test]
-fn the_answer_is_the_same_on_one_thread_and_for_callers_at_once() {
-    let (sequence, table) = (scrambled(200), made_up_table());
-    let run = || analyze(&sequence, &table, &[], 100).unwrap();
-    let alone = stet::Limits::new().loop_threads(1).run(run);
-    std::thread::scope(|scope| {
-        for _ in 0..4 {
-            scope.spawn(|| assert_eq!(run(), alone));
-        }
-    });
 }
 
 #[test]
@@ -147,15 +127,24 @@ fn the_least_stable_match_fits() {
     assert_eq!(found.best_match.energy, (143 * 3 + 141 * 6) * 100_000);
 }
 
+fn assert_same_on_any_threads<T: Debug + PartialEq + Sync>(call: impl Fn() -> T + Sync) {
+    let alone = stet::Limits::new().loop_threads(1).run(&call);
+    std::thread::scope(|scope| {
+        for _ in 0..4 {
+            scope.spawn(|| assert_eq!(call(), alone));
+        }
+    });
+}
+
+#[test]
+fn the_answer_is_the_same_on_one_thread_and_for_callers_at_once() {
+    let (sequence, table) = (scrambled(200), made_up_table());
+    assert_same_on_any_threads(|| analyze(&sequence, &table, &[], 100).unwrap());
+}
+
 #[test]
 fn a_design_gets_the_same_answer_on_one_thread_and_for_callers_at_once() {
     let (sequence, table) = (scrambled(120), made_up_table());
     let design = dot_bracket(&fold(&sequence, &table, &[10, 60]).unwrap());
-    let run = || check_design(&sequence, &table, &[], 100, &design).unwrap();
-    let alone = stet::Limits::new().loop_threads(1).run(run);
-    std::thread::scope(|scope| {
-        for _ in 0..4 {
-            scope.spawn(|| assert_eq!(run(), alone));
-        }
-    });
+    assert_same_on_any_threads(|| check_design(&sequence, &table, &[], 100, &design).unwrap());
 }

@@ -1,6 +1,6 @@
 //! Tables whose loop lists may not begin at size 0. All energies are made up.
-use common::readme_table;
-use stet_rnafold::{analyze, check_design, fold, stet, EnergyTable, Firmness};
+use common::{readme_table, rejection};
+use stet_rnafold::{analyze, check_design, fold, EnergyTable, Firmness};
 
 mod common;
 
@@ -16,16 +16,6 @@ fn with_list(name: &str, entries: &[i64]) -> EnergyTable {
         _ => panic!("there's no {name} list"),
     } = entries.to_vec();
     table
-}
-
-/// The message, if the call was rejected as an invalid argument.
-fn rejection<T, F>(result: Result<T, stet::Error<F>>) -> Option<String> {
-    match result {
-        Err(stet::Error::Call(e)) if e.kind == stet::ErrorKind::InvalidArgument => {
-            Some(e.to_string())
-        }
-        _ => None,
-    }
 }
 
 #[track_caller]

@@ -1,6 +1,6 @@
 //! Compares how long two calls take. It's the only test here, so that none runs beside it. All
 //! energies are made up.
-use common::scrambled;
+use common::{padded, scrambled};
 use std::time::Instant;
 use stet_rnafold::{check_design, fold, Mark, MarkJudgment};
 use workbench::{dot_bracket, made_up_table};
@@ -10,10 +10,7 @@ mod common;
 #[test]
 fn dots_on_bases_that_are_kept_unpaired_take_about_as_long_as_question_marks() {
     let (sequence, kept) = (scrambled(1000), Vec::from_iter(60..1000));
-    let mut table = made_up_table();
-    for list in [&mut table.hairpin, &mut table.bulge, &mut table.interior, &mut table.asymmetry] {
-        list.resize(1001, *list.last().unwrap());
-    }
+    let table = padded(made_up_table(), 1001);
     let timed = |design: &str| {
         let start = Instant::now();
         (check_design(&sequence, &table, &kept, 100, design).unwrap(), start.elapsed())
