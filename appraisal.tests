@@ -1,18 +1,13 @@
 // The energies here are made up.
 
 import random
-import ./exhaustive { Candidate }
+import ./exhaustive { as_candidate }
 import ./samples { Question, partners_of, random_design, random_question, tied_question }
 import ./strand { Pair }
 
 fn answer(question: Question, design: Str, margin: Margin) -> Appraisal {
-  strand = Strand.parse(question.sequence, question.keep_unpaired)
+  strand = question.strand()
   appraise(strand, question.energies, Design.parse(design, strand), margin)
-}
-
-fn as_candidate(found: Fold?) -> Candidate? {
-  fold = try found
-  Candidate { partners: fold.partners, energy: fold.energy }
 }
 
 fn marks_of(design: Str) -> List<Mark> {
@@ -25,13 +20,6 @@ fn marks_of(design: Str) -> List<Mark> {
   }
 
   marks
-}
-
-fn Candidate.breaks(self, mark: Mark) -> Bool {
-  match mark {
-    :pair(pair) => not exhaustive.pairs_of(@partners).has((pair.first, pair.last))
-    :unpaired(at) => @partners.has(at)
-  }
 }
 
 test "the whole answer is what the exhaustive search's folds say" (seed: u32) {

@@ -71,7 +71,7 @@ test "what isn't a fold is refused" {
 test "every fold's parts add up to what the definitions give it" (seed: u32) {
   var rng = random.new(seed)
   question = random_question(edit rng, 14)
-  strand = Strand.parse(question.sequence, question.keep_unpaired)
+  strand = question.strand()
   for candidate in exhaustive.every_fold(question) {
     fold = describe(strand, question.energies, candidate.partners) else panic("it's a fold")
     expect fold.energy == candidate.energy
@@ -90,7 +90,7 @@ test "every fold's parts add up to what the definitions give it" (seed: u32) {
 test "each stem and each loop has its own share of the energy" (seed: u32) {
   var rng = random.new(seed)
   question = random_question(edit rng, 15)
-  strand = Strand.parse(question.sequence, question.keep_unpaired)
+  strand = question.strand()
   for candidate in exhaustive.every_fold(question) {
     fold = describe(strand, question.energies, candidate.partners) else panic("it's a fold")
     pairs = exhaustive.pairs_of(candidate.partners)

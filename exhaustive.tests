@@ -1,11 +1,19 @@
 // The exhaustive search that the library has to match. It lists every fold and scores each one
 // from the definitions, and calls nothing of the library's.
 
+import ./breakdown { Fold }
+import ./design { Mark }
 import ./energies { Energy }
 import ./samples { Question, made_up_table, partners_of }
 
 // For each position, the one that it pairs with.
 pub data Candidate { partners: List<Size?>, energy: Int }
+
+// One of the library's folds, if there is one, in the form that the slow searches give.
+pub fn as_candidate(found: Fold?) -> Candidate? {
+  fold = try found
+  Candidate { partners: fold.partners, energy: fold.energy }
+}
 
 pub fn every_fold(question: Question) -> List<Candidate> {
   folds_between(question, 0, question.sequence.size).map(partners => {
@@ -52,6 +60,13 @@ pub fn Candidate.matches(self, design: Str) -> Bool {
   List
     .filled_by(design.size, at => design.bytes[at] == '?' or @partners[at] == intended[at])
     .all(holds => holds)
+}
+
+pub fn Candidate.breaks(self, mark: Mark) -> Bool {
+  match mark {
+    :pair(pair) => not pairs_of(@partners).has((pair.first, pair.last))
+    :unpaired(at) => @partners.has(at)
+  }
 }
 
 // The first base is either unpaired, or pairs with a later one, which splits the rest in two.

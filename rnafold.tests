@@ -1,7 +1,7 @@
 // The energies here are made up.
 
 import random
-import ./exhaustive { Candidate }
+import ./exhaustive { Candidate, as_candidate }
 import ./firmness { Firmness }
 import ./plain
 import ./run { Run }
@@ -153,10 +153,6 @@ fn expect_plain_answers(question: Question, edit rng: random.Rng) {
   expect as_candidate(judgment.rival)
     == exhaustive.best_of(pairs.map(pair => plain.best_fold(question, [pair])))
   expect as_candidate(judgment.full_rival) == plain.best_fold(question, pairs)
-}
-
-fn as_candidate(found: Fold) -> Candidate {
-  Candidate { partners: found.partners, energy: found.energy }
 }
 
 test "a design is only refused if the sequence, the restrictions and the table aren't" {

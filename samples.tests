@@ -2,8 +2,11 @@
 
 import random
 import ./energies { BySize, Energy, EnergyTable }
+import ./strand { Strand }
 
 pub data Question { sequence: Text, keep_unpaired: List<Size>, energies: EnergyTable }
+
+pub fn Question.strand(self) -> Strand { Strand.parse(@sequence, @keep_unpaired) }
 
 // The pairs, in the table's order.
 pub const pair_names: List<Text> = ["AU", "CG", "GC", "UA", "GU", "UG"]

@@ -2,13 +2,13 @@
 
 import random
 import ./design { Design }
-import ./exhaustive { Candidate }
+import ./exhaustive { Candidate, as_candidate }
 import ./samples {
   Question, made_up_table, partners_of, random_design, random_question, tied_question,
 }
 
 fn answer(question: Question, demand: Demand = :nothing) -> Fold {
-  best_fold(Strand.parse(question.sequence, question.keep_unpaired), question.energies, demand)
+  best_fold(question.strand(), question.energies, demand)
 }
 
 fn folded(sequence: Str, keep_unpaired: [Size] = []) -> List<Size?> {
@@ -66,9 +66,7 @@ test "the fold is the exhaustive search's, ties included" (seed: u32) {
   var rng = random.new(seed)
   for length in 0..=17 {
     question = random_question(edit rng, length)
-    fold = answer(question)
-    expected = exhaustive.best_of(exhaustive.every_fold(question))
-    expect (fold.partners, fold.energy) == (expected.partners, expected.energy)
+    expect as_candidate(answer(question)) == exhaustive.best_of(exhaustive.every_fold(question))
   }
 }
 
@@ -90,9 +88,7 @@ test "the best fold that lacks some or all of a stem is the exhaustive search's"
 }
 
 fn answer_if_any(question: Question, demand: Demand) -> Candidate? {
-  strand = Strand.parse(question.sequence, question.keep_unpaired)
-  fold = try best_if_any(strand, question.energies, demand)
-  Candidate { partners: fold.partners, energy: fold.energy }
+  as_candidate(best_if_any(question.strand(), question.energies, demand))
 }
 
 test "a base that has to pair gets the best fold that pairs it, if there is one" (seed: u32) {
@@ -119,7 +115,7 @@ test "the fold that breaks a pair is the best that lacks it" (seed: u32) {
 test "a design's match is the best of the exhaustive search's folds that match" (seed: u32) {
   var rng = random.new(seed)
   for question in [random_question(edit rng, rng.below(18)), tied_question(edit rng, 16)] {
-    strand = Strand.parse(question.sequence, question.keep_unpaired)
+    strand = question.strand()
     folds = exhaustive.every_fold(question)
     for _ in 0..10 {
       design = random_design(edit rng, folds[rng.below(folds.size)].partners)
