@@ -1,4 +1,5 @@
-//! Folds a sequence with made-up energies, and prints what the library found.
+//! Folds a sequence with made-up energies, and prints how firm its stems are. Given a design, it
+//! prints whether the sequence forms that instead.
 use std::collections::BTreeSet;
 use std::io::{self, ErrorKind, Write};
 use std::{env, error::Error, process::ExitCode};
@@ -9,6 +10,14 @@ use workbench::{dot_bracket, made_up_table};
 const USAGE: &str =
     "usage: workbench SEQUENCE MARGIN [POSITION_TO_KEEP_UNPAIRED]... [--design DESIGN]";
 const HEADING: &str = "MADE-UP energies, in 0.01 kcal/mol. Positions count from 0.";
+
+/// What the command line asks.
+struct Request<'a> {
+    sequence: &'a str,
+    margin: i64,
+    keep_unpaired: Vec<usize>,
+    design: Option<&'a str>,
+}
 
 fn main() -> ExitCode {
     // A byte that isn't UTF-8 becomes U+FFFD, which is then refused like any other wrong character.
@@ -30,28 +39,30 @@ fn is_closed_pipe(error: &(dyn Error + 'static)) -> bool {
 }
 
 fn run(args: &[String], out: &mut impl Write) -> Result<(), Box<dyn Error>> {
+    let Request { sequence, margin, keep_unpaired, design } = read_request(args).ok_or(USAGE)?;
+    let table = made_up_table();
+    if let Some(design) = design {
+        let appraisal = check_design(sequence, &table, &keep_unpaired, margin, design)?;
+        print_heading(out, &keep_unpaired)?;
+        print_appraisal(out, sequence, design, &appraisal)?;
+    } else {
+        let analysis = analyze(sequence, &table, &keep_unpaired, margin)?;
+        print_heading(out, &keep_unpaired)?;
+        print_analysis(out, sequence, &analysis)?;
+    }
+    Ok(())
+}
+
+/// Returns `None` if the arguments don't fit `USAGE`.
+fn read_request(args: &[String]) -> Option<Request<'_>> {
     let (args, design) = match args {
-        [rest @ .., flag, design] if flag == "--design" => (rest, Some(design)),
+        [rest @ .., flag, design] if flag == "--design" => (rest, Some(design.as_str())),
         _ => (args, None),
     };
-    let [sequence, margin, positions @ ..] = args else { return Err(USAGE.into()) };
-    let margin = margin.parse().map_err(|_| USAGE)?;
-    let keep_unpaired: Result<Vec<usize>, _> = positions.iter().map(|at| at.parse()).collect();
-    let keep_unpaired = keep_unpaired.map_err(|_| USAGE)?;
-
-    if let Some(design) = design {
-        let appraisal = check_design(sequence, &made_up_table(), &keep_unpaired, margin, design)?;
-        print_heading(out, &keep_unpaired)?;
-        return Ok(print_appraisal(out, sequence, design, &appraisal)?);
-    }
-
-    let analysis = analyze(sequence, &made_up_table(), &keep_unpaired, margin)?;
-    let best = &analysis.fold;
-    print_heading(out, &keep_unpaired)?;
-    writeln!(out, "{sequence}\n{}  {}", dot_bracket(best), best.energy)?;
-    print_parts(out, best)?;
-    print_judgments(out, &analysis)?;
-    Ok(())
+    let [sequence, margin, positions @ ..] = args else { return None };
+    let margin = margin.parse().ok()?;
+    let keep_unpaired = positions.iter().map(|at| at.parse().ok()).collect::<Option<_>>()?;
+    Some(Request { sequence, margin, keep_unpaired, design })
 }
 
 /// Says what every report rests on.
@@ -65,6 +76,13 @@ fn print_heading(out: &mut impl Write, keep_unpaired: &[usize]) -> io::Result<()
         writeln!(out, ". This report supposes that they can't pair.")?;
     }
     Ok(())
+}
+
+fn print_analysis(out: &mut impl Write, sequence: &str, analysis: &Analysis) -> io::Result<()> {
+    let best = &analysis.fold;
+    writeln!(out, "{sequence}\n{}  {}", dot_bracket(best), best.energy)?;
+    print_parts(out, best)?;
+    print_judgments(out, analysis)
 }
 
 fn print_parts(out: &mut impl Write, fold: &Fold) -> io::Result<()> {
