@@ -1,8 +1,5 @@
 // Finds an RNA sequence's most stable fold, shows which of its stems have close rivals, and checks
 // the fold that it was designed to have.
-//
-// Each export claims which inputs it refuses, then what its answer is, and then the harms that it
-// rules out. The refusals that all three share are claimed once, by `admit` at the end.
 
 import parallel
 import ./appraisal { Appraisal, appraise }
@@ -24,6 +21,9 @@ pub data Analysis {
   // One for each of the fold's stems, in the same order.
   judgments: List<Judgment>,
 }
+
+// Each export claims which inputs it refuses, then what its answer is, and then the harms that it
+// rules out. The refusals that all three share are claimed once, by `admit` at the end.
 
 // Finds the same fold as `fold` does, and judges each of its stems against `margin`. That takes up
 // to two more searches for each stem, and for a core usually one or two, but at most one for each
