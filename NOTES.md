@@ -37,6 +37,4 @@
 - When any base is kept unpaired, the second line of both of the small caller's reports says which,
   with the positions rising and each given once. With none, there's no such line.
 - The small caller shows the sequence as it was typed, even in lower case or with T.
-- A dot on a base that can't pair, such as one that's kept unpaired, takes about as long as a `?`.
-  It's still a mark, which is firm and has no breaker.
 - Judging 1,000 random bases with the small caller's table takes only a few seconds, cores included.
