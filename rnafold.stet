@@ -196,6 +196,8 @@ export fn check_design(
 
   strand = admit(sequence, energies, keep_unpaired)
   intended = Design.parse(design, strand)
+
+  // The harms above speak of the text that she wrote, and `appraise` of the design read from it.
   prove every other: List<Size?> {
     if model.is_fold(strand, other) {
       designs.matches(other, intended) == notation.is_followed(design.bytes, other)

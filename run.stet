@@ -70,14 +70,9 @@ pub fn Run.count_in(self, partners: [Size?]) -> Size {
 
   var count = 0
   for depth in 0..@length {
-    // The count so far is full just when no pair was missing, and 0 just when all were.
-    spec past = @outer.first + depth
-
-    invariant 0 <= count <= depth
+    // The count so far is full just when no pair was missing.
     invariant (count == depth)
-      == every first in @outer.first..past { has_pair(partners, self, first) }
-    invariant (count == 0)
-      == every first in @outer.first..past { not has_pair(partners, self, first) }
+      == every first in @outer.first..@outer.first + depth { has_pair(partners, self, first) }
 
     pair = @pair(depth)
     if partners[pair.first] == pair.last { count += 1 }

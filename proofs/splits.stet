@@ -139,6 +139,8 @@ pub proof fn no_fold_is_out_of_reach(filled: Filled, fold: Pairing, span: Span) 
     split_at_stem(filled, fold, span)
     no_fold_is_out_of_reach(filled, fold, filled.inner(span, choice))
     if choice.has_more { no_fold_is_out_of_reach(filled, fold, span.rest(choice)) }
+
+    // The choice itself costs at most four entries for each base that it accounts for.
     prove filled.cost(span, choice) <= 400_000 * (unpaired + 1 + span.from - span.row())
   } else {
     split_bare(filled, fold, span)
